@@ -1,0 +1,163 @@
+// The rules of a day's work. Nothing here uses a port, so the same moves always give the same site.
+import ./collapse { Fall, Step }
+import ./crew { Trade }
+import ./ledger { Ledger }
+import ./piece { Piece }
+import ./street { Neighbor }
+
+// What a contract provides. `toll` is paid each day for closing the street, and `for_hire` has an
+// entry for each crew in town.
+pub data Terms {
+  tower: List<Piece>,
+  neighbors: List<Neighbor>,
+  budget: u16,
+  toll: Int,
+  for_hire: List<Trade>,
+}
+
+// A piece is named by its position in the site's list, which never changes.
+pub type Move =
+  | hire(Trade)
+  | dismiss(Trade)
+  | order(piece: Size, Trade)
+  | cancel(piece: Size)
+  | end_day
+
+pub table Refusal  | message: Str {
+  finished         | "The job is finished."
+  nobody_for_hire  | "There's no more of that trade for hire on this job."
+  not_hired        | "You haven't hired that trade."
+  crew_is_working  | "They have work today. Call it off first."
+  crew_is_busy     | "That trade has its hands full today. Hire more, or end the day."
+  wrong_trade      | "That's not their trade."
+  too_heavy        | "That's too heavy for a hoist. Only a giant can lift it."
+  out_of_reach     | "The giant can't reach that high."
+  not_standing     | "That piece isn't standing."
+  already_ordered  | "That piece is coming down already."
+  not_ordered      | "Nobody is working on that piece."
+  cannot_afford    | "There isn't enough in the purse."
+  cannot_pay_wages | "The purse can't meet today's wages and toll. Send someone home, or undo."
+}
+
+// `collapse` has the steps of the most recent one, which was on `collapse_day`.
+pub type Site {
+  pub readonly terms: Frozen<Terms>,
+  pub readonly pieces: List<Piece>,
+  pub readonly ledger: Ledger,
+  pub readonly crews: List<Trade> = [],
+  pub readonly day: Int = 1,
+  pub readonly falls: List<Fall> = [],
+  pub readonly collapse: List<Step> = [],
+  pub readonly collapse_day: Int? = none,
+}
+
+pub fn Site.new(take terms: Terms) -> Site {
+  Site { pieces: terms.tower, ledger: Ledger.new(terms.budget), terms: Frozen.of(terms) }
+}
+
+pub fn Site.pieces_left(self) -> Int { @pieces.count(it => it.is_standing() and not it.is_prop()) }
+pub fn Site.is_finished(self) -> Bool { @pieces_left() == 0 }
+pub fn Site.hired(self, trade: Trade) -> Int { @crews.count(it => it == trade) }
+pub fn Site.in_town(self, trade: Trade) -> Int { @terms.for_hire.count(it => it == trade) }
+pub fn Site.daily_cost(self) -> Int { @terms.toll + @crews.sum(trade => trade.wage) }
+
+// Returns how many more jobs a trade can take on today.
+pub fn Site.free_hands(self, trade: Trade) -> Int {
+  @hired(trade) * trade.jobs - @pieces.count(it => it.worker == trade)
+}
+
+// Returns the site after a move, or fails with a Refusal.
+pub fn Site.after(self, move: Move) -> Site uses nothing {
+  // Nothing overloaded is left standing overnight.
+  claim if succeeds and move is :end_day { collapse.is_sound(result.pieces) }
+
+  if @is_finished() { fail Refusal.finished }
+  var next = copy self
+  match move {
+    :hire(trade) => next.hire(trade)
+    :dismiss(trade) => next.dismiss(trade)
+    :order(index, trade) => next.order(index, trade)
+    :cancel(index) => next.cancel(index)
+    :end_day => next.end_day()
+  }
+
+  next
+}
+
+fn Site.hire(edit self, trade: Trade) {
+  if @hired(trade) >= @in_town(trade) { fail Refusal.nobody_for_hire }
+  if not @ledger.pay(trade.fee) { fail Refusal.cannot_afford }
+  @crews.push(trade)
+}
+
+fn Site.dismiss(edit self, trade: Trade) {
+  position = @crews.find(trade) else fail Refusal.not_hired
+  if @free_hands(trade) < trade.jobs { fail Refusal.crew_is_working }
+  _ = @crews.remove(position)
+}
+
+// Returns why a trade could never take this piece down as it is, or none if it could.
+pub fn unsuited(trade: Trade, piece: Piece) -> Refusal? {
+  if trade is :giant {
+    return if piece.top_level() > crew.giant_reach { :out_of_reach } else { none }
+  }
+
+  if piece.own_weight() > crew.hoist_limit { return :too_heavy }
+  if trade != piece.trade() { :wrong_trade } else { none }
+}
+
+fn Site.need_hands(self, trade: Trade) {
+  if @hired(trade) == 0 { fail Refusal.not_hired }
+  if @free_hands(trade) == 0 { fail Refusal.crew_is_busy }
+}
+
+fn Site.order(edit self, index: Size, trade: Trade) {
+  if index >= @pieces.size or not @pieces[index].is_standing() { fail Refusal.not_standing }
+  if @pieces[index].worker is not none { fail Refusal.already_ordered }
+  if unsuited(trade, @pieces[index]) is some(reason) { fail reason }
+  @need_hands(trade)
+  @pieces[index].worker = trade
+}
+
+fn Site.cancel(edit self, index: Size) {
+  if @pieces.get(index)?.worker is none { fail Refusal.not_ordered }
+  @pieces[index].worker = none
+}
+
+// The tower has to stand twice: with the crews on it, and then without the pieces that they took.
+fn Site.end_day(edit self) {
+  claim if succeeds { collapse.is_sound(@pieces) }
+
+  if not @ledger.pay(@daily_cost()) { fail Refusal.cannot_pay_wages }
+  var steps = collapse.settle(edit @pieces, @terms.neighbors)
+  for piece in @pieces { @ledger.sell(salvage_from(piece)) }
+  @pieces = without_ordered(@pieces)
+  steps.append(collapse.settle(edit @pieces, @terms.neighbors))
+
+  for step in steps {
+    for fall in step.falls {
+      @ledger.owe(cost_of(fall, step.before[fall.piece]))
+      @falls.push(fall)
+    }
+  }
+
+  if not steps.is_empty() { (@collapse, @collapse_day) = (steps, @day) }
+  @day += 1
+}
+
+// Returns what a piece will sell for tonight, which is nothing unless it's been ordered down.
+pub fn salvage_from(piece: Piece) -> Int {
+  trade = piece.worker else return 0
+  piece.value() * trade.salvage_percent / 100
+}
+
+// Clearing a lost piece away, or fetching it back, costs a crown for each hundredweight.
+pub fn cost_of(fall: Fall, piece: Piece) -> Int {
+  injury = if fall.hurt is none { 0 } else { crew.injury_pay }
+  piece.own_weight().abs() + (fall.damage()?.cost else 0) + injury
+}
+
+// Returns the tower as it will be tonight, if nothing gives way first.
+pub fn without_ordered(pieces: [Piece]) -> List<Piece> {
+  pieces.map(it => if it.worker is none { it } else { Piece { shape: it.shape, fate: :salvaged } })
+}

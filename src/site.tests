@@ -1,0 +1,86 @@
+import ./piece { fixture, member }
+
+// Two stone posts and a timber floor, with a gargoyle on an arm over the bakery.
+fn terms(budget: u16 = 100) -> Terms {
+  Terms {
+    tower: [
+      member(:stone, (6, 0), (6, 1)),
+      member(:stone, (18, 0), (18, 1)),
+      member(:timber, (6, 1), (18, 1)),
+      member(:timber, (18, 1), (24, 1)),
+      fixture(:weathercock, (24, 1)),
+    ],
+    neighbors: [Neighbor { building: :bakery, left: 26 }],
+    budget,
+    toll: 3,
+    for_hire: [:carpenter, :mason, :mason, :giant],
+  }
+}
+
+fn played(moves: [Move], take given: Terms = terms()) -> Site {
+  var site = Site.new(given)
+  for move in moves { site = site.after(move) }
+  site
+}
+
+fn with_piece(extra: Piece) -> Terms { Terms { ..terms(), tower: terms().tower + [extra] } }
+
+test "a day's work pays the wages and sells the salvage" {
+  site = played([:hire(:carpenter), :order(2, :carpenter), :end_day])
+  expect site.pieces[2].fate is :salvaged and site.day == 2 and site.falls.is_empty()
+  expect site.ledger.costs == 4 + 4 + 3 and site.ledger.salvage == 8 and site.ledger.profit() == 97
+}
+
+test "the giant weighs nothing on the tower, but breaks half of what he takes" {
+  site = played([:hire(:giant), :order(4, :giant), :order(3, :giant), :end_day])
+  expect site.falls.is_empty() and site.ledger.salvage == 4 + 2
+}
+
+test "a carpenter on the tip breaks the arm, and it all has to be paid for" {
+  site = played([:hire(:carpenter), :order(4, :carpenter), :end_day])
+  expect site.collapse.map(step => step.cause) == [:buckled(3), :came_loose]
+  expect site.collapse_day == 1 and site.ledger.salvage == 0
+
+  // Four hundredweight are cleared away, two of them hit the bakery, and the crew is hurt.
+  expect site.ledger.damages == 4 + 2 * 2 + 40
+}
+
+test "what a piece held up comes down when it's taken" {
+  site = played([:hire(:giant), :order(3, :giant), :end_day])
+  expect site.pieces[3].fate is :salvaged and site.pieces[4].fate is :fallen
+}
+
+test "hiring is limited by the town and the purse" {
+  expect played([:hire(:carpenter), :hire(:carpenter)]) fails :nobody_for_hire
+  expect played([:hire(:giant)], terms(24)) fails :cannot_afford
+  expect played([:hire(:giant), :end_day], terms(47)) fails :cannot_pay_wages
+  expect played([:hire(:giant), :end_day], terms(48)).ledger.purse() == 0
+}
+
+test "a crew can't be sent home with work to do" {
+  expect played([:dismiss(:mason)]) fails :not_hired
+  expect played([:hire(:mason), :order(0, :mason), :dismiss(:mason)]) fails :crew_is_working
+  expect played([:hire(:mason), :order(0, :mason), :cancel(0), :dismiss(:mason)]).daily_cost() == 3
+}
+
+test "an order needs the right trade, with hands free" {
+  expect played([:order(0, :mason)]) fails :not_hired
+  expect played([:hire(:mason), :order(2, :mason)]) fails :wrong_trade
+  expect played([:hire(:mason), :order(0, :mason), :order(1, :mason)]) fails :crew_is_busy
+  expect played([:hire(:mason), :order(0, :mason), :order(0, :mason)]) fails :already_ordered
+  expect played([:hire(:mason), :order(5, :mason)]) fails :not_standing
+  expect played([:cancel(each(0, 5))]) fails :not_ordered
+}
+
+test "only the giant lifts the bell, and he can't reach the fifth level" {
+  expect played([:order(5, :mason)], with_piece(fixture(:bell, (6, 1)))) fails :too_heavy
+  expect unsuited(:giant, fixture(:bell, (6, 4))) is none
+  expect unsuited(:giant, member(:iron, (6, 4), (6, 5))) == :out_of_reach
+}
+
+test "a cleared site takes no more moves" {
+  first_day: List<Move> = [:hire(:giant), :order(2, :giant), :order(3, :giant), :order(4, :giant)]
+  site = played(first_day + [:end_day, :order(0, :giant), :order(1, :giant), :end_day])
+  expect site.is_finished() and site.falls.is_empty()
+  expect site.after(:end_day) fails :finished
+}
