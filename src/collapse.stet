@@ -122,7 +122,6 @@ fn floor_under(falling: Piece, pieces: [Piece], is_grounded: [Bool]) -> Size? {
 }
 
 fn apply(fall: Fall, edit pieces: List<Piece>) {
-  fate: piece.Fate = if fall.landing is :sky { :flown } else { :fallen }
-  pieces[fall.piece] = Piece { shape: pieces[fall.piece].shape, fate }
+  pieces[fall.piece] = pieces[fall.piece].gone(if fall.landing is :sky { :flown } else { :fallen })
   if fall.landing is :floor(floor) { pieces[floor].rubble += fall.weight }
 }

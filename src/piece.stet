@@ -42,6 +42,9 @@ pub data Piece {
 pub fn Piece.is_standing(self) -> Bool { @fate is :standing }
 pub fn Piece.is_prop(self) -> Bool { @shape is :member(member) and member.material is :prop }
 
+// Its rubble and its crew go with it.
+pub fn Piece.gone(self, fate: Fate) -> Piece { Piece { shape: @shape, fate } }
+
 // Both ends of a fixture are the same joint.
 pub fn Piece.ends(self) -> (Joint, Joint) {
   match @shape {

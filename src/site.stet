@@ -3,16 +3,18 @@ import ./collapse { Fall, Step }
 import ./crew { Trade }
 import ./ledger { Ledger }
 import ./piece { Piece }
+import ./props { Place }
 import ./street { Neighbor }
 
 // What a contract provides. `toll` is paid each day for closing the street, and `for_hire` has an
-// entry for each crew in town.
+// entry for each crew in town. `props` is how many can be standing at once.
 pub data Terms {
   tower: List<Piece>,
   neighbors: List<Neighbor>,
   budget: u16,
   toll: Int,
   for_hire: List<Trade>,
+  props: Int = 0,
 }
 
 // A piece is named by its position in the site's list, which never changes.
@@ -21,6 +23,7 @@ pub type Move =
   | dismiss(Trade)
   | order(piece: Size, Trade)
   | cancel(piece: Size)
+  | prop(Place)
   | end_day
 
 pub table Refusal  | message: Str {
@@ -35,6 +38,8 @@ pub table Refusal  | message: Str {
   not_standing     | "That piece isn't standing."
   already_ordered  | "That piece is coming down already."
   not_ordered      | "Nobody is working on that piece."
+  no_props         | "There are no props left in the yard."
+  no_footing       | "A prop can't stand there."
   cannot_afford    | "There isn't enough in the purse."
   cannot_pay_wages | "The purse can't meet today's wages and toll. Send someone home, or undo."
 }
@@ -46,6 +51,7 @@ pub type Site {
   pub readonly ledger: Ledger,
   pub readonly crews: List<Trade> = [],
   pub readonly day: Int = 1,
+  props_set_today: Int = 0,
   pub readonly falls: List<Fall> = [],
   pub readonly collapse: List<Step> = [],
   pub readonly collapse_day: Int? = none,
@@ -63,7 +69,12 @@ pub fn Site.daily_cost(self) -> Int { @terms.toll + @crews.sum(trade => trade.wa
 
 // Returns how many more jobs a trade can take on today.
 pub fn Site.free_hands(self, trade: Trade) -> Int {
-  @hired(trade) * trade.jobs - @pieces.count(it => it.worker == trade)
+  propping = if trade is :carpenter { @props_set_today } else { 0 }
+  @hired(trade) * trade.jobs - @pieces.count(it => it.worker == trade) - propping
+}
+
+pub fn Site.props_in_yard(self) -> Int {
+  @terms.props - @pieces.count(it => it.is_standing() and it.is_prop())
 }
 
 // Returns the site after a move, or fails with a Refusal.
@@ -78,6 +89,7 @@ pub fn Site.after(self, move: Move) -> Site uses nothing {
     :dismiss(trade) => next.dismiss(trade)
     :order(index, trade) => next.order(index, trade)
     :cancel(index) => next.cancel(index)
+    :prop(place) => next.set_prop(place)
     :end_day => next.end_day()
   }
 
@@ -124,6 +136,15 @@ fn Site.cancel(edit self, index: Size) {
   @pieces[index].worker = none
 }
 
+fn Site.set_prop(edit self, place: Place) {
+  if not props.places(@pieces, @terms.neighbors).has(place) { fail Refusal.no_footing }
+  if @props_in_yard() == 0 { fail Refusal.no_props }
+  @need_hands(:carpenter)
+  if not @ledger.pay(props.price) { fail Refusal.cannot_afford }
+  @pieces.push(place.prop())
+  @props_set_today += 1
+}
+
 // The tower has to stand twice: with the crews on it, and then without the pieces that they took.
 fn Site.end_day(edit self) {
   claim if succeeds { collapse.is_sound(@pieces) }
@@ -131,7 +152,7 @@ fn Site.end_day(edit self) {
   if not @ledger.pay(@daily_cost()) { fail Refusal.cannot_pay_wages }
   var steps = collapse.settle(edit @pieces, @terms.neighbors)
   for piece in @pieces { @ledger.sell(salvage_from(piece)) }
-  @pieces = without_ordered(@pieces)
+  @pieces = tonight(@pieces)
   steps.append(collapse.settle(edit @pieces, @terms.neighbors))
 
   for step in steps {
@@ -142,6 +163,7 @@ fn Site.end_day(edit self) {
   }
 
   if not steps.is_empty() { (@collapse, @collapse_day) = (steps, @day) }
+  @props_set_today = 0
   @day += 1
 }
 
@@ -158,6 +180,8 @@ pub fn cost_of(fall: Fall, piece: Piece) -> Int {
 }
 
 // Returns the tower as it will be tonight, if nothing gives way first.
-pub fn without_ordered(pieces: [Piece]) -> List<Piece> {
-  pieces.map(it => if it.worker is none { it } else { Piece { shape: it.shape, fate: :salvaged } })
+pub fn tonight(pieces: [Piece]) -> List<Piece> {
+  var left = pieces.map(it => if it.worker is none { it } else { it.gone(:salvaged) })
+  props.gather_idle(edit left)
+  left
 }

@@ -14,6 +14,7 @@ fn terms(budget: u16 = 100) -> Terms {
     budget,
     toll: 3,
     for_hire: [:carpenter, :mason, :mason, :giant],
+    props: 1,
   }
 }
 
@@ -83,4 +84,28 @@ test "a cleared site takes no more moves" {
   site = played(first_day + [:end_day, :order(0, :giant), :order(1, :giant), :end_day])
   expect site.is_finished() and site.falls.is_empty()
   expect site.after(:end_day) fails :finished
+}
+
+fn prop(foot: (Int, Int), head: (Int, Int)) -> Move {
+  :prop(Place { foot: piece.joint(foot), head: piece.joint(head) })
+}
+
+test "a prop under the tip saves the arm, and goes back to the yard afterward" {
+  propped = played([:hire(:carpenter), prop((24, 0), (24, 1)), :order(4, :carpenter), :end_day])
+  expect propped.falls.is_empty() and propped.props_in_yard() == 0
+  expect propped.ledger.costs == 4 + props.price + 4 + 3
+  expect propped.after(:order(3, :carpenter)).after(:end_day).props_in_yard() == 1
+}
+
+test "a prop needs a footing, a carpenter's time, stock and money" {
+  under_tip = prop((24, 0), (24, 1))
+  expect played([:hire(:carpenter), prop((30, 0), (24, 1))]) fails :no_footing
+  expect played([:hire(:carpenter), prop((Int.min_value(), 0), (24, 1))]) fails :no_footing
+  expect played([under_tip]) fails :not_hired
+  expect played([:hire(:carpenter), under_tip, prop((18, 0), (24, 1))]) fails :no_props
+  expect played([:hire(:carpenter), under_tip], terms(4)) fails :cannot_afford
+
+  busy = played([:hire(:carpenter), under_tip, :order(4, :carpenter)])
+  expect busy.after(:order(3, :carpenter)) fails :crew_is_busy
+  expect played([:hire(:carpenter), under_tip, :dismiss(:carpenter)]) fails :crew_is_working
 }
