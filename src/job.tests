@@ -1,0 +1,37 @@
+import ./piece { fixture, member }
+import ./street { Neighbor }
+
+// The carpenter's weight on the weathercock breaks the arm under it.
+fn gibbet() -> Terms {
+  Terms {
+    tower: [
+      member(:stone, (6, 0), (6, 1)),
+      member(:timber, (6, 1), (12, 1)),
+      fixture(:weathercock, (12, 1)),
+    ],
+    neighbors: [Neighbor { building: :bakery, left: 14 }],
+    budget: 50,
+    toll: 1,
+    for_hire: [:carpenter],
+  }
+}
+
+test "undoing a collapse puts back the tower, the money and the neighbors" {
+  before = Job.replayed(gibbet(), [:hire(:carpenter), :order(2, :carpenter)])
+  var job = copy before
+  job.play(:end_day)
+  expect job.site.ledger.damages > 0 and job.site.pieces_left() == 1
+  expect job.undo() == :end_day and job == before
+}
+
+test "undo goes back to the start, and no further" {
+  var job = Job.replayed(gibbet(), [:hire(:carpenter), :end_day])
+  expect job.undo() == :end_day and job.undo() == :hire(:carpenter) and job.undo() is none
+  expect job == Job.new(gibbet())
+}
+
+test "a refused move leaves nothing to undo" {
+  var job = Job.new(gibbet())
+  expect job.play(:hire(:giant)) fails :nobody_for_hire
+  expect job == Job.new(gibbet())
+}
