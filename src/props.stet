@@ -11,6 +11,11 @@ const max_rake = 7
 // A prop is one storey tall.
 pub data Place { foot: Joint, head: Joint }
 
+// Each end is an x and a level.
+pub fn place(foot: (Int, Int), head: (Int, Int)) -> Place {
+  Place { foot: piece.joint(foot), head: piece.joint(head) }
+}
+
 pub fn Place.prop(self) -> Piece {
   Piece { shape: :member(Member { material: :prop, from: @foot, to: @head }) }
 }
@@ -29,8 +34,8 @@ pub fn places(pieces: [Piece], neighbors: [Neighbor]) -> List<Place> {
   var found = List<Place>()
   for head in joints {
     for foot in feet_for(head, joints, neighbors) {
-      place = Place { foot, head }
-      if not standing.any(it => it.shape == place.prop().shape) { found.push(place) }
+      spot = Place { foot, head }
+      if not standing.any(it => it.shape == spot.prop().shape) { found.push(spot) }
     }
   }
 
@@ -72,7 +77,7 @@ fn is_bare(end: Joint, pieces: [Piece]) -> Bool {
 test "a prop stands on the ground or on a joint, but not on a neighbor" {
   tower = [piece.member(:stone, (6, 0), (7, 1)), piece.member(:stone, (7, 1), (13, 2))]
   found = places(tower, [Neighbor { building: :cottage, left: 12 }])
-  expect found.map(place => (place.foot.x, place.head.x)) == [(6, 7), (1, 7), (7, 13)]
+  expect found.map(it => (it.foot.x, it.head.x)) == [(6, 7), (1, 7), (7, 13)]
   expect not places(tower + [found[0].prop()], []).has(found[0])
 }
 

@@ -86,9 +86,7 @@ test "a cleared site takes no more moves" {
   expect site.after(:end_day) fails :finished
 }
 
-fn prop(foot: (Int, Int), head: (Int, Int)) -> Move {
-  :prop(Place { foot: piece.joint(foot), head: piece.joint(head) })
-}
+fn prop(foot: (Int, Int), head: (Int, Int)) -> Move { :prop(props.place(foot, head)) }
 
 test "a prop under the tip saves the arm, and goes back to the yard afterward" {
   propped = played([:hire(:carpenter), prop((24, 0), (24, 1)), :order(4, :carpenter), :end_day])
