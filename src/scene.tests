@@ -1,0 +1,40 @@
+import ./towers { Id }
+
+fn drawn(id: Id, size: (Int, Int), selected: Size? = none, shows_numbers: Bool = false) -> Frame {
+  terms = id.contract().terms
+  var frame = Frame.new(size)
+  camera = camera_for(terms, frame)
+  draw_street(edit frame, camera, terms, terms.neighbors.map(_ => 0))
+  draw_tower(edit frame, camera, terms.tower, selected, shows_numbers)
+  frame
+}
+
+test "timber, stone, iron and wear can be told apart without color" {
+  gate = drawn(:tollgate, (49, 20)).text()
+  expect gate.contains("■━━━━━━━━━━━━━━━■━━━━^ö^") and gate.contains("■▓▓▓▓▓▓▓▓▓▓▓▓▓▓▓■")
+  expect gate.contains("//") and gate.contains("glassworks")
+  expect drawn(:watchpost, (49, 20), selected: 1).text().contains("║             ▶ §")
+}
+
+test "each member is colored by its strain, and can show it as a number" {
+  frame = drawn(:watchpost, (49, 20), shows_numbers: true)
+  runs = frame.runs().flat_map(row => row)
+  expect runs.any(run => run.text == "§" and run.style == palette.for_strain(93))
+  expect runs.any(run => run.text == "║" and run.style == palette.for_strain(34))
+  expect frame.text().contains("93") and palette.for_strain(100) != palette.for_strain(101)
+}
+
+test "every contract fits on the frame, and no piece is hidden" {
+  (id, size) = (each(Id.all), each((49, 20), (60, 40), (170, 56)))
+  terms = id.contract().terms
+  camera = camera_for(terms, Frame.new(size))
+  for i, piece in terms.tower {
+    (from, to) = piece.ends()
+    for (column, row) in [camera.cell(from), camera.cell(to)] {
+      expect 0 <= column < size.0 and 0 <= row < size.1
+    }
+
+    runs = drawn(id, size, selected: i).runs().flat_map(row => row)
+    expect runs.any(run => run.style.background == palette.selected(palette.plain).background)
+  }
+}
