@@ -1,8 +1,9 @@
 // Draws the cutaway: the street, and the tower with each member colored by its strain.
 import extra/tui { Frame, Style }
+import ./collapse { Fall }
 import ./palette
 import ./piece { Fixture, Material, Member, Piece }
-import ./site { Terms }
+import ./site { Site, Terms }
 import ./statics { Joint }
 import ./strain { Reading }
 import ./street { Building }
@@ -83,8 +84,8 @@ table glyphs(material: Material, is_worn: Bool) -> [Str; 4] {
   :prop   | _     => ["·", "┊", "·", "·"]
 }
 
-// `damage` has what each neighbor has suffered.
-pub fn draw_street(edit frame: Frame, camera: Camera, terms: Terms, damage: [Int]) {
+// `falls` are those that have happened so far, which leave heaps and damage.
+pub fn draw_street(edit frame: Frame, camera: Camera, site: Site, falls: [Fall]) {
   // The stars follow an arbitrary pattern, and keep to the edges so that they don't look like
   // props.
   for row in 0..camera.ground - 8 by 2 {
@@ -98,23 +99,31 @@ pub fn draw_street(edit frame: Frame, camera: Camera, terms: Terms, damage: [Int
   }
 
   frame.put(0, camera.ground, "▀".repeat(frame.columns), palette.ink(94))
-  for i, neighbor in terms.neighbors {
+  for i, neighbor in site.terms.neighbors {
+    damage =
+      falls.filter_map(fall => fall.damage()).sum(it => if it.neighbor == i { it.cost } else { 0 })
     building = neighbor.building
     middle = camera.column(neighbor.left + building.width / 2)
-    style = if damage[i] > 0 { palette.warning } else { palette.ink(180) }
+    style = if damage > 0 { palette.warning } else { palette.ink(180) }
     rows = art(building)
     for row, line in rows {
       frame.put(middle - building.width / 2, camera.ground - rows.size + row, line, style)
     }
 
-    caption = if damage[i] > 0 { "{building.title} -{damage[i]}" } else { "{building.title}" }
+    caption = if damage > 0 { "{building.title} -{damage}" } else { "{building.title}" }
     frame.put(max(middle - caption.size / 2, 0), camera.ground + 1, caption, style)
+  }
+
+  for fall in falls {
+    if fall.landing is not :street(_) { continue }
+    (column, _) = camera.middle(site.pieces[fall.piece])
+    frame.put(column - 1, camera.ground - 1, "▗▄▖", palette.faint)
   }
 }
 
-pub fn style_of(piece: Piece, reading: Reading?) -> Style {
-  if piece.shape is :fixture(_, _) { return palette.fixture }
-  if reading is none { palette.warning } else { palette.for_strain(strain.percent(reading)) }
+fn style_of(reading: Reading?, is_grounded: Bool) -> Style {
+  if not is_grounded { return palette.warning }
+  if reading is none { palette.fixture } else { palette.for_strain(strain.percent(reading)) }
 }
 
 pub fn draw_tower(
@@ -125,21 +134,22 @@ pub fn draw_tower(
   shows_numbers: Bool,
 ) {
   readings = strain.survey(pieces)
+  is_grounded = strain.grounded(pieces)
   standing = List.filled_by(pieces.size, i => i).filter(i => pieces[i].is_standing())
 
   // Later pieces cover earlier ones.
   for i in standing.sorted_by(i => (pieces[i].shape is :fixture(_, _), selected == i)) {
-    style = style_of(pieces[i], readings[i])
+    style = style_of(readings[i], is_grounded[i])
     shown = if selected == i { palette.selected(style) } else { style }
     draw_piece(edit frame, beside(camera, pieces[i], pieces), pieces[i], shown)
   }
 
   for i in standing {
     (column, row) = beside(camera, pieces[i], pieces).middle(pieces[i])
-    style = style_of(pieces[i], readings[i])
+    style = style_of(readings[i], is_grounded[i])
     if pieces[i].rubble > 0 { frame.put(column - 2, row - 1, ".:▄:.", palette.faint) }
 
-    label = label_for(pieces[i], readings[i], shows_numbers)
+    label = if is_grounded[i] { label_for(pieces[i], readings[i], shows_numbers) } else { "!" }
     is_fixture = pieces[i].shape is :fixture(_, _)
     start = if is_fixture { column + 2 } else { column - (label.size - 1) / 2 }
     frame.put(start, row, label, palette.reversed(style))

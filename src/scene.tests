@@ -4,7 +4,7 @@ fn drawn(id: Id, size: (Int, Int), selected: Size? = none, shows_numbers: Bool =
   terms = id.contract().terms
   var frame = Frame.new(size)
   camera = camera_for(terms, frame)
-  draw_street(edit frame, camera, terms, terms.neighbors.map(_ => 0))
+  draw_street(edit frame, camera, Site.new(terms), [])
   draw_tower(edit frame, camera, terms.tower, selected, shows_numbers)
   frame
 }
@@ -25,7 +25,7 @@ test "each member is colored by its strain, and can show it as a number" {
 }
 
 test "every contract fits on the frame, and no piece is hidden" {
-  (id, size) = (each(Id.all), each((49, 20), (60, 40), (170, 56)))
+  (id, size) = (each(Id.all), each((48, 20), (60, 40), (170, 56)))
   terms = id.contract().terms
   camera = camera_for(terms, Frame.new(size))
   for i, piece in terms.tower {

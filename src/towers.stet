@@ -25,7 +25,7 @@ fn dovecote() -> Contract {
       """,
     advice: """
       Hire a carpenter with c. Pick a piece with the arrows, and order it down with x. Enter works
-      the day. Start at the top: what loses its path to the ground falls.
+      the day. Start at the top, since what's left hanging falls.
       """,
     terms: Terms {
       tower: [
@@ -63,8 +63,8 @@ fn watchpost() -> Contract {
       can bear.
       """,
     advice: """
-      A crew's weight bears on the tower while it works. Pick the rotten post, press p, and set a
-      prop alongside it to share the load before anyone goes up.
+      A crew's weight bears on the tower while it works. Pick the rotten post and press p to set a
+      prop alongside it, before anyone goes up.
       """,
     terms: Terms {
       tower: [

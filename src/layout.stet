@@ -1,0 +1,46 @@
+// The parts that every screen has: a title, a body, a message and a row of keys.
+import extra/tui { Frame, Run, Style }
+import ./palette
+
+pub const min_columns = 80
+pub const min_rows = 24
+
+// The rows that the title, the message and the keys take.
+const margin_rows = 4
+
+pub fn blank(columns: Int, rows: Int) -> Frame {
+  var frame = Frame.new((columns, rows))
+  palette.clear(edit frame)
+  frame
+}
+
+pub fn body_rows(frame: Frame) -> Int { frame.rows - margin_rows }
+
+pub fn title(edit frame: Frame, left: Str, right: Str) {
+  style = palette.reversed(palette.heading)
+  frame.put(0, 0, " {left}".pad_end(frame.columns), style)
+  frame.put(frame.columns - right.char_count() - 1, 0, right, style)
+}
+
+// Wraps the text afresh, and returns the row after its last.
+pub fn paragraph(edit frame: Frame, at: (Int, Int), columns: Size, text: Str, style: Style) -> Int {
+  rows = tui.wrap([Run { text: text.replace("\n", " "), style }], columns)
+  for i, runs in rows { frame.put_row(at.0, at.1 + i, runs) }
+  at.1 + rows.size
+}
+
+// There's room for two rows.
+pub fn message(edit frame: Frame, text: Str, style: Style) {
+  _ = paragraph(edit frame, (0, frame.rows - 3), frame.columns, text, style)
+}
+
+// Each pair is a key and what it does.
+pub fn keys(edit frame: Frame, pairs: [(Str, Str)]) {
+  var runs = List<Run>()
+  for (key, action) in pairs {
+    runs.push(Run { text: key, style: palette.key })
+    runs.push(Run { text: " {action}  ", style: palette.faint })
+  }
+
+  frame.put_row(0, frame.rows - 1, runs)
+}

@@ -1,0 +1,110 @@
+// The panel beside the cutaway: the selected piece's loads, the crews and the money.
+import extra/tui { Frame, Run, Style }
+import ./crew { Trade }
+import ./desk
+import ./palette
+import ./piece { Piece }
+import ./site { Site }
+import ./strain { Gauge, Reading }
+import ./props
+
+pub const width = 31
+
+type Line = List<Run>
+
+fn line(text: Str, style: Style = palette.plain) -> Line { [Run { text, style }] }
+fn number(value: Int, columns: Size) -> Text { "{value}".pad_start(columns) }
+
+pub fn draw(edit frame: Frame, site_now: Site, pieces: [Piece], selected: Size, tonight: [Piece]?) {
+  var lines = inspection(pieces, selected, tonight)
+  lines.grow_to(8, [])
+  lines.append(crews(site_now) + money(site_now) + legend())
+  for row, runs in lines { frame.put_row(0, row, runs) }
+}
+
+// `tonight` is none where there's nothing to forecast, as in a replay.
+fn inspection(pieces: [Piece], selected: Size, tonight: [Piece]?) -> List<Line> {
+  piece = pieces[selected]
+  if not piece.is_standing() { return [line("Nothing is left standing.")] }
+
+  burden = piece.total_weight() - piece.own_weight()
+  weight = if burden > 0 { "{piece.own_weight()}+{burden}" } else { "{piece.own_weight()}" }
+  var lines: List<Line> = [
+    line(desk.name_of(selected, pieces), palette.heading),
+    line("weight {weight}, salvage {piece.value()}"),
+    match piece.worker {
+      some(trade) => line("{trade.name} on it, to earn {site.salvage_from(piece)}", palette.key)
+      none => line("work for a {piece.trade().name}", palette.faint)
+    },
+  ]
+
+  if strain.survey(pieces)[selected] is some(reading) {
+    later = if tonight is some(left) { strain.survey(left)[selected] } else { none }
+    titles = if tonight is none { "" } else { "tonight" }
+    lines.push(line("     load/limit        {titles}", palette.faint))
+    for i, gauge in reading.gauges() {
+      forecast = if tonight is some(left) { forecast_for(i, left[selected], later) } else { [] }
+      lines.push(gauge_line(gauge) + forecast)
+    }
+  } else if not strain.grounded(pieces)[selected] {
+    lines.push(line("It has no path to the ground.", palette.warning))
+  } else if piece.own_weight() < 0 {
+    lines.push(line("It lifts its joint by {-piece.own_weight()}.", palette.faint))
+  } else {
+    lines.push(line("It's dead weight on its joint.", palette.faint))
+  }
+
+  lines
+}
+
+fn gauge_line(gauge: Gauge) -> Line {
+  reading = "{gauge.force.name} {number(gauge.load, 4)}/{"{gauge.strength}".pad_end(4)}"
+  line("{reading} {number(gauge.percent(), 4)}%", palette.for_strain(gauge.percent()))
+}
+
+fn forecast_for(position: Int, piece: Piece, reading: Reading?) -> Line {
+  if not piece.is_standing() { return line("gone".pad_start(10), palette.faint) }
+  gauges = reading else return line("loose".pad_start(10), palette.warning)
+  gauge = gauges.gauges()[position]
+  line(number(gauge.load, 10), palette.for_strain(gauge.percent()))
+}
+
+fn crews(site_now: Site) -> List<Line> {
+  var lines: List<Line> = [line("Crews       hired free fee wage", palette.heading)]
+  for trade in Trade.all {
+    hired = "{site_now.hired(trade)}/{site_now.in_town(trade)}".pad_start(6)
+    figures =
+      "{hired}{number(site_now.free_hands(trade), 5)}{number(trade.fee, 4)}{number(trade.wage, 5)}"
+    lines.push(
+      if site_now.in_town(trade) == 0 {
+        line("  {trade.name.pad_end(10)}  none in town", palette.faint)
+      } else {
+        line(trade.name[..1], palette.key) + line(" {trade.name.pad_end(9)}{figures}")
+      }
+    )
+  }
+
+  stock = "{site_now.props_in_yard()} in the yard, at {props.price}"
+  lines + [line("p", palette.key) + line(" props: {stock}"), []]
+}
+
+fn money(site_now: Site) -> List<Line> {
+  ledger = site_now.ledger
+  harm = if ledger.damages > 0 { palette.warning } else { palette.plain }
+  [
+    line("Purse  {number(ledger.purse(), 5)}", palette.heading)
+      + line("   Day's pay {number(site_now.daily_cost(), 6)}"),
+    line("Salvage{number(ledger.salvage, 5)}")
+      + line("   Damages {number(ledger.damages, 8)}", harm),
+    [],
+  ]
+}
+
+fn legend() -> List<Line> {
+  bands = [("<50% ", 0), ("<75% ", 50), ("<90% ", 75), ("holds ", 90), ("buckles", 101)]
+  [
+    line("═ timber ▓ stone ━ iron ┊ prop", palette.faint),
+    line("≈§ rotten ░ cracked ! loose", palette.faint),
+    bands.map(((text, percent)) => Run { text, style: palette.for_strain(percent) }),
+  ]
+}
