@@ -3,6 +3,7 @@ import ./contract { Contract }
 import ./crew { Trade }
 import ./job { Job }
 import ./piece { Piece }
+import ./props { Place }
 import ./site { Move }
 import ./statics
 
@@ -15,10 +16,16 @@ pub table Direction | dx: Int | dy: Int {
 
 pub data Notice { text: Text, is_warning: Bool = false }
 
+// The places that are on offer for a prop, and the one that's being tried.
+pub data Propping { places: List<Place>, choice: Size = 0 }
+
+pub type Mode = ordering | propping(Propping)
+
 pub type Desk {
   pub readonly contract: Frozen<Contract>,
   pub readonly job: Job,
   pub readonly selected: Size = 0,
+  pub readonly mode: Mode = :ordering,
   // With none, the contract's advice is shown.
   pub readonly notice: Notice? = none,
   pub shows_numbers: Bool = false,
@@ -70,6 +77,7 @@ fn Desk.say(edit self, text: Str) { @notice = Notice { text } }
 fn Desk.warn(edit self, text: Str) { @notice = Notice { text, is_warning: true } }
 
 pub fn Desk.play(edit self, move: Move) {
+  @mode = :ordering
   before = copy @job.site
   @job.play(move) catch refusal { return @warn(refusal.message) }
   if move is :end_day {
@@ -100,7 +108,7 @@ fn description(move: Move, pieces: [Piece]) -> Text {
     :dismiss(trade) => "sent a {trade.name} home"
     :order(i, trade) => "ordered a {trade.name} to take down {name_of(i, pieces)}"
     :cancel(i) => "called off the work on {name_of(i, pieces)}"
-    :prop(_) => "had a prop set"
+    :prop(_) => "set a prop"
     :end_day => "ended the day"
   }
 }
@@ -113,15 +121,63 @@ pub fn Desk.toggle_order(edit self, chosen: Trade? = none) {
   if piece.worker is not none { return @play(:cancel(@selected)) }
 
   trade = chosen else piece.trade()
-  if @job.site.hired(trade) == 0 and @job.site.in_town(trade) > 0 {
-    return @warn("You need a {trade.name} for that. Press {trade.name[..1]} to hire one.")
+  if @job.site.in_town(trade) == 0 {
+    return @warn("There's no {trade.name} in town for this job.")
   }
 
+  if @job.site.hired(trade) == 0 { return @ask_to_hire(trade) }
   @play(:order(@selected, trade))
 }
 
+fn Desk.ask_to_hire(edit self, trade: Trade) {
+  @warn("You need a {trade.name} for that. Press {trade.name[..1]} to hire one.")
+}
+
 pub fn Desk.undo(edit self) {
+  @mode = :ordering
   move = @job.undo() else return @warn("There's nothing to undo.")
   @say("Undone: you had {description(move, @pieces())}.")
   if not (@pieces().get(@selected)?.is_standing() else false) { @select_highest() }
+}
+
+// Offers the places under the selected piece, beginning with those that are nearest to it.
+pub fn Desk.start_propping(edit self) {
+  site_now = @job.site
+  if site_now.props_in_yard() == 0 { return @warn(site.Refusal.no_props.message) }
+  if site_now.hired(:carpenter) == 0 { return @ask_to_hire(:carpenter) }
+
+  piece = @pieces()[@selected]
+  places = props.places(@pieces(), site_now.terms.neighbors)
+    .filter(place => piece.touches(place.head))
+    .sorted_by(place => (not piece.touches(place.foot), -place.head.level, place.head.x))
+  if places.is_empty() {
+    return @warn("There's no footing for a prop under that piece.")
+  }
+
+  @mode = :propping(Propping { places })
+}
+
+pub fn Desk.try_another_place(edit self, step: Int) {
+  if edit @mode is :propping(propping) {
+    propping.choice = (propping.choice + step).floor_mod(propping.places.size)
+  }
+}
+
+pub fn Propping.place(self) -> Place { @places[@choice] }
+pub fn Desk.return_to_orders(edit self) { @mode = :ordering }
+
+// Makes the next move of the foreman's plan, if the player has kept to it so far.
+pub fn Desk.ask_foreman(edit self) {
+  plan = @contract.foremans_moves()
+  var agreed = 0
+  while @job.moves.get(agreed) is some(move) and plan.get(agreed) == move { agreed += 1 }
+  if agreed < @job.moves.size {
+    strayed = (@job.moves.size - agreed).with_noun("move", "moves")
+    return @warn("The foreman's plan goes another way. Undo {strayed} with u, and he'll take over.")
+  }
+
+  next = plan.get(agreed) else return
+  if next is :order(index, _) { @selected = index }
+  @play(next)
+  if next is not :end_day { @say("The foreman {description(next, @pieces())}.") }
 }

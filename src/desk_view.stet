@@ -1,11 +1,13 @@
 // The screen for a job, and its keys.
 import extra/tui { Frame, Key }
-import ./desk { Desk, Direction }
+import ./desk { Desk, Direction, Propping }
 import ./layout
 import ./palette
 import ./panel
 import ./scene
 import ./site
+import ./props
+import ./strain
 
 table direction_of(key: Key) -> Direction? {
   :left or :char('h')  => :left
@@ -16,6 +18,28 @@ table direction_of(key: Key) -> Direction? {
 }
 
 pub fn press(edit desk: Desk, key: Key) {
+  if key == :char('u') and desk.mode is not :propping(_) { return desk.undo() }
+  if key == :char('i') { desk.shows_numbers = not desk.shows_numbers }
+  match desk.mode {
+    :ordering => press_for_orders(edit desk, key)
+    :propping(propping) => press_for_prop(edit desk, propping.place(), key)
+  }
+}
+
+fn press_for_prop(edit desk: Desk, place: props.Place, key: Key) {
+  if direction_of(key) is some(direction) {
+    return desk.try_another_place(direction.dx - direction.dy)
+  }
+
+  match key {
+    :tab | :char('p') => desk.try_another_place(1)
+    :enter => desk.play(:prop(place))
+    :escape | :char('u') => desk.return_to_orders()
+    else => {}
+  }
+}
+
+fn press_for_orders(edit desk: Desk, key: Key) {
   if direction_of(key) is some(direction) { return desk.move_cursor(direction) }
   match key {
     :tab => desk.select_next()
@@ -28,8 +52,8 @@ pub fn press(edit desk: Desk, key: Key) {
     :char('M') => desk.play(:dismiss(:mason))
     :char('G') => desk.play(:dismiss(:giant))
     :enter => desk.play(:end_day)
-    :char('u') => desk.undo()
-    :char('i') => desk.shows_numbers = not desk.shows_numbers
+    :char('p') => desk.start_propping()
+    :char('f') => desk.ask_foreman()
     :char('v') => desk.shows_tonight = not desk.shows_tonight
     else => {}
   }
@@ -39,7 +63,11 @@ pub fn draw(edit frame: Frame, desk: Desk) {
   rows = layout.body_rows(frame)
   var picture = layout.blank(frame.columns - panel.width - 1, rows)
   var side = layout.blank(panel.width, rows)
-  draw_orders(edit frame, edit picture, edit side, desk)
+  match desk.mode {
+    :ordering => draw_orders(edit frame, edit picture, edit side, desk)
+    :propping(propping) => draw_propping(edit frame, edit picture, edit side, desk, propping)
+  }
+
   frame.put_frame(0, 1, picture)
   frame.put_frame(picture.columns + 1, 1, side)
 }
@@ -71,9 +99,45 @@ fn draw_orders(edit frame: Frame, edit picture: Frame, edit side: Frame, desk: D
   layout.keys(edit frame, [
     ("←↑↓→", "pick"),
     ("x", "remove"),
+    ("p", "prop"),
     ("Enter", "work"),
     ("u", "undo"),
     ("i", "loads"),
     ("v", "tonight"),
+  ])
+}
+
+// Shows the tower with the prop in place, so that the player sees what it would do.
+fn draw_propping(
+  edit frame: Frame,
+  edit picture: Frame,
+  edit side: Frame,
+  desk: Desk,
+  propping: Propping,
+) {
+  current = desk.job.site
+  pieces = current.pieces + [propping.place().prop()]
+  camera = scene.camera_for(current.terms, picture)
+  scene.draw_street(edit picture, camera, current, current.falls)
+  scene.draw_tower(edit picture, camera, pieces, pieces.size - 1, desk.shows_numbers)
+  panel.draw(edit side, current, pieces, desk.selected, site.tonight(pieces))
+
+  layout.title(
+    edit frame,
+    desk.contract.title,
+    "Place {propping.choice + 1} of {propping.places.size}",
+  )
+  strained = strain.percent(strain.survey(pieces)[pieces.size - 1])
+  offer = "The loads are shown with the prop in place, where it's at {strained}% of its strength."
+  layout.message(
+    edit frame,
+    "{offer} It costs {props.price}, and half of a carpenter's day.",
+    palette.plain,
+  )
+  layout.keys(edit frame, [
+    ("←→", "another place"),
+    ("Enter", "set it"),
+    ("i", "loads"),
+    ("Esc", "back"),
   ])
 }

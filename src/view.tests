@@ -1,6 +1,7 @@
 // A Session runs the view with no terminal.
 import ./towers { Id }
 import ./desk
+import ./props
 
 const up = "\x1b[A"
 const down = "\x1b[B"
@@ -76,4 +77,38 @@ test "the arrows and hjkl go the way that they point" {
 test "a small terminal gets a request for more room" {
   var player = Player(:dovecote, each((79, 24), (80, 23)))
   expect player.types("").contains("at least 80 by 24")
+}
+
+test "a prop is previewed, and then set alongside the rotten post" {
+  var player = Player(:watchpost)
+  expect player.types("p").contains("Press c to hire one")
+  expect player.types("c\t\t").contains("push   13/14")
+  preview = player.types("p")
+  expect preview.contains("§ ┊") and preview.contains("push    4/14")
+  expect player.app.desk.job.moves.size == 1
+
+  expect player.types("\r").contains("1 in the yard")
+  expect player.app.desk.job.moves.last() == :prop(props.place((26, 0), (26, 1)))
+}
+
+test "the places for a prop go round, and Esc sets none" {
+  var player = Player(:watchpost)
+  expect player.types("c\t\tp{right}").contains("Place 2 of 2")
+  expect player.types("p").contains("Place 1 of 2")
+  player.session.send_event(:key(:escape, :plain))
+  expect player.types("").contains("2 in the yard") and player.app.desk.mode is :ordering
+  expect screen_after(:dovecote, "cp").contains("no props left")
+}
+
+test "the foreman finishes any job, one move at a time" {
+  id = each(Id.all)
+  var player = Player(id)
+  _ = player.types("f".repeat(id.contract().foremans_moves().size))
+  expect player.app.desk.job.site.is_finished() and player.app.desk.job.site.falls.is_empty()
+}
+
+test "the foreman says how far back his plan was left" {
+  var player = Player(:dovecote)
+  expect player.types("fC\rf").contains("Undo 2 moves")
+  expect player.types("uuf").contains("The foreman hired a carpenter")
 }
