@@ -2,10 +2,12 @@
 import ./contract { Contract }
 import ./crew { Trade }
 import ./job { Job }
-import ./piece { Piece }
+import ./piece { Piece, name_of }
 import ./props { Place }
+import ./replay { Replay }
 import ./site { Move }
 import ./statics
+import ./collapse
 
 pub table Direction | dx: Int | dy: Int {
   left              | -1      | 0
@@ -19,7 +21,7 @@ pub data Notice { text: Text, is_warning: Bool = false }
 // The places that are on offer for a prop, and the one that's being tried.
 pub data Propping { places: List<Place>, choice: Size = 0 }
 
-pub type Mode = ordering | propping(Propping)
+pub type Mode = ordering | propping(Propping) | replaying(Replay)
 
 pub type Desk {
   pub readonly contract: Frozen<Contract>,
@@ -83,6 +85,7 @@ pub fn Desk.play(edit self, move: Move) {
   if move is :end_day {
     @shows_tonight = false
     @report_day(before)
+    if @job.site.collapse_day == before.day { @start_replay() }
   } else {
     @say("You {description(move, before.pieces)}.")
   }
@@ -112,8 +115,6 @@ fn description(move: Move, pieces: [Piece]) -> Text {
     :end_day => "ended the day"
   }
 }
-
-pub fn name_of(index: Size, pieces: [Piece]) -> Text { "#{index + 1} {pieces[index].title()}" }
 
 // Orders the selected piece down, by its usual trade unless one is given, or calls that off.
 pub fn Desk.toggle_order(edit self, chosen: Trade? = none) {
@@ -180,4 +181,22 @@ pub fn Desk.ask_foreman(edit self) {
   if next is :order(index, _) { @selected = index }
   @play(next)
   if next is not :end_day { @say("The foreman {description(next, @pieces())}.") }
+}
+
+pub fn Desk.start_replay(edit self) {
+  if @job.site.collapse.is_empty() { return @say("Nothing has fallen on this job.") }
+  @mode = :replaying(Replay.at(@job.site.collapse, 0, is_playing: true))
+}
+
+pub fn Desk.change_replay(edit self, change: fn(edit Replay, [collapse.Step])) {
+  if edit @mode is :replaying(replay) { change(edit replay, @job.site.collapse) }
+}
+
+// Goes back to just before the last collapse, with that day's orders still to be carried out.
+pub fn Desk.undo_collapse(edit self) {
+  day = @job.site.collapse_day else return
+  while @job.site.day > day { @undo() }
+  @say(
+    "The collapse is undone. It's the morning of day {day} again, with your orders as they were."
+  )
 }

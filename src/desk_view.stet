@@ -1,9 +1,11 @@
 // The screen for a job, and its keys.
+import extra/term_ui as ui
 import extra/tui { Frame, Key }
 import ./desk { Desk, Direction, Propping }
 import ./layout
 import ./palette
 import ./panel
+import ./replay { Replay }
 import ./scene
 import ./site
 import ./props
@@ -18,11 +20,31 @@ table direction_of(key: Key) -> Direction? {
 }
 
 pub fn press(edit desk: Desk, key: Key) {
-  if key == :char('u') and desk.mode is not :propping(_) { return desk.undo() }
   if key == :char('i') { desk.shows_numbers = not desk.shows_numbers }
   match desk.mode {
     :ordering => press_for_orders(edit desk, key)
     :propping(propping) => press_for_prop(edit desk, propping.place(), key)
+    :replaying(_) => press_for_replay(edit desk, key)
+  }
+}
+
+fn press_for_replay(edit desk: Desk, key: Key) {
+  if direction_of(key) is some(direction) {
+    return desk.change_replay((edit it, steps) => it.move_by(steps, direction.dx - direction.dy))
+  }
+
+  match key {
+    :char(' ') => desk.change_replay((edit it, steps) => it.toggle_playing(steps))
+    :tab => desk.change_replay((edit it, steps) => it.inspect_next(steps))
+    :char('u') => desk.undo_collapse()
+    :enter | :escape => desk.return_to_orders()
+    else => {}
+  }
+}
+
+pub fn animate(edit desk: Desk) {
+  if desk.mode is :replaying(shown) and shown.is_playing and ui.every("replay", replay.tick) {
+    desk.change_replay((edit it, steps) => it.advance(steps))
   }
 }
 
@@ -52,6 +74,8 @@ fn press_for_orders(edit desk: Desk, key: Key) {
     :char('M') => desk.play(:dismiss(:mason))
     :char('G') => desk.play(:dismiss(:giant))
     :enter => desk.play(:end_day)
+    :char('u') => desk.undo()
+    :char('r') => desk.start_replay()
     :char('p') => desk.start_propping()
     :char('f') => desk.ask_foreman()
     :char('v') => desk.shows_tonight = not desk.shows_tonight
@@ -66,6 +90,7 @@ pub fn draw(edit frame: Frame, desk: Desk) {
   match desk.mode {
     :ordering => draw_orders(edit frame, edit picture, edit side, desk)
     :propping(propping) => draw_propping(edit frame, edit picture, edit side, desk, propping)
+    :replaying(shown) => draw_replay(edit frame, edit picture, edit side, desk, shown)
   }
 
   frame.put_frame(0, 1, picture)
@@ -139,5 +164,41 @@ fn draw_propping(
     ("Enter", "set it"),
     ("i", "loads"),
     ("Esc", "back"),
+  ])
+}
+
+fn draw_replay(
+  edit frame: Frame,
+  edit picture: Frame,
+  edit side: Frame,
+  desk: Desk,
+  shown: Replay,
+) {
+  current = desk.job.site
+  step = current.collapse[shown.position]
+  camera = scene.camera_for(current.terms, picture)
+  scene.draw_street(edit picture, camera, current, shown.earlier_falls(current))
+  if shown.fallen_ticks() == 0 {
+    scene.draw_tower(edit picture, camera, step.before, shown.inspected, desk.shows_numbers)
+  } else {
+    scene.draw_falling(edit picture, camera, step, shown.fallen_ticks(), replay.falling_ticks)
+  }
+
+  panel.draw(edit side, current, step.before, shown.inspected, none)
+
+  heading = if shown.position == 0 { "WHAT FAILED FIRST" } else { "COLLAPSE" }
+  layout.title(
+    edit frame,
+    desk.contract.title,
+    "{heading}: step {shown.position + 1} of {current.collapse.size}",
+  )
+  layout.message(edit frame, replay.narration(step, current), palette.warning)
+  layout.keys(edit frame, [
+    ("←→", "step"),
+    ("Space", if shown.is_playing { "pause" } else { "play" }),
+    ("Tab", "inspect"),
+    ("i", "loads"),
+    ("u", "undo it"),
+    ("Enter", "carry on"),
   ])
 }

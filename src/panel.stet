@@ -1,9 +1,8 @@
 // The panel beside the cutaway: the selected piece's loads, the crews and the money.
 import extra/tui { Frame, Run, Style }
 import ./crew { Trade }
-import ./desk
 import ./palette
-import ./piece { Piece }
+import ./piece { Piece, name_of }
 import ./site { Site }
 import ./strain { Gauge, Reading }
 import ./props
@@ -30,7 +29,7 @@ fn inspection(pieces: [Piece], selected: Size, tonight: [Piece]?) -> List<Line> 
   burden = piece.total_weight() - piece.own_weight()
   weight = if burden > 0 { "{piece.own_weight()}+{burden}" } else { "{piece.own_weight()}" }
   var lines: List<Line> = [
-    line(desk.name_of(selected, pieces), palette.heading),
+    line(name_of(selected, pieces), palette.heading),
     line("weight {weight}, salvage {piece.value()}"),
     match piece.worker {
       some(trade) => line("{trade.name} on it, to earn {site.salvage_from(piece)}", palette.key)

@@ -102,6 +102,9 @@ pub fn Piece.title(self) -> Text {
   }
 }
 
+// Pieces are numbered from 1 for the player.
+pub fn name_of(index: Size, pieces: [Piece]) -> Text { "#{index + 1} {pieces[index].title()}" }
+
 fn Member.times_length(self, per_storey: Int) -> Int {
   amount = F64(per_storey) * statics.distance(@from, @to) / F64(statics.storey_height)
   amount.round().to_int() else panic("a member's length is finite")

@@ -1,6 +1,6 @@
 // Draws the cutaway: the street, and the tower with each member colored by its strain.
 import extra/tui { Frame, Style }
-import ./collapse { Fall }
+import ./collapse { Fall, Step }
 import ./palette
 import ./piece { Fixture, Material, Member, Piece }
 import ./site { Site, Terms }
@@ -153,17 +153,34 @@ pub fn draw_tower(
     is_fixture = pieces[i].shape is :fixture(_, _)
     start = if is_fixture { column + 2 } else { column - (label.size - 1) / 2 }
     frame.put(start, row, label, palette.reversed(style))
-    if selected == i { point_at(edit frame, column, row) }
+
+    // This marks the selection in a way that doesn't need color.
+    if selected == i { frame.put(column - 2, row, "▶", palette.bold(palette.plain)) }
   }
 }
 
-// Marks the selection in a way that doesn't need color.
-pub fn point_at(edit frame: Frame, column: Int, row: Int) {
-  frame.put(column - 2, row, "▶", palette.bold(palette.plain))
+// Draws a step of a collapse when `elapsed` of its `duration` has gone by.
+pub fn draw_falling(edit frame: Frame, camera: Camera, step: Step, elapsed: Int, duration: Int) {
+  var left = copy step.before
+  for fall in step.falls { left[fall.piece] = left[fall.piece].gone(:fallen) }
+  draw_tower(edit frame, camera, left, none, shows_numbers: false)
+
+  for fall in step.falls {
+    piece = step.before[fall.piece]
+    (_, start) = camera.middle(piece)
+    end = match fall.landing {
+      :floor(floor) => camera.middle(step.before[floor]).1 - 1
+      :street(_) => camera.ground - 1
+      :sky => start - frame.rows
+    }
+
+    drop = (end - start) * elapsed * elapsed / (duration * duration)
+    draw_piece(edit frame, Camera { ..camera, ground: camera.ground + drop }, piece, palette.plain)
+  }
 }
 
 // A prop that's alongside a member is drawn to its right.
-pub fn beside(camera: Camera, piece: Piece, pieces: [Piece]) -> Camera {
+fn beside(camera: Camera, piece: Piece, pieces: [Piece]) -> Camera {
   (foot, head) = piece.ends()
   is_doubled = piece.is_prop()
     and pieces.any(
@@ -183,7 +200,7 @@ fn label_for(piece: Piece, reading: Reading?, shows_numbers: Bool) -> Text {
   }
 }
 
-pub fn draw_piece(edit frame: Frame, camera: Camera, piece: Piece, style: Style) {
+fn draw_piece(edit frame: Frame, camera: Camera, piece: Piece, style: Style) {
   match piece.shape {
     :member(member) => draw_member(edit frame, camera, member, style)
     :fixture(fixture, at) => {

@@ -13,6 +13,7 @@ pub fn show(edit app: App) {
     true
   })
 
+  desk_view.animate(edit app.desk)
   ui.canvas((edit frame) => draw(edit frame, app))
 }
 

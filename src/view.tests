@@ -2,6 +2,7 @@
 import ./towers { Id }
 import ./desk
 import ./props
+import ./replay
 
 const up = "\x1b[A"
 const down = "\x1b[B"
@@ -111,4 +112,44 @@ test "the foreman says how far back his plan was left" {
   var player = Player(:dovecote)
   expect player.types("fC\rf").contains("Undo 2 moves")
   expect player.types("uuf").contains("The foreman hired a carpenter")
+}
+
+test "a collapse can be stepped through, from the gauge that failed first" {
+  var player = Player(:watchpost)
+  first = player.types("cx\r")
+  expect first.contains("WHAT FAILED FIRST") and first.contains("push   15/14    108%")
+  expect first.contains("#2 rotten timber post is crushed: push 15 on a limit of 14.")
+  expect not first.contains("cottage -")
+
+  steps = player.app.desk.job.site.collapse.size
+  expect steps > 2 and player.types(right).contains("step 2 of {steps}")
+  last = player.types(right.repeat(steps))
+  expect last.contains("step {steps} of {steps}") and last.contains("cottage -")
+  expect player.types(left.repeat(steps)).contains("step 1 of")
+  expect player.types("\t").contains("#3 timber beam")
+}
+
+test "a collapse plays by itself, and comes to rest on what failed first" {
+  var player = Player(:watchpost), screens = Set<Text>()
+  screens.add(player.types("cx\r"))
+  steps = player.app.desk.job.site.collapse.size
+  for _ in 0..steps * 20 {
+    player.session.advance(replay.tick)
+    screens.add(player.types(""))
+  }
+
+  expect screens.any(screen => screen.contains("step {steps} of")) and screens.size > steps * 2
+  expect player.types("").contains("WHAT FAILED FIRST") and player.session.next_timeout() is none
+}
+
+test "a collapse is undone completely, at once or days later" {
+  var player = Player(:tollgate)
+  _ = player.types("m")
+  while player.app.desk.selected != 7 { _ = player.types("\t") }
+  _ = player.types("x")
+  before = copy player.app.desk.job
+  expect player.types("\r").contains("#7 iron beam snaps")
+  expect player.types(each("u", "\rM\rru")).contains("The collapse is undone")
+  expect player.app.desk.job == before
+  expect player.types("r").contains("Nothing has fallen")
 }
