@@ -1,10 +1,56 @@
 // The whole program's state. This module knows nothing about the screen.
+import ./campaign { Campaign }
 import ./desk { Desk }
+import ./help
 import ./job { Job }
 import ./towers { Id }
 
-pub type App { pub desk: Desk }
+// With no desk, the player is at the board of contracts. `chosen` is always one that's on offer.
+pub type App {
+  pub readonly campaign: Campaign,
+  pub readonly chosen: Id,
+  pub readonly desk: Desk? = none,
+  pub help: help.Page? = none,
+}
 
-pub fn App.new(id: Id = :dovecote) -> App {
-  App { desk: Desk.new(id.contract(), Job.new(id.contract().terms)) }
+// The campaign's unfinished jobs have to be playable.
+pub fn App.new(take campaign: Campaign) -> App {
+  offers = campaign.offers()
+  chosen = offers.last_where(id => campaign.unfinished.has(id)) else offers[offers.size - 1]
+  App { campaign, chosen }
+}
+
+pub fn App.choose(edit self, step: Int) {
+  offers = @campaign.offers()
+  @chosen = offers[(Int(@chosen) + step).clamp(0, offers.size - 1)]
+}
+
+// Returns the chosen contract's job as the player left it.
+pub fn App.chosen_job(self) -> Job {
+  moves = @campaign.unfinished.get(@chosen) else []
+  Job.replayed(@chosen.contract().terms, moves) catch e {
+    panic("moves that were allowed once are allowed again: {e.message}")
+  }
+}
+
+pub fn App.open_job(edit self) { @desk = Desk.new(@chosen.contract(), @chosen_job()) }
+
+pub fn App.close_job(edit self) {
+  if @desk is some(open) and open.job.site.is_finished() and @campaign.is_won(@chosen) {
+    @choose(1)
+  }
+
+  @desk = none
+}
+
+// Every change to the open job goes through here, so that the campaign keeps up with it.
+pub fn App.change_desk(edit self, change: fn(edit Desk)) {
+  edit open = @desk else return
+  change(edit open)
+  if open.job.site.is_finished() {
+    @campaign.record(@chosen, campaign.outcome(open.contract, open.job.site))
+    @campaign.keep_place(@chosen, [])
+  } else {
+    @campaign.keep_place(@chosen, open.job.moves)
+  }
 }

@@ -21,7 +21,7 @@ pub data Notice { text: Text, is_warning: Bool = false }
 // The places that are on offer for a prop, and the one that's being tried.
 pub data Propping { places: List<Place>, choice: Size = 0 }
 
-pub type Mode = ordering | propping(Propping) | replaying(Replay)
+pub type Mode = ordering | propping(Propping) | replaying(Replay) | confirming_restart
 
 pub type Desk {
   pub readonly contract: Frozen<Contract>,
@@ -200,3 +200,11 @@ pub fn Desk.undo_collapse(edit self) {
     "The collapse is undone. It's the morning of day {day} again, with your orders as they were."
   )
 }
+
+pub fn Desk.ask_to_restart(edit self) { @mode = :confirming_restart }
+pub fn Desk.restart(edit self) { self = Desk.new(@contract, Job.new(@contract.terms)) }
+
+pub fn Desk.is_animating(self) -> Bool { @mode is :replaying(shown) and shown.is_playing }
+
+// A last collapse is replayed before the account is shown.
+pub fn Desk.shows_account(self) -> Bool { @mode is :ordering and @job.site.is_finished() }

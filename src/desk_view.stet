@@ -1,5 +1,4 @@
 // The screen for a job, and its keys.
-import extra/term_ui as ui
 import extra/tui { Frame, Key }
 import ./desk { Desk, Direction, Propping }
 import ./layout
@@ -25,6 +24,7 @@ pub fn press(edit desk: Desk, key: Key) {
     :ordering => press_for_orders(edit desk, key)
     :propping(propping) => press_for_prop(edit desk, propping.place(), key)
     :replaying(_) => press_for_replay(edit desk, key)
+    :confirming_restart => if key == :char('y') { desk.restart() } else { desk.return_to_orders() }
   }
 }
 
@@ -39,12 +39,6 @@ fn press_for_replay(edit desk: Desk, key: Key) {
     :char('u') => desk.undo_collapse()
     :enter | :escape => desk.return_to_orders()
     else => {}
-  }
-}
-
-pub fn animate(edit desk: Desk) {
-  if desk.mode is :replaying(shown) and shown.is_playing and ui.every("replay", replay.tick) {
-    desk.change_replay((edit it, steps) => it.advance(steps))
   }
 }
 
@@ -75,6 +69,7 @@ fn press_for_orders(edit desk: Desk, key: Key) {
     :char('G') => desk.play(:dismiss(:giant))
     :enter => desk.play(:end_day)
     :char('u') => desk.undo()
+    :char('R') => desk.ask_to_restart()
     :char('r') => desk.start_replay()
     :char('p') => desk.start_propping()
     :char('f') => desk.ask_foreman()
@@ -84,27 +79,23 @@ fn press_for_orders(edit desk: Desk, key: Key) {
 }
 
 pub fn draw(edit frame: Frame, desk: Desk) {
-  rows = layout.body_rows(frame)
-  var picture = layout.blank(frame.columns - panel.width - 1, rows)
-  var side = layout.blank(panel.width, rows)
   match desk.mode {
-    :ordering => draw_orders(edit frame, edit picture, edit side, desk)
-    :propping(propping) => draw_propping(edit frame, edit picture, edit side, desk, propping)
-    :replaying(shown) => draw_replay(edit frame, edit picture, edit side, desk, shown)
+    :ordering | :confirming_restart => draw_orders(edit frame, desk)
+    :propping(propping) => draw_propping(edit frame, desk, propping)
+    :replaying(shown) => draw_replay(edit frame, desk, shown)
   }
-
-  frame.put_frame(0, 1, picture)
-  frame.put_frame(picture.columns + 1, 1, side)
 }
 
-fn draw_orders(edit frame: Frame, edit picture: Frame, edit side: Frame, desk: Desk) {
+fn draw_orders(edit frame: Frame, desk: Desk) {
   current = desk.job.site
   tonight = site.tonight(current.pieces)
-  camera = scene.camera_for(current.terms, picture)
-  scene.draw_street(edit picture, camera, current, current.falls)
-  shown = if desk.shows_tonight { tonight[..] } else { current.pieces[..] }
-  scene.draw_tower(edit picture, camera, shown, desk.selected, desk.shows_numbers)
-  panel.draw(edit side, current, current.pieces, desk.selected, tonight)
+  layout.beside_panel(edit frame, (edit picture, edit side) => {
+    camera = scene.camera_for(current.terms, picture)
+    scene.draw_street(edit picture, camera, current, current.falls)
+    shown = if desk.shows_tonight { tonight[..] } else { current.pieces[..] }
+    scene.draw_tower(edit picture, camera, shown, desk.selected, desk.shows_numbers)
+    panel.draw(edit side, current, current.pieces, desk.selected, tonight)
+  })
 
   lens = if desk.shows_tonight { "AS IT WILL BE TONIGHT   " } else { "" }
   layout.title(
@@ -112,6 +103,11 @@ fn draw_orders(edit frame: Frame, edit picture: Frame, edit side: Frame, desk: D
     desk.contract.title,
     "{lens}Day {current.day}, {current.pieces_left()} left",
   )
+  if desk.mode is :confirming_restart {
+    layout.message(edit frame, "Start this job again? That can't be undone.", palette.warning)
+    return layout.keys(edit frame, [("y", "start again"), ("n", "carry on")])
+  }
+
   match desk.notice {
     some(notice) => layout.message(
       edit frame,
@@ -129,23 +125,20 @@ fn draw_orders(edit frame: Frame, edit picture: Frame, edit side: Frame, desk: D
     ("u", "undo"),
     ("i", "loads"),
     ("v", "tonight"),
+    ("?", "help"),
   ])
 }
 
 // Shows the tower with the prop in place, so that the player sees what it would do.
-fn draw_propping(
-  edit frame: Frame,
-  edit picture: Frame,
-  edit side: Frame,
-  desk: Desk,
-  propping: Propping,
-) {
+fn draw_propping(edit frame: Frame, desk: Desk, propping: Propping) {
   current = desk.job.site
   pieces = current.pieces + [propping.place().prop()]
-  camera = scene.camera_for(current.terms, picture)
-  scene.draw_street(edit picture, camera, current, current.falls)
-  scene.draw_tower(edit picture, camera, pieces, pieces.size - 1, desk.shows_numbers)
-  panel.draw(edit side, current, pieces, desk.selected, site.tonight(pieces))
+  layout.beside_panel(edit frame, (edit picture, edit side) => {
+    camera = scene.camera_for(current.terms, picture)
+    scene.draw_street(edit picture, camera, current, current.falls)
+    scene.draw_tower(edit picture, camera, pieces, pieces.size - 1, desk.shows_numbers)
+    panel.draw(edit side, current, pieces, desk.selected, site.tonight(pieces))
+  })
 
   layout.title(
     edit frame,
@@ -167,24 +160,20 @@ fn draw_propping(
   ])
 }
 
-fn draw_replay(
-  edit frame: Frame,
-  edit picture: Frame,
-  edit side: Frame,
-  desk: Desk,
-  shown: Replay,
-) {
+fn draw_replay(edit frame: Frame, desk: Desk, shown: Replay) {
   current = desk.job.site
   step = current.collapse[shown.position]
-  camera = scene.camera_for(current.terms, picture)
-  scene.draw_street(edit picture, camera, current, shown.earlier_falls(current))
-  if shown.fallen_ticks() == 0 {
-    scene.draw_tower(edit picture, camera, step.before, shown.inspected, desk.shows_numbers)
-  } else {
-    scene.draw_falling(edit picture, camera, step, shown.fallen_ticks(), replay.falling_ticks)
-  }
+  layout.beside_panel(edit frame, (edit picture, edit side) => {
+    camera = scene.camera_for(current.terms, picture)
+    scene.draw_street(edit picture, camera, current, shown.earlier_falls(current))
+    if shown.fallen_ticks() == 0 {
+      scene.draw_tower(edit picture, camera, step.before, shown.inspected, desk.shows_numbers)
+    } else {
+      scene.draw_falling(edit picture, camera, step, shown.fallen_ticks(), replay.falling_ticks)
+    }
 
-  panel.draw(edit side, current, step.before, shown.inspected, none)
+    panel.draw(edit side, current, step.before, shown.inspected, none)
+  })
 
   heading = if shown.position == 0 { "WHAT FAILED FIRST" } else { "COLLAPSE" }
   layout.title(

@@ -1,6 +1,7 @@
 // The parts that every screen has: a title, a body, a message and a row of keys.
 import extra/tui { Frame, Run, Style }
 import ./palette
+import ./panel
 
 pub const min_columns = 80
 pub const min_rows = 24
@@ -8,13 +9,20 @@ pub const min_rows = 24
 // The rows that the title, the message and the keys take.
 const margin_rows = 4
 
-pub fn blank(columns: Int, rows: Int) -> Frame {
+fn blank(columns: Int, rows: Int) -> Frame {
   var frame = Frame.new((columns, rows))
   palette.clear(edit frame)
   frame
 }
 
-pub fn body_rows(frame: Frame) -> Int { frame.rows - margin_rows }
+// Splits the body into a picture and the panel to its right, for `draw` to fill.
+pub fn beside_panel(edit frame: Frame, draw: fn(edit Frame, edit Frame)) {
+  rows = frame.rows - margin_rows
+  var picture = blank(frame.columns - panel.width - 1, rows), side = blank(panel.width, rows)
+  draw(edit picture, edit side)
+  frame.put_frame(0, 1, picture)
+  frame.put_frame(picture.columns + 1, 1, side)
+}
 
 pub fn title(edit frame: Frame, left: Str, right: Str) {
   style = palette.reversed(palette.heading)

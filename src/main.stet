@@ -8,6 +8,7 @@ import terminal
 import extra/term_ui as ui
 import ./app { App }
 import ./view
+import ./campaign
 
 // Dismantle condemned towers, beam by beam.
 data Options is cli.Cli {}
@@ -32,7 +33,7 @@ fn run_on_screen(edit app: App) -> ui.Ending {
 
 fn main() -> u8 {
   _ = cli.read<Options>("take-down-the-tower") catch e { return cli.report(e) }
-  var app = App.new()
+  var app = App.new(campaign.Campaign.new())
   ending = run_on_screen(edit app) catch e {
     return io.report(1, "take-down-the-tower: can't use the terminal: {e}")
   }

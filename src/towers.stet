@@ -43,7 +43,7 @@ fn dovecote() -> Contract {
         Neighbor { building: :cottage, left: 2 },
         Neighbor { building: :apiary, left: 29 },
       ],
-      budget: 30,
+      budget: 40,
       toll: 5,
       for_hire: [:carpenter, :carpenter],
     },
@@ -82,7 +82,7 @@ fn watchpost() -> Contract {
         Neighbor { building: :apiary, left: 3 },
         Neighbor { building: :cottage, left: 29 },
       ],
-      budget: 30,
+      budget: 40,
       toll: 4,
       for_hire: [:carpenter, :carpenter],
       props: 2,

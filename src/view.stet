@@ -3,8 +3,11 @@ import extra/term_ui as ui
 import extra/tui { Frame, Key }
 import ./app { App }
 import ./desk_view
+import ./help
 import ./layout
 import ./palette
+import ./replay
+import ./board_view
 
 pub fn show(edit app: App) {
   ui.intercept_keys(event => {
@@ -13,13 +16,31 @@ pub fn show(edit app: App) {
     true
   })
 
-  desk_view.animate(edit app.desk)
+  if (app.desk?.is_animating() else false) and ui.every("replay", replay.tick) {
+    app.change_desk((edit desk) => desk.change_replay((edit it, steps) => it.advance(steps)))
+  }
+
   ui.canvas((edit frame) => draw(edit frame, app))
 }
 
 fn press(edit app: App, key: Key) {
   if key == :char('q') { return ui.quit() }
-  desk_view.press(edit app.desk, key)
+  if app.help is some(page) {
+    app.help = if key is :escape { none } else { page.next() }
+    return
+  }
+
+  if key == :char('?') {
+    app.help = :keys
+    return
+  }
+
+  desk = app.desk else return board_view.press(edit app, key)
+  is_leaving =
+    desk.mode is :ordering and (key is :escape or (key is :enter and desk.shows_account()))
+  if is_leaving { return app.close_job() }
+  if desk.shows_account() and key is not :char('u' | 'r') { return }
+  app.change_desk((edit it) => desk_view.press(edit it, key))
 }
 
 fn draw(edit frame: Frame, app: App) {
@@ -31,5 +52,10 @@ fn draw(edit frame: Frame, app: App) {
     return
   }
 
-  desk_view.draw(edit frame, app.desk)
+  if app.help is some(page) { return help.draw(edit frame, page) }
+  match app.desk {
+    none => board_view.draw(edit frame, app)
+    some(desk) if desk.shows_account() => board_view.draw_account(edit frame, desk)
+    some(desk) => desk_view.draw(edit frame, desk)
+  }
 }

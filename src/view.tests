@@ -1,5 +1,7 @@
 // A Session runs the view with no terminal.
+import random
 import ./towers { Id }
+import ./campaign { Campaign, Outcome }
 import ./desk
 import ./props
 import ./replay
@@ -7,13 +9,21 @@ import ./replay
 const up = "\x1b[A"
 const down = "\x1b[B"
 const right = "\x1b[C"
+const escape = "\x1b"
 const left = "\x1b[D"
 
 type Player { app: App, session: ui.Session }
 
+// Opens that contract, in a campaign that has won all of those before it.
 fn Player.new(id: Id, size: (Int, Int) = (80, 24)) -> Player {
-  Player { app: App.new(id), session: ui.Session.new(size) }
+  var progress = Campaign.new()
+  for earlier in Id.all[..Int(id)] { progress.record(earlier, Outcome { stars: 1, profit: 0 }) }
+  var opened = App.new(progress)
+  opened.open_job()
+  Player { app: opened, session: ui.Session.new(size) }
 }
+
+fn Player.desk(self) -> desk.Desk { @app.desk else panic("a job is open") }
 
 // Returns the text on the screen after these keys are typed.
 fn Player.types(edit self, keys: Str) -> Text {
@@ -55,7 +65,7 @@ test "tonight's view marks what will be left with no path to the ground" {
 
 test "the arrows reach every piece" {
   var start = Player(each(Id.all))
-  var reached = Set.of([start.app.desk.selected]), pending = [start.app.desk].map(it => it)
+  var reached = Set.of([start.desk().selected]), pending = [start.desk()].map(it => it)
   while pending.pop() is some(from) {
     for direction in desk.Direction.all {
       var moved = copy from
@@ -66,7 +76,7 @@ test "the arrows reach every piece" {
     }
   }
 
-  expect reached.size == start.app.desk.pieces().size
+  expect reached.size == start.desk().pieces().size
 }
 
 test "the arrows and hjkl go the way that they point" {
@@ -86,18 +96,17 @@ test "a prop is previewed, and then set alongside the rotten post" {
   expect player.types("c\t\t").contains("push   13/14")
   preview = player.types("p")
   expect preview.contains("§ ┊") and preview.contains("push    4/14")
-  expect player.app.desk.job.moves.size == 1
+  expect player.desk().job.moves.size == 1
 
   expect player.types("\r").contains("1 in the yard")
-  expect player.app.desk.job.moves.last() == :prop(props.place((26, 0), (26, 1)))
+  expect player.desk().job.moves.last() == :prop(props.place((26, 0), (26, 1)))
 }
 
 test "the places for a prop go round, and Esc sets none" {
   var player = Player(:watchpost)
   expect player.types("c\t\tp{right}").contains("Place 2 of 2")
   expect player.types("p").contains("Place 1 of 2")
-  player.session.send_event(:key(:escape, :plain))
-  expect player.types("").contains("2 in the yard") and player.app.desk.mode is :ordering
+  expect player.types(escape).contains("2 in the yard") and player.desk().mode is :ordering
   expect screen_after(:dovecote, "cp").contains("no props left")
 }
 
@@ -105,7 +114,7 @@ test "the foreman finishes any job, one move at a time" {
   id = each(Id.all)
   var player = Player(id)
   _ = player.types("f".repeat(id.contract().foremans_moves().size))
-  expect player.app.desk.job.site.is_finished() and player.app.desk.job.site.falls.is_empty()
+  expect player.desk().job.site.is_finished() and player.desk().job.site.falls.is_empty()
 }
 
 test "the foreman says how far back his plan was left" {
@@ -121,7 +130,7 @@ test "a collapse can be stepped through, from the gauge that failed first" {
   expect first.contains("#2 rotten timber post is crushed: push 15 on a limit of 14.")
   expect not first.contains("cottage -")
 
-  steps = player.app.desk.job.site.collapse.size
+  steps = player.desk().job.site.collapse.size
   expect steps > 2 and player.types(right).contains("step 2 of {steps}")
   last = player.types(right.repeat(steps))
   expect last.contains("step {steps} of {steps}") and last.contains("cottage -")
@@ -132,7 +141,7 @@ test "a collapse can be stepped through, from the gauge that failed first" {
 test "a collapse plays by itself, and comes to rest on what failed first" {
   var player = Player(:watchpost), screens = Set<Text>()
   screens.add(player.types("cx\r"))
-  steps = player.app.desk.job.site.collapse.size
+  steps = player.desk().job.site.collapse.size
   for _ in 0..steps * 20 {
     player.session.advance(replay.tick)
     screens.add(player.types(""))
@@ -145,11 +154,89 @@ test "a collapse plays by itself, and comes to rest on what failed first" {
 test "a collapse is undone completely, at once or days later" {
   var player = Player(:tollgate)
   _ = player.types("m")
-  while player.app.desk.selected != 7 { _ = player.types("\t") }
+  while player.desk().selected != 7 { _ = player.types("\t") }
   _ = player.types("x")
-  before = copy player.app.desk.job
+  before = copy player.desk().job
   expect player.types("\r").contains("#7 iron beam snaps")
   expect player.types(each("u", "\rM\rru")).contains("The collapse is undone")
-  expect player.app.desk.job == before
+  expect player.desk().job == before
   expect player.types("r").contains("Nothing has fallen")
+}
+
+fn foremans_keys(id: Id) -> Text { "f".repeat(id.contract().foremans_moves().size) }
+
+test "the campaign can be played from the first contract to the last" {
+  var player = Player { app: App.new(Campaign.new()), session: ui.Session.new((80, 24)) }
+  expect not player.types(down).contains("Watchpost")
+  for id in Id.all {
+    board = player.types("")
+    expect board.contains("▶ {id.contract().title}")
+    expect id.contract().story.words().all(word => board.contains(word))
+    expect player.types("\r{foremans_keys(id)}").contains("The site is clear   ★★★")
+    _ = player.types("\r")
+  }
+
+  expect player.types("").contains("Every tower is down")
+}
+
+// Orders these pieces down on each day. They're numbered from 1.
+fn Player.works(edit self, days: [List<Int>]) -> Text {
+  for day in days {
+    for number in day {
+      while @desk().selected != number - 1 { _ = @types("\t") }
+      _ = @types("x")
+    }
+
+    _ = @types("\r")
+    if @desk().is_animating() { _ = @types("\r") }
+  }
+
+  @types("")
+}
+
+test "a wasted day costs the third star, and a dropped piece the second" {
+  var slow = Player(:dovecote), careless = Player(:dovecote)
+  _ = slow.types("cc")
+  expect slow.works([[9], [], [8, 7, 6, 5], [4, 3, 2, 1]]).contains("clear   ★★☆")
+  _ = careless.types("cc")
+  expect careless.works([[8, 7], [6, 5, 4, 3], [2, 1]]).contains("clear   ★☆☆")
+}
+
+test "a job that's left is taken up where it was, with its undo" {
+  var player = Player(:dovecote)
+  expect player.types("cx\r{escape}").contains("carry on")
+  expect player.types("\r").contains("Day 2, 8 left")
+    and player.types("u").contains("Day 1, 9 left")
+}
+
+test "knocking a tower over loses money, and opens no contract" {
+  var player = Player(:watchpost)
+  expect player.types("c\tx\tx\r\r").contains("you've lost money")
+  expect player.types("\r").contains("▶ The Rotten") and not player.app.campaign.is_won(:watchpost)
+}
+
+test "no keys can crash the game, at any size" (id: Id, seed: u64, columns: u8, rows: u8) {
+  keys = "x X c m g C M G p f u r R y ? i v \t \r \r h j k l {escape}".split(' ').list()
+  var player = Player(id, (70 + columns / 2, 20 + rows / 6)), rng = random.new(seed)
+  for _ in 0..15 {
+    for _ in 0..4 {
+      player.session.send_keys(keys[rng.below(keys.size)], uses_alt: false)
+    }
+
+    player.session.advance(replay.tick)
+    expect not player.types("").is_blank()
+  }
+}
+
+test "both pages of help fit on the screen, and the keys don't reach the job" {
+  var player = Player(:dovecote)
+  expect player.types("?").contains("q quits.")
+  expect player.types("c").contains("paid 40.")
+  expect player.types("c").contains("The Dovecote") and player.desk().job.moves.is_empty()
+}
+
+test "a job starts again only after y" {
+  var player = Player(:dovecote)
+  expect player.types("cx\rRn").contains("Day 2")
+  expect player.types("Ry").contains("Day 1") and player.app.campaign.unfinished.is_empty()
 }

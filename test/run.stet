@@ -30,7 +30,7 @@ fn main() {
   terminal = Exec.stream(child, :input) else panic("it has no terminal")
   var screen = tui.Pane.new(80, 24, 0)
   wait_for(terminal, edit screen, "The Dovecote")
-  terminal.add("c".bytes)
+  terminal.add("\rc".bytes)
   wait_for(terminal, edit screen, "You hired a carpenter")
   terminal.add("q".bytes)
 

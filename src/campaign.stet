@@ -1,0 +1,79 @@
+// The player's progress: the best result for each contract, and the moves of each unfinished job.
+import ./contract { Contract }
+import ./site { Move, Site }
+import ./towers { Id }
+
+pub type Stars = Int where 0 <= it <= 3
+pub data Outcome { stars: Stars, profit: Int }
+
+// One star is for not losing money, two if nothing fell, and three for also matching the foreman.
+pub fn outcome(contract: Contract, finished: Site) -> Outcome {
+  profit = finished.ledger.profit()
+  Outcome {
+    stars: stars(profit >= 0, finished.falls.is_empty(), profit >= contract.foremans_profit()),
+    profit,
+  }
+}
+
+table stars(is_solvent: Bool, is_safe: Bool, matches_foreman: Bool) -> Stars {
+  false | _     | _     => 0
+  true  | false | _     => 1
+  true  | true  | false => 2
+  true  | true  | true  => 3
+}
+
+fn Outcome.beats(self, other: Outcome) -> Bool { (@stars, @profit) > (other.stars, other.profit) }
+
+pub type Campaign {
+  pub readonly best: Map<Id, Outcome> = Map(),
+  pub readonly unfinished: Map<Id, List<Move>> = Map(),
+}
+
+pub fn Campaign.new() -> Campaign { Campaign {} }
+
+pub fn Campaign.record(edit self, id: Id, latest: Outcome) {
+  // A worse try never replaces a better one, and a better one is never dropped.
+  claim @best.get(id) is some(kept) and is_at_least(kept, latest)
+  claim @best.get(id) == latest or @best.get(id) == (old @best).get(id)
+  claim if (old @best).get(id) is some(earlier) {
+    @best.get(id) is some(kept) and is_at_least(kept, earlier)
+  }
+
+  claim every other: Id { other == id or @best.get(other) == (old @best).get(other) }
+
+  if @best.get(id) is some(earlier) and not latest.beats(earlier) { return }
+  @best[id] = latest
+}
+
+spec fn is_at_least(a: Outcome, b: Outcome) -> Bool {
+  a.stars > b.stars or (a.stars == b.stars and a.profit >= b.profit)
+}
+
+pub fn Campaign.keep_place(edit self, id: Id, moves: [Move]) {
+  if moves.is_empty() { _ = @unfinished.swap_remove(id) } else { @unfinished[id] = moves }
+}
+
+pub fn Campaign.is_won(self, id: Id) -> Bool { @best.get(id) is some(best) and best.stars > 0 }
+
+// Returns the contracts that are on offer: each one that's won, and the first that isn't.
+pub fn Campaign.offers(self) -> List<Id> {
+  next = Id.all.find_where(id => not @is_won(id)) else Id.all.size - 1
+  copy Id.all[..next + 1]
+}
+
+test "a win opens the next contract, and a loss doesn't" {
+  var progress = Campaign.new()
+  progress.record(:dovecote, Outcome { stars: 0, profit: -5 })
+  expect progress.offers() == [:dovecote]
+  progress.record(:dovecote, Outcome { stars: 1, profit: 0 })
+  expect progress.offers() == [:dovecote, :watchpost]
+}
+
+test "a safe job outranks a richer one that dropped something" {
+  var progress = Campaign.new()
+  for (count, profit) in [(2, 10), (1, 50), (2, 12), (2, 11)] {
+    progress.record(:dovecote, Outcome { stars: count, profit })
+  }
+
+  expect progress.best.get(:dovecote) == Outcome { stars: 2, profit: 12 }
+}
