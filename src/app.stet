@@ -11,6 +11,8 @@ pub type App {
   pub readonly chosen: Id,
   pub readonly desk: Desk? = none,
   pub help: help.Page? = none,
+  // Why the last save failed.
+  pub save_problem: Text? = none,
 }
 
 // The campaign's unfinished jobs have to be playable.

@@ -1,4 +1,5 @@
 // The player's progress: the best result for each contract, and the moves of each unfinished job.
+import json { Json }
 import ./contract { Contract }
 import ./site { Move, Site }
 import ./towers { Id }
@@ -28,6 +29,8 @@ pub type Campaign {
   pub readonly best: Map<Id, Outcome> = Map(),
   pub readonly unfinished: Map<Id, List<Move>> = Map(),
 }
+
+pub Campaign is Json { is_saved = true }
 
 pub fn Campaign.new() -> Campaign { Campaign {} }
 

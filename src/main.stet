@@ -1,29 +1,64 @@
-// take-down-the-tower
+// take-down-the-tower [--saves FOLDER]
 //
-// Runs the game on the terminal until the player quits.
+// Runs the game on the terminal until the player quits, and saves the campaign as it changes.
 import cli
 import io
 import screen_io { ScreenIo }
+import settings
+import system
 import terminal
 import extra/term_ui as ui
 import ./app { App }
+import ./campaign { Campaign }
+import ./save
 import ./view
-import ./campaign
 
-// Dismantle condemned towers, beam by beam.
-data Options is cli.Cli {}
+// Dismantle condemned towers, beam by beam. Press ? in the game for the keys and the rules.
+data Options {
+  saves: cli.File?,  // keep the campaign in this folder
+}
+
+Options is cli.Cli { saves as "--saves FOLDER" }
 
 // How long the program has to finish after a signal such as SIGTERM.
 const time_to_stop = 5s
+const save_delay = 200ms
+
+type Failure { message: LogLine }
+
+// `saved` is the campaign that the file holds.
+type State { app: App, saved: Campaign }
+
+fn save_folder(options: Options) -> Path {
+  if options.saves is some(folder) { return folder.path() }
+  settings.path("XDG_STATE_HOME/take-down-the-tower")
+    else settings.path("HOME/.local/state/take-down-the-tower")
+    else fail settings.invalid("HOME", "it isn't set, so name a folder with --saves")
+}
+
+fn State.has_changes(self) -> Bool { @app.campaign != @saved }
+
+fn State.save(edit self, folder: Path) {
+  save.store(folder, @app.campaign)
+  @saved = @app.campaign
+}
+
+// Play goes on after a failure, with a warning, and the save is tried again.
+fn autosave(folder: Path, edit state: State) {
+  if state.has_changes() and ui.every("save", save_delay) {
+    state.app.save_problem = none
+    state.save(folder) catch e { state.app.save_problem = "{e.reason}" }
+  }
+}
 
 // Takes over the terminal, runs the view until it ends, and then puts the terminal back.
-fn run_on_screen(edit app: App) -> ui.Ending {
+fn run_on_screen(folder: Path, edit state: State) -> ui.Ending {
+  options = ui.Options { uses_mouse: false, uses_alt: false }
   (ending, received) = terminal.full_screen(time_to_stop, screen => with ScreenIo = screen.io() {
-    ui.run(
-      edit app,
-      ui.Options { uses_mouse: false, uses_alt: false },
-      (edit draft, edit provider) => with ui.View = edit provider { view.show(edit draft) },
-    )
+    ui.run(edit state, options, (edit draft, edit provider) => with ui.View = edit provider {
+      view.show(edit draft.app)
+      autosave(folder, edit draft)
+    })
   })
 
   // If a signal stopped the program, it exits by that signal once main has returned.
@@ -31,14 +66,50 @@ fn run_on_screen(edit app: App) -> ui.Ending {
   ending
 }
 
-fn main() -> u8 {
-  _ = cli.read<Options>("take-down-the-tower") catch e { return cli.report(e) }
-  var app = App.new(campaign.Campaign.new())
-  ending = run_on_screen(edit app) catch e {
-    return io.report(1, "take-down-the-tower: can't use the terminal: {e}")
+fn play(options: Options) -> ui.Ending {
+  folder = save_folder(options) catch e { fail Failure { message: "{e}" } }
+  io.make_private_folders(folder) catch e { fail Failure { message: "can't keep a campaign: {e}" } }
+
+  // Two games on one campaign would each overwrite the other's progress.
+  _lock = io.lock("{folder}/", 0s) catch e {
+    if e.reason is :busy {
+      fail Failure { message: "another game has this campaign open" }
+    }
+
+    fail Failure { message: "can't keep a campaign: {e}" }
   }
 
-  // Save the user's work however it ended, but act on what they chose only after a quit.
+  saved = save.load(folder) catch e {
+    reason: LogLine = match e {
+      io.Error(problem) => "{problem}"
+      save.Unusable(problem) => "{system.unquoted_line(problem.reason)}"
+    }
+
+    fail Failure {
+      message: "can't load campaign.json in {folder.display()}, so it's left as it is: {reason}",
+    }
+  }
+
+  var state = State { app: App.new(saved), saved }
+  ending = run_on_screen(folder, edit state) catch e {
+    fail Failure { message: "can't use the terminal: {e}" }
+  }
+
+  if state.has_changes() {
+    state.save(folder) catch e {
+      fail Failure { message: "your last moves weren't saved: {e}" }
+    }
+  }
+
+  ending
+}
+
+fn main() -> u8 {
+  options = cli.read<Options>("take-down-the-tower") catch e { return cli.report(e) }
+  ending = play(options) catch failure {
+    return io.report(1, "take-down-the-tower: {failure.message}")
+  }
+
   match ending {
     :quit => 0
     :interrupted => 130  // as a shell reports Ctrl-C

@@ -1,43 +1,103 @@
-// These tests run the real main on a fake terminal. Time is simulated, so waiting takes no time.
-import sockets { FakeSignals }
-import system { FakeEnv, FakeLog, FakeStdin, FakeStdout }
-import unix { FakeTerminal }
+// These tests run the real main on a simulated machine. Time is simulated, so waiting takes no
+// time.
+import tasks
 import extra/tui
+import server/scenarios {
+  HostProcess, becomes_true, read_file, run_command, start_command, write_file,
+}
 
-with Env = FakeEnv.new(),
-  Log = FakeLog.new(),
-  Signals = FakeSignals.new(),
-  Stdin = FakeStdin { input: [], stays_open: true },
-  Stdout, Console = FakeStdout.new(),
-  Terminal = FakeTerminal.new()
+const save_file = "saves/campaign.json"
 
-test "q quits, and the terminal is put back" {
-  // If the q were lost, the program would rightly keep running.
-  run_as_written()
-  Stdin.after(1s, "\rc")
-  Stdin.after(2s, "q")
-  expect main() == 0 and Terminal.mode is :normal
-
-  // Only the cells that change are sent, so the output has to be played on a terminal.
+// Only the cells that change are sent, so the output has to be played on a terminal.
+fn screen(game: HostProcess) -> Text {
   var pane = tui.Pane.new(80, 24, 0)
-  _ = pane.push(Stdout.out.cut_bytes("\x1b[?1049l").0)
-  expect pane.frame(0).text().contains("You hired a carpenter")
+  _ = pane.push(game.terminal_output().bytes)
+  pane.frame(0).text()
 }
 
-test "Ctrl-C isn't a success" {
-  run_as_written()
-  Stdin.after(1s, "\x03")
-  expect main() == 130
+// Types the keys, and waits for the screen to show the text.
+fn press(game: HostProcess, keys: Str, expected: Str) {
+  game.type_text(keys)
+  expect becomes_true(2s, () => screen(game).contains(expected))
 }
 
-test "the terminal is put back after SIGTERM" {
-  run_as_written()  // If the signal were lost, the program would rightly keep running.
-  Signals.after(1s, :term)
-  _ = main()
-  expect Terminal.mode is :normal and Signals.exit_signal == :term
+fn launch() -> HostProcess { start_command("--saves saves", has_terminal: true) }
+
+fn start() -> HostProcess {
+  game = launch()
+  press(game, "", "TAKE DOWN THE TOWER")
+  game
 }
 
-test "it says so if there's no terminal" {
-  Terminal.attached = false
-  expect main() == 1 and Log.lines.any(line => line.contains("can't use the terminal"))
+test "however the game ends, the terminal is put back and the job is kept" with scenarios {
+  (keys, code) = each(("q", 0), ("\x03", 130), ("", 143))
+  scenarios.run(main, autostart: false, () => {
+    first = start()
+    press(first, "\rcx\r", "Day 2, 8 left")
+    if keys.is_empty() { first.signal(:term) } else { first.type_text(keys) }
+    expect first.wait_for_exit(2s) == code and first.terminal_output().contains("\x1b[?1049l")
+
+    second = start()
+    press(second, "\r", "Day 2, 8 left")
+    press(second, "u", "Day 1, 9 left")
+  })
+}
+
+test "a win survives a kill" with scenarios {
+  scenarios.run(main, autostart: false, () => {
+    first = start()
+    press(first, "\r" + "f".repeat(20), "The site is clear")
+    _ = tasks.sleep(save_delay * 2)
+    first.signal(:kill)
+    _ = first.wait_for_exit(2s)
+    press(start(), "", "▶ The Rotten Watchpost")
+  })
+}
+
+test "a second game can't open the same campaign" with scenarios {
+  scenarios.run(main, autostart: false, () => {
+    first = start()
+    second = launch()
+    expect second.wait_for_exit(2s) == 1
+    expect (second.terminal_output() + second.stderr()).contains("another game has this campaign")
+    press(first, "\rc", "You hired a carpenter")
+  })
+}
+
+test "a damaged campaign is refused and left alone" with scenarios {
+  damaged = each(
+    "",
+    "shopping list",
+    `{"best":[["dovecote",{"stars":4,"profit":0}]]}`,
+    `{"unfinished":[["dovecote",[{"order":[99,"mason"]}]]]}`,
+    `{"from_a_later_version":1}`,
+  )
+  scenarios.run(main, autostart: false, () => {
+    write_file(save_file, damaged)
+    result = run_command("--saves saves")
+    expect result.exit_code == 1 and result.stderr.contains("left as it is")
+    expect read_file(save_file) == damaged
+  })
+}
+
+test "a full disk is shown, and the save is made once there's room" with scenarios {
+  scenarios.run(main, autostart: false, () => {
+    game = start()
+    scenarios.main_host().edit_disk(disk => disk.free_bytes = 0)
+    press(game, "\rc", "NOT SAVED")
+    scenarios.main_host().edit_disk(disk => disk.free_bytes = 1 << 20)
+    expect becomes_true(2s, () => not screen(game).contains("NOT SAVED"))
+    expect (read_file(save_file) else "").contains("carpenter")
+
+    scenarios.main_host().edit_disk(disk => disk.free_bytes = 0)
+    game.type_text("xq")
+    expect game.wait_for_exit(2s) == 1
+  })
+}
+
+test "it says so if there's no terminal" with scenarios {
+  scenarios.run(main, autostart: false, () => {
+    result = run_command("--saves saves")
+    expect result.exit_code == 1 and result.stderr.contains("can't use the terminal")
+  })
 }

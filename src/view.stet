@@ -20,7 +20,12 @@ pub fn show(edit app: App) {
     app.change_desk((edit desk) => desk.change_replay((edit it, steps) => it.advance(steps)))
   }
 
-  ui.canvas((edit frame) => draw(edit frame, app))
+  ui.canvas((edit frame) => {
+    draw(edit frame, app)
+    if app.save_problem is some(problem) {
+      frame.put(0, 0, " NOT SAVED: {problem} ", palette.reversed(palette.warning))
+    }
+  })
 }
 
 fn press(edit app: App, key: Key) {
