@@ -3,6 +3,7 @@ import ./crew { Trade }
 import ./job { Job }
 import ./site { Move, Site }
 import ./strain
+import ./collapse
 
 fn is_at_rest(pieces: [piece.Piece]) -> Bool {
   strain.grounded(pieces) == pieces.map(it => it.is_standing())
@@ -23,8 +24,11 @@ test "every contract has a safe solution within its budget" {
   contract = each(Id.all).contract()
   var current = Site.new(contract.terms)
   for move in contract.foremans_moves() {
+    // The crews all climb together, so a day's orders have to balance only once they're complete.
+    if move is :end_day { expect is_at_rest(current.pieces) }
     current = current.after(move)
-    expect is_at_rest(current.pieces) and current.ledger.purse() >= 0
+    if move is :end_day { expect is_at_rest(current.pieces) }
+    expect current.ledger.purse() >= 0
   }
 
   expect current.pieces.all(it => it.fate is :salvaged) and current.ledger.damages == 0
@@ -95,4 +99,59 @@ test "any moves can be replayed exactly and undone exactly" (id: Id, seed: u64) 
 
   expect Job.replayed(terms, job.moves) == job
   while history.pop() is some(earlier) { expect job.undo() is not none and job.site == earlier }
+}
+
+// Returns the percentages of a tower without these pieces, which are numbered from 1.
+fn strains_without(id: Id, gone: [Int]) -> List<Int> {
+  var pieces = copy id.contract().terms.tower
+  for number in gone { pieces[number - 1].fate = :salvaged }
+  strain.survey(pieces).map(reading => strain.percent(reading))
+}
+
+test "the wizard's tower leans its weight on the bakery's side, and falls on the bakery" {
+  loads = strain.survey(Id.wizard.contract().terms.tower).map(it => it?.push.load else 0)
+  expect loads[..2] == [38, 74]
+
+  fallen = first_day(:wizard, [:mason], [16])
+  expect fallen.collapse[0].cause == :buckled(5)
+  expect fallen.falls.any(fall => fall.damage()?.neighbor == 1)
+}
+
+test "the belfry's budget doesn't cover the giant until there's salvage" {
+  expect first_day(:belfry, [:giant], []) fails :cannot_pay_wages
+}
+
+test "the perch's mast bears both weights or neither, but not one" {
+  expect strains_without(:perch, [16, 17]).all(percent => percent <= 100)
+  expect strains_without(:perch, [each(16, 17)]).any(percent => percent > 100)
+}
+
+test "the twins hold each other up" {
+  parted = strains_without(:twins, [19])
+  expect parted[..9].any(percent => percent > 100) and parted[9..18].any(percent => percent > 100)
+}
+
+test "the turret is torn away if it's lightened, and crushes its stalk without the stone" {
+  var light = copy Id.turret.contract().terms.tower
+  for number in [8, 12, 13] { light[number - 1].fate = :salvaged }
+  expect collapse.settle(edit light, []).any(step => step.cause is :floated_off)
+  expect strains_without(:turret, [14])[0] > 100
+}
+
+test "no tower can be felled at a profit by knocking out its feet" {
+  contract = each(Id.all).contract()
+  var current = Site.new(Terms {
+    ..contract.terms,
+    for_hire: [:carpenter, :mason, :mason, :mason, :mason, :mason],
+    budget: 1000,
+  })
+
+  for i, piece in contract.terms.tower {
+    if piece.ends().0.level > 0 { continue }
+    if current.free_hands(piece.trade()) == 0 { current = current.after(:hire(piece.trade())) }
+    current = current.after(:order(i, piece.trade()))
+  }
+
+  current = current.after(:end_day)
+  expect current.is_finished() and current.ledger.profit() - 1000 + contract.terms.budget < 0
 }

@@ -34,7 +34,7 @@ def play(home, keys):
     return drawn
 
 
-CONTRACTS = 3
+CONTRACTS = 8
 
 with tempfile.TemporaryDirectory() as home:
     for won in range(1, CONTRACTS + 1):
