@@ -37,9 +37,11 @@ pub fn App.chosen_job(self) -> Job {
 
 pub fn App.open_job(edit self) { @desk = Desk.new(@chosen.contract(), @chosen_job()) }
 
+// A finished job's moves are kept until now, so that a last collapse can be undone after a quit.
 pub fn App.close_job(edit self) {
-  if @desk is some(open) and open.job.site.is_finished() and @campaign.is_won(@chosen) {
-    @choose(1)
+  if @desk is some(open) and open.job.site.is_finished() {
+    @campaign.keep_place(@chosen, [])
+    if @campaign.is_won(@chosen) { @choose(1) }
   }
 
   @desk = none
@@ -51,8 +53,7 @@ pub fn App.change_desk(edit self, change: fn(edit Desk)) {
   change(edit open)
   if open.job.site.is_finished() {
     @campaign.record(@chosen, campaign.outcome(open.contract, open.job.site))
-    @campaign.keep_place(@chosen, [])
-  } else {
-    @campaign.keep_place(@chosen, open.job.moves)
   }
+
+  @campaign.keep_place(@chosen, open.job.moves)
 }

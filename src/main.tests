@@ -50,7 +50,20 @@ test "a win survives a kill" with scenarios {
     _ = tasks.sleep(save_delay * 2)
     first.signal(:kill)
     _ = first.wait_for_exit(2s)
-    press(start(), "", "▶ The Rotten Watchpost")
+    press(start(), "", "The Dovecote             ★★★")
+  })
+}
+
+test "a collapse that levels the tower can be undone after a quit" with scenarios {
+  scenarios.run(main, autostart: false, () => {
+    first = start()
+    press(first, "\rc\tx\tx\r", "WHAT FAILED FIRST")
+    first.type_text("q")
+    expect first.wait_for_exit(2s) == 0
+
+    second = start()
+    press(second, "\r", "you've lost money")
+    press(second, "ru", "Day 1, 9 left")
   })
 }
 

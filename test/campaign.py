@@ -40,7 +40,7 @@ with tempfile.TemporaryDirectory() as home:
     for won in range(1, CONTRACTS + 1):
         # Each job is left part way, and the foreman finishes it in the next run.
         play(home, b"\r" + b"f" * 6)
-        play(home, b"\r" + b"f" * 80)
+        play(home, b"\r" + b"f" * 80 + b"\r")
         with open(f"{home}/.local/state/take-down-the-tower/campaign.json") as file:
             campaign = json.load(file)
         assert [best["stars"] for _, best in campaign["best"]] == [3] * won, campaign
