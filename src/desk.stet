@@ -102,7 +102,9 @@ fn Desk.report_day(edit self, before: site.Site) {
   if lost == 0 { return @say(summary) }
 
   damages = after.ledger.damages - before.ledger.damages
-  @warn("{summary} You lost {lost.with_noun("piece", "pieces")}, and owe {damages} in damages.")
+  @warn(
+    "{summary} You lost {lost.with_noun("piece", "pieces")}, and owe {damages} in damages. Press r to replay it."
+  )
 }
 
 fn description(move: Move, pieces: [Piece]) -> Text {

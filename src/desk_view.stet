@@ -94,7 +94,7 @@ fn draw_orders(edit frame: Frame, desk: Desk) {
     scene.draw_street(edit picture, camera, current, current.falls)
     shown = if desk.shows_tonight { tonight[..] } else { current.pieces[..] }
     scene.draw_tower(edit picture, camera, shown, desk.selected, desk.shows_numbers)
-    panel.draw(edit side, current, current.pieces, desk.selected, tonight)
+    panel.draw(edit side, current, current.pieces, desk.selected)
   })
 
   lens = if desk.shows_tonight { "AS IT WILL BE TONIGHT   " } else { "" }
@@ -137,7 +137,7 @@ fn draw_propping(edit frame: Frame, desk: Desk, propping: Propping) {
     camera = scene.camera_for(current.terms, picture)
     scene.draw_street(edit picture, camera, current, current.falls)
     scene.draw_tower(edit picture, camera, pieces, pieces.size - 1, desk.shows_numbers)
-    panel.draw(edit side, current, pieces, desk.selected, site.tonight(pieces))
+    panel.draw(edit side, current, pieces, desk.selected)
   })
 
   layout.title(
@@ -172,7 +172,7 @@ fn draw_replay(edit frame: Frame, desk: Desk, shown: Replay) {
       scene.draw_falling(edit picture, camera, step, shown.fallen_ticks(), replay.falling_ticks)
     }
 
-    panel.draw(edit side, current, step.before, shown.inspected, none)
+    panel.draw_replay(edit side, current.collapse, shown)
   })
 
   heading = if shown.position == 0 { "WHAT FAILED FIRST" } else { "COLLAPSE" }

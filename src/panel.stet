@@ -1,8 +1,10 @@
 // The panel beside the cutaway: the selected piece's loads, the crews and the money.
 import extra/tui { Frame, Run, Style }
+import ./collapse { Step }
 import ./crew { Trade }
 import ./palette
 import ./piece { Piece, name_of }
+import ./replay { Replay }
 import ./site { Site }
 import ./strain { Gauge, Reading }
 import ./props
@@ -14,11 +16,45 @@ type Line = List<Run>
 fn line(text: Str, style: Style = palette.plain) -> Line { [Run { text, style }] }
 fn number(value: Int, columns: Size) -> Text { "{value}".pad_start(columns) }
 
-pub fn draw(edit frame: Frame, site_now: Site, pieces: [Piece], selected: Size, tonight: [Piece]?) {
-  var lines = inspection(pieces, selected, tonight)
-  lines.grow_to(8, [])
-  lines.append(crews(site_now) + money(site_now) + legend())
-  for row, runs in lines { frame.put_row(0, row, runs) }
+// The rows that the selected piece takes, at the top.
+const inspection_rows = 8
+
+// How many steps of a collapse are listed at once.
+const timeline_rows = 7
+
+pub fn draw(edit frame: Frame, site_now: Site, pieces: [Piece], selected: Size) {
+  top = inspection(pieces, selected, site.tonight(pieces))
+  put_lines(edit frame, top, crews(site_now) + money(site_now))
+}
+
+pub fn draw_replay(edit frame: Frame, steps: [Step], shown: Replay) {
+  top = inspection(steps[shown.position].before, shown.inspected, none)
+  put_lines(edit frame, top, timeline(steps, shown.position))
+}
+
+fn put_lines(edit frame: Frame, take top: List<Line>, middle: List<Line>) {
+  top.grow_to(inspection_rows, [])
+  for row, runs in top + middle + legend() { frame.put_row(0, row, runs) }
+}
+
+fn timeline(steps: [Step], position: Size) -> List<Line> {
+  var lines: List<Line> = [line("The order of the collapse", palette.heading)]
+  first = min(position - timeline_rows / 2, steps.size - timeline_rows).clamp(0, position)
+  for i in first..min(first + timeline_rows, steps.size) {
+    step = steps[i]
+    pieces = step.falls.size.with_noun("piece", "pieces")
+    event = match step.cause {
+      :buckled(index) => name_of(index, step.before)
+      :came_loose => "{pieces} left loose"
+      :floated_off => "{pieces} carried off"
+    }
+
+    style = if i == position { palette.selected(palette.plain) } else { palette.faint }
+    lines.push(line("{if i == position { "▶" } else { " " }}{number(i + 1, 2)} {event}", style))
+  }
+
+  lines.grow_to(timeline_rows + 2, [])
+  lines
 }
 
 // `tonight` is none where there's nothing to forecast, as in a replay.

@@ -128,7 +128,7 @@ test "a collapse can be stepped through, from the gauge that failed first" {
   first = player.types("cx\r")
   expect first.contains("WHAT FAILED FIRST") and first.contains("push   15/14    108%")
   expect first.contains("#2 rotten timber post is crushed: push 15 on a limit of 14.")
-  expect not first.contains("cottage -")
+  expect first.contains("▶ 1 #2 rotten timber post") and not first.contains("cottage -")
 
   steps = player.desk().job.site.collapse.size
   expect steps > 2 and player.types(right).contains("step 2 of {steps}")
