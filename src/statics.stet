@@ -4,8 +4,6 @@
 // The arithmetic is only + - * / and sqrt in a fixed order, which IEEE 754 defines exactly. Keep it
 // that way, since a saved job is replayed from its moves, perhaps on another machine.
 
-import arrays
-
 // Lengths are in ells.
 pub const storey_height = 6
 
@@ -94,9 +92,11 @@ fn solve_ends(bars: [Bar], loads: [Load]) -> List<Ends> {
   movements = solve_symmetric(stiffness, applied)
   bars.map(bar => {
     unknowns = unknowns_of(bar, joints)
-    [tension, s_bend, bow] = arrays.map(bar.modes(), mode => mode.force(unknowns, movements))
-    moment = bow + bar.fixed_end_moment()
-    Ends { tension, from_moment: s_bend + moment, to_moment: s_bend - moment }
+    [stretch, s_bend, bow] = bar.modes()
+    same = s_bend.force(unknowns, movements)
+    opposite = bow.force(unknowns, movements) + bar.fixed_end_moment()
+    tension = stretch.force(unknowns, movements)
+    Ends { tension, from_moment: same + opposite, to_moment: same - opposite }
   })
 }
 
