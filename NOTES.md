@@ -16,3 +16,29 @@
 5. Every contract can be finished within its budget with nothing falling.
 6. I never spend money that I don't have, and a move that's refused costs me nothing.
 7. My campaign is never lost: quitting keeps my place, and a worse try never replaces a better one.
+
+## Other rules
+The game's help pages give the crews' talents and the rules of a collapse.
+- A job is done when none of the tower is standing, however it came down. Its profit is the purse,
+  less the damages.
+- It earns one star for a profit of 0 or more, which opens the next contract, two if it was also
+  safe, and three if it also matched the foreman's profit. More stars beat more profit.
+- A result is recorded as the job ends. Undoing the last day doesn't take it back, and the foreman's
+  help doesn't lower it.
+- A finished job can be undone until its account is closed. After that, the contract starts afresh.
+- Wages and the toll are paid before the day's salvage is sold. A day that can't be paid for can't be
+  worked.
+- Each contract has only so many crews and props. Hiring someone again costs their fee again.
+- Orders can overload the tower for the moment. Nothing buckles until the day is worked.
+- A prop is one storey tall, and stands on a joint or on open ground. It goes back to the yard free
+  once an end is bare, and its price isn't refunded.
+- Loads are rounded to whole numbers before they're compared, and percentages are rounded up.
+- Only level beams catch debris. It stays there as weight, until the beam is taken or falls.
+- Loose pieces fly away if a floating stone among them lifts more than they weigh. They cost as much
+  as if they'd been cleared from the street.
+- The giant is never hurt.
+- Only a job's latest collapse can be replayed. Undoing it goes back to that day's orders, however
+  many days ago it was, and there's no redo.
+- A change is saved within about a fifth of a second, and on the way out. If a save fails, play goes
+  on under a warning, and the save is tried again.
+- The game won't start on a campaign that's damaged, or that's open in another game.
