@@ -28,7 +28,7 @@ pub type Desk {
   pub readonly job: Job,
   pub readonly selected: Size = 0,
   pub readonly mode: Mode = :ordering,
-  // With none, the contract's advice is shown.
+  // With none, the contract's advice is shown. Moving the cursor brings that back.
   pub readonly notice: Notice? = none,
   pub shows_numbers: Bool = false,
   pub shows_tonight: Bool = false,
@@ -53,6 +53,7 @@ fn Desk.select_highest(edit self) {
 
 // Moves to the nearest piece in that direction, and prefers one that's in line.
 pub fn Desk.move_cursor(edit self, direction: Direction) {
+  @notice = none
   (x, y) = position(@pieces()[@selected])
   nearest = @standing().filter_map(i => {
     (to_x, to_y) = position(@pieces()[i])
@@ -71,6 +72,7 @@ fn position(piece: Piece) -> (Int, Int) {
 }
 
 pub fn Desk.select_next(edit self) {
+  @notice = none
   standing = @standing()
   @selected = standing.first_where(i => i > @selected) else standing.first() else @selected
 }

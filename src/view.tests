@@ -43,6 +43,11 @@ test "a job opens on its top piece, with all of its advice" {
   expect screen_after(:dovecote, "").contains("#9 weathercock")
 }
 
+test "the advice comes back when the cursor moves" {
+  expect not screen_after(:watchpost, "c").contains("Pick the rotten post")
+  expect screen_after(:watchpost, "c{each(down, "\t")}").contains("Pick the rotten post")
+}
+
 test "hiring, ordering and working a day" {
   var player = Player(:dovecote)
   expect player.types("x").contains("Press c to hire one")
