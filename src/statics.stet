@@ -60,6 +60,8 @@ fn Bar.modes(self) -> [Mode; 3] {
 
 // Returns the forces in each bar. Every bar and load has to be connected to the ground.
 pub fn solve(bars: [Bar], loads: [Load]) -> List<Forces> {
+  claim result.size == bars.size
+
   ends = solve_ends(bars, loads)
   List.filled_by(bars.size, i => greatest_forces(bars[i], ends[i]))
 }

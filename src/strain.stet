@@ -1,5 +1,7 @@
 // The loads and strengths that the player sees. They're whole numbers, and they alone decide what
 // buckles.
+part proofs/strain
+
 import ./piece { Member, Piece }
 import ./statics { Bar, Forces, Load }
 
@@ -72,41 +74,143 @@ pub fn first_to_buckle(readings: [Reading?]) -> Size? {
   first
 }
 
+// Whether a piece is standing, and so is each one in some chain of joined pieces that leads from it
+// to the ground.
+pub spec fn has_path_to_ground(pieces: [Piece], i: Int) -> Bool {
+  is_linked(pieces, pieces.map(piece => is_footing(piece)), i)
+}
+
+pub spec fn is_footing(piece: Piece) -> Bool {
+  (from, to) = piece.ends()
+  piece.fate is :standing and min(from.level, to.level) == 0
+}
+
+pub spec fn hangs_on(piece: Piece, other: Piece) -> Bool {
+  ((a, b), (c, d)) = (piece.ends(), other.ends())
+  piece.fate is :standing and (a == c or a == d or b == c or b == d)
+}
+
+spec data Hops { count: Int }
+
+// Whether a chain of any length leads from piece `i` to one of the `starts`.
+pub spec fn is_linked(pieces: [Piece], starts: [Bool], i: Int) -> Bool {
+  opaque
+  any hops: Hops { is_within(pieces, starts, i, hops.count) }
+}
+
+spec fn is_within(pieces: [Piece], starts: [Bool], i: Int, hops: Int) -> Bool {
+  if not (0 <= i < pieces.size and starts.size == pieces.size) { return false }
+  if starts[i] { return true }
+  hops > 0 and any j in 0..pieces.size {
+    hangs_on(pieces[i], pieces[j]) and is_within(pieces, starts, j, hops - 1)
+  }
+}
+
 // Returns whether each piece is standing and has a path to the ground.
 pub fn grounded(pieces: [Piece]) -> List<Bool> {
-  connected(pieces, pieces.map(piece => {
+  claim result.size == pieces.size
+  claim every i in 0..pieces.size { result[i] == has_path_to_ground(pieces, i) }
+
+  footings = pieces.map(piece => {
     (from, to) = piece.ends()
     piece.is_standing() and min(from.level, to.level) == 0
-  }))
+  })
+
+  prove footings == pieces.map(piece => is_footing(piece))
+  connected(pieces, footings)
 }
 
 // Marks every standing piece that's joined, directly or not, to one that's marked already.
 pub fn connected(pieces: [Piece], take marked: List<Bool>) -> List<Bool> {
+  require marked.size == pieces.size
+  claim result.size == pieces.size
+  claim every i in 0..pieces.size { result[i] == is_linked(pieces, old marked, i) }
+
+  spec starts = marked
   var pending = List<Int>()
   for i, is_marked in marked {
+    invariant every j in pending { 0 <= j < pieces.size and marked[j] }
+    invariant every j in 0..i {
+      if marked[j] { pending.has(j) }
+    }
+
     if is_marked { pending.push(i) }
   }
 
+  prove every i in 0..pieces.size {
+    if starts[i] { is_linked(pieces, starts, i) }
+  } by {
+    start_is_linked(pieces, starts, i)
+  }
+
   while pending.pop() is some(next) {
+    invariant marked.size == pieces.size
+    invariant every j in pending { 0 <= j < pieces.size and marked[j] }
+    invariant every j in 0..pieces.size {
+      if starts[j] { marked[j] }
+    }
+
+    invariant every j in 0..pieces.size {
+      if marked[j] { is_linked(pieces, starts, j) }
+    }
+
+    invariant every j in 0..pieces.size {
+      if marked[j] { pending.has(j) or has_spread(pieces, marked, j) }
+    }
+
     (from, to) = pieces[next].ends()
     for i, piece in pieces {
+      invariant marked.size == pieces.size and marked[next]
+      invariant every j in pending { 0 <= j < pieces.size and marked[j] }
+      invariant every j in 0..pieces.size {
+        if starts[j] { marked[j] }
+      }
+
+      invariant every j in 0..pieces.size {
+        if marked[j] { is_linked(pieces, starts, j) }
+      }
+
+      invariant every j in 0..pieces.size {
+        if marked[j] { j == next or pending.has(j) or has_spread(pieces, marked, j) }
+      }
+
+      invariant every j in 0..i {
+        if hangs_on(pieces[j], pieces[next]) { marked[j] }
+      }
+
       if not marked[i] and piece.is_standing() and (piece.touches(from) or piece.touches(to)) {
+        proof neighbor_is_linked(pieces, starts, i, next)
         marked[i] = true
         pending.push(i)
       }
     }
   }
 
+  proof all_linked_are_marked(pieces, starts, marked)
   marked
 }
 
 // Returns a reading for each piece. Only a member that has a path to the ground has one.
 pub fn survey(pieces: [Piece]) -> List<Reading?> {
   claim result.size == pieces.size
+  claim every i in 0..pieces.size {
+    (result[i] is not none) == (has_path_to_ground(pieces, i) and pieces[i].shape is :member(_))
+  }
 
   is_grounded = grounded(pieces)
   var members = List<(Int, Member)>(), bars = List<Bar>(), loads = List<Load>()
   for i, piece in pieces {
+    invariant bars.size == members.size
+    invariant every entry in members {
+      0 <= entry.0 < i and is_grounded[entry.0] and pieces[entry.0].shape is :member(_)
+    }
+
+    invariant every j in 0..i {
+      if is_grounded[j] and pieces[j].shape is :member(_) {
+        any entry in members { entry.0 == j }
+      }
+    }
+
     if not is_grounded[i] { continue }
     match piece.shape {
       :member(member) => {
@@ -119,6 +223,12 @@ pub fn survey(pieces: [Piece]) -> List<Reading?> {
 
   var readings = List.filled<Reading?>(pieces.size, none)
   for bar, forces in statics.solve(bars, loads) {
+    invariant readings.size == pieces.size
+    invariant every earlier in 0..bar { readings[members[earlier].0] is not none }
+    invariant every j in 0..pieces.size {
+      if readings[j] is not none { is_grounded[j] and pieces[j].shape is :member(_) }
+    }
+
     (i, member) = members[bar]
     readings[i] = reading_for(member, forces)
   }

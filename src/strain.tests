@@ -44,3 +44,20 @@ test "a piece with no path to the ground loads nothing" {
   expect grounded(tower) == [true, false, false]
   expect worst_of(tower, 0)?.load == 8 and worst_of(tower, 1) is none
 }
+
+test "a path may go up, across and down, but not through a piece that's gone" {
+  var arch = [
+    fixture(:egg, (12, 1)),
+    member(:iron, (12, 1), (12, 2)),
+    member(:iron, (0, 2), (12, 2)),
+    member(:iron, (0, 1), (0, 2)),
+    member(:iron, (0, 0), (0, 1)),
+  ]
+  expect grounded(arch) == [true, true, true, true, true]
+  arch[2].fate = each(piece.Fate.salvaged, piece.Fate.fallen, piece.Fate.flown)
+  expect grounded(arch) == [false, false, false, true, true]
+}
+
+test "members that only cross don't hold each other up" {
+  expect grounded([member(:iron, (0, 0), (12, 2)), member(:iron, (0, 1), (12, 1))]) == [true, false]
+}

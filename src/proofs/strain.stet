@@ -1,0 +1,74 @@
+// Why a search that spreads from piece to piece finds just the pieces that a path leads to.
+part of strain
+
+proof fn start_is_linked(pieces: [Piece], starts: [Bool], i: Int) {
+  require 0 <= i < pieces.size, starts.size == pieces.size, starts[i]
+  claim is_linked(pieces, starts, i)
+
+  hops = Hops { count: 0 }
+  prove is_within(pieces, starts, i, hops.count)
+}
+
+proof fn neighbor_is_linked(pieces: [Piece], starts: [Bool], i: Int, j: Int) {
+  require 0 <= i < pieces.size, 0 <= j < pieces.size, starts.size == pieces.size
+  require is_linked(pieces, starts, j), hangs_on(pieces[i], pieces[j])
+  claim is_linked(pieces, starts, i)
+
+  prove every hops: Hops {
+    if is_within(pieces, starts, j, hops.count) { is_linked(pieces, starts, i) }
+  } by {
+    more = Hops { count: max(hops.count, 0) + 1 }
+    prove is_within(pieces, starts, j, more.count - 1)
+    prove is_within(pieces, starts, i, more.count)
+  }
+}
+
+// Whether every piece that hangs on this one is marked.
+spec fn has_spread(pieces: [Piece], marked: [Bool], j: Int) -> Bool {
+  0 <= j < pieces.size and marked.size == pieces.size and every i in 0..pieces.size {
+    if hangs_on(pieces[i], pieces[j]) { marked[i] }
+  }
+}
+
+// No path leads out of marks that can't spread any further.
+proof fn paths_stay_marked(pieces: [Piece], starts: [Bool], marked: [Bool], hops: Int) {
+  require starts.size == pieces.size, marked.size == pieces.size
+  require every i in 0..pieces.size {
+    if starts[i] { marked[i] }
+  }
+
+  require every j in 0..pieces.size {
+    if marked[j] { has_spread(pieces, marked, j) }
+  }
+
+  claim every i in 0..pieces.size {
+    if is_within(pieces, starts, i, hops) { marked[i] }
+  }
+
+  decreases max(hops, 0)
+
+  if hops > 0 { paths_stay_marked(pieces, starts, marked, hops - 1) }
+}
+
+proof fn all_linked_are_marked(pieces: [Piece], starts: [Bool], marked: [Bool]) {
+  require starts.size == pieces.size, marked.size == pieces.size
+  require every i in 0..pieces.size {
+    if starts[i] { marked[i] }
+  }
+
+  require every j in 0..pieces.size {
+    if marked[j] { has_spread(pieces, marked, j) }
+  }
+
+  claim every i in 0..pieces.size {
+    if is_linked(pieces, starts, i) { marked[i] }
+  }
+
+  prove every hops: Hops {
+    every i in 0..pieces.size {
+      if is_within(pieces, starts, i, hops.count) { marked[i] }
+    }
+  } by {
+    paths_stay_marked(pieces, starts, marked, hops.count)
+  }
+}
