@@ -27,6 +27,7 @@ pub fn Fall.damage(self) -> Damage? {
 pub fn settle(edit pieces: List<Piece>, neighbors: [Neighbor]) -> List<Step> {
   claim is_sound(pieces)
   claim every step in result { follows_from_gauges(step) }
+  claim result.is_empty() == is_sound(old pieces)
   claim if result.is_empty() { pieces == old pieces } else { result[0].before == old pieces }
 
   var steps = List<Step>()
@@ -38,23 +39,41 @@ pub fn settle(edit pieces: List<Piece>, neighbors: [Neighbor]) -> List<Step> {
   steps
 }
 
+// Nothing is loose, and no load is over its limit.
 pub spec fn is_sound(pieces: [Piece]) -> Bool {
-  every reading in strain.survey(pieces) { not strain.is_overloaded(reading) }
+  all_have_paths(pieces)
+    and every reading in strain.survey(pieces) { not strain.is_overloaded(reading) }
 }
 
+spec fn all_have_paths(pieces: [Piece]) -> Bool {
+  every i in 0..pieces.size { not strain.is_loose(pieces, i) }
+}
+
+// Either the worst overloaded member falls alone, once nothing is loose, or a loose group falls.
 pub spec fn follows_from_gauges(step: Step) -> Bool {
-  if step.cause is :buckled(first) {
-    strain.first_to_buckle(strain.survey(step.before)) == first
-      and step.falls.size == 1
-      and step.falls[0].piece == first
-  } else {
-    true
+  falling = step.falls.map(fall => fall.piece)
+  match step.cause {
+    :buckled(first) => all_have_paths(step.before)
+      and strain.first_to_buckle(strain.survey(step.before)) == first
+      and falling == [first]
+    :came_loose | :floated_off => is_loose_group(step.before, falling)
   }
+}
+
+// Whether these pieces have no path to the ground, and are all that's joined to one of them.
+spec fn is_loose_group(pieces: [Piece], group: [Size]) -> Bool {
+  every i in group { strain.is_loose(pieces, i) }
+    and every a in 0..group.size {
+      every b in 0..a { group[b] < group[a] }
+    }
+    and any first in group {
+      every i in 0..pieces.size { group.has(i) == strain.is_in_group(pieces, first, i) }
+    }
 }
 
 fn next_step(pieces: [Piece], neighbors: [Neighbor]) -> Step? {
   claim if result is some(step) {
-    step.before == pieces and follows_from_gauges(step)
+    step.before == pieces and follows_from_gauges(step) and not is_sound(pieces)
   } else {
     is_sound(pieces)
   }
@@ -73,8 +92,13 @@ fn next_step(pieces: [Piece], neighbors: [Neighbor]) -> Step? {
 
 // Returns the first piece that has no path to the ground, with all that's joined to it.
 fn loose_group(pieces: [Piece], is_grounded: [Bool]) -> List<Size>? {
+  proved require is_grounded == strain.grounded(pieces)
+  claim if result is some(group) { is_loose_group(pieces, group) } else { all_have_paths(pieces) }
+
   positions = List.filled_by(pieces.size, i => Size(i))
   first = try positions.find_where(i => pieces[i].is_standing() and not is_grounded[i])
+  proof strain.group_is_loose(pieces, first)
+  prove positions.map(i => i == first) == range_list(0, pieces.size).map(i => i == first)
   is_in_group = strain.connected(pieces, positions.map(i => i == first))
   positions.filter(i => is_in_group[i])
 }

@@ -80,6 +80,15 @@ pub spec fn has_path_to_ground(pieces: [Piece], i: Int) -> Bool {
   is_linked(pieces, pieces.map(piece => is_footing(piece)), i)
 }
 
+pub spec fn is_loose(pieces: [Piece], i: Int) -> Bool {
+  0 <= i < pieces.size and pieces[i].fate is :standing and not has_path_to_ground(pieces, i)
+}
+
+// Whether piece `i` is `first`, or is joined to it, directly or not.
+pub spec fn is_in_group(pieces: [Piece], first: Int, i: Int) -> Bool {
+  is_linked(pieces, range_list(0, pieces.size).map(j => j == first), i)
+}
+
 pub spec fn is_footing(piece: Piece) -> Bool {
   (from, to) = piece.ends()
   piece.fate is :standing and min(from.level, to.level) == 0

@@ -72,3 +72,28 @@ proof fn all_linked_are_marked(pieces: [Piece], starts: [Bool], marked: [Bool]) 
     paths_stay_marked(pieces, starts, marked, hops.count)
   }
 }
+
+// Nothing that's joined to a loose piece has a path to the ground, or that piece would have one.
+pub proof fn group_is_loose(pieces: [Piece], first: Int) {
+  require 0 <= first < pieces.size, is_loose(pieces, first)
+  claim is_in_group(pieces, first, first)
+  claim every i in 0..pieces.size {
+    if is_in_group(pieces, first, i) { is_loose(pieces, i) }
+  }
+
+  footings = pieces.map(piece => is_footing(piece))
+  starts = range_list(0, pieces.size).map(i => i == first)
+  loose = range_list(0, pieces.size).map(i => is_loose(pieces, i))
+  prove every j in 0..pieces.size {
+    if loose[j] { has_spread(pieces, loose, j) }
+  } by {
+    prove every i in 0..pieces.size {
+      if hangs_on(pieces[i], pieces[j]) { loose[i] }
+    } by {
+      if has_path_to_ground(pieces, i) { neighbor_is_linked(pieces, footings, j, i) }
+    }
+  }
+
+  start_is_linked(pieces, starts, first)
+  all_linked_are_marked(pieces, starts, loose)
+}
