@@ -26,17 +26,73 @@ pub fn Fall.damage(self) -> Damage? {
 // Applies steps until the tower is at rest, and returns them. Each one brings down a piece.
 pub fn settle(edit pieces: List<Piece>, neighbors: [Neighbor]) -> List<Step> {
   claim is_sound(pieces)
-  claim every step in result { follows_from_gauges(step) }
+  claim is_collapse(old pieces, result, pieces)
   claim result.is_empty() == is_sound(old pieces)
-  claim if result.is_empty() { pieces == old pieces } else { result[0].before == old pieces }
 
   var steps = List<Step>()
   while next_step(pieces, neighbors) is some(step) {
-    for fall in step.falls { apply(fall, edit pieces) }
+    invariant is_collapse(old pieces, steps, pieces)
+    invariant steps.is_empty() or not is_sound(old pieces)
+
+    apply(step, edit pieces)
     steps.push(step)
   }
 
   steps
+}
+
+// Whether the steps lead from `start` to `end`, each from just what the one before it left.
+pub spec fn is_collapse(start: [Piece], steps: [Step], end: [Piece]) -> Bool {
+  tower_at(steps, 0, end) == start and every i, step in steps {
+    follows_from_gauges(step) and leaves(step, tower_at(steps, i + 1, end))
+  }
+}
+
+spec fn tower_at(steps: [Step], position: Int, end: [Piece]) -> [Piece] {
+  if 0 <= position < steps.size { steps[position].before } else { end }
+}
+
+// What falls is gone, a beam gains the weight of what lands on it, and nothing else changes.
+spec fn leaves(step: Step, after: [Piece]) -> Bool {
+  opaque
+  lands_whole(step) and is_after(step.before, step.falls, after)
+}
+
+spec fn is_after(before: [Piece], falls: [Fall], after: [Piece]) -> Bool {
+  after.size == before.size and every i, piece in before {
+    if any fall in falls { fall.piece == i } {
+      after[i].shape == piece.shape
+        and after[i].fate is :fallen | :flown
+        and after[i].worker is none
+    } else {
+      after[i] == Piece { ..piece, rubble: after[i].rubble }
+        and after[i].rubble
+          == piece.rubble
+            + falls.sum(fall => if fall.landing == :floor(i) { fall.weight } else { 0 })
+    }
+  }
+}
+
+// Each piece falls with all of its weight and rubble, and only a beam that stays up catches one.
+spec fn lands_whole(step: Step) -> Bool {
+  every fall in step.falls {
+    fall.piece < step.before.size
+      and is_weight_of(step.before[fall.piece], fall.weight)
+      and if fall.landing is :floor(floor) {
+        can_catch(step.before, floor) and every other in step.falls { other.piece != floor }
+      }
+  }
+}
+
+spec fn is_weight_of(piece: Piece, weight: Int) -> Bool {
+  if piece.own_weight() returns own { weight == own + piece.rubble }
+}
+
+spec fn can_catch(pieces: [Piece], floor: Size) -> Bool {
+  floor < pieces.size
+    and strain.has_path_to_ground(pieces, floor)
+    and pieces[floor].shape is :member(beam)
+    and beam.is_level()
 }
 
 // Nothing is loose, and no load is over its limit.
@@ -73,7 +129,10 @@ spec fn is_loose_group(pieces: [Piece], group: [Size]) -> Bool {
 
 fn next_step(pieces: [Piece], neighbors: [Neighbor]) -> Step? {
   claim if result is some(step) {
-    step.before == pieces and follows_from_gauges(step) and not is_sound(pieces)
+    step.before == pieces
+      and follows_from_gauges(step)
+      and lands_whole(step)
+      and not is_sound(pieces)
   } else {
     is_sound(pieces)
   }
@@ -110,7 +169,11 @@ fn fall_of(
   neighbors: [Neighbor],
   rises: Bool,
 ) -> Fall {
-  claim result.piece == index
+  claim result.piece == index and index < pieces.size
+  claim is_weight_of(pieces[index], result.weight)
+  claim if result.landing is :floor(floor) {
+    is_floor_for(pieces[index], pieces, is_grounded, floor)
+  }
 
   piece = pieces[index]
   weight = piece.own_weight() + piece.rubble
@@ -131,9 +194,13 @@ fn fall_of(
 
 // Returns the highest beam that's below the middle of `falling`.
 fn floor_under(falling: Piece, pieces: [Piece], is_grounded: [Bool]) -> Size? {
+  claim if result is some(floor) { is_floor_for(falling, pieces, is_grounded, floor) }
+
   (doubled_x, doubled_level) = falling.doubled_middle()
   var highest: Size? = none, highest_level = 0
   for i, piece in pieces {
+    invariant if highest is some(floor) { is_floor_for(falling, pieces, is_grounded, floor) }
+
     :member(beam) = piece.shape else continue
     (left, right) = (min(beam.from.x, beam.to.x), max(beam.from.x, beam.to.x))
     is_below = 2 * left <= doubled_x <= 2 * right and 2 * beam.from.level < doubled_level
@@ -145,7 +212,24 @@ fn floor_under(falling: Piece, pieces: [Piece], is_grounded: [Bool]) -> Size? {
   highest
 }
 
-fn apply(fall: Fall, edit pieces: List<Piece>) {
-  pieces[fall.piece] = pieces[fall.piece].gone(if fall.landing is :sky { :flown } else { :fallen })
-  if fall.landing is :floor(floor) { pieces[floor].rubble += fall.weight }
+spec fn is_floor_for(falling: Piece, pieces: [Piece], is_grounded: [Bool], floor: Size) -> Bool {
+  (from, to) = falling.ends()
+  floor < min(pieces.size, is_grounded.size)
+    and is_grounded[floor]
+    and pieces[floor].shape is :member(beam)
+    and beam.is_level()
+    and 2 * beam.from.level < from.level + to.level
+}
+
+fn apply(step: Step, edit pieces: List<Piece>) {
+  proved require pieces == step.before and lands_whole(step)
+  claim leaves(step, pieces)
+
+  for done, fall in step.falls {
+    invariant is_after(step.before, step.falls[..done], pieces)
+
+    pieces[fall.piece] =
+      pieces[fall.piece].gone(if fall.landing is :sky { :flown } else { :fallen })
+    if fall.landing is :floor(floor) { pieces[floor].rubble += fall.weight }
+  }
 }
