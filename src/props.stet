@@ -57,8 +57,18 @@ fn feet_for(head: Joint, joints: [Joint], neighbors: [Neighbor]) -> List<Joint> 
 
 // Takes back each prop that has a bare end, and all of them once the tower has gone.
 pub fn gather_idle(edit pieces: List<Piece>) {
+  claim lost_only_props(old pieces, pieces)
+
   while pieces.find_where(piece => is_idle(piece, pieces)) is some(idle) {
+    invariant lost_only_props(old pieces, pieces)
+
     pieces[idle] = pieces[idle].gone(:salvaged)
+  }
+}
+
+pub spec fn lost_only_props(before: [Piece], after: [Piece]) -> Bool {
+  after.size == before.size and every i, piece in before {
+    after[i] == piece or (piece.is_prop() and after[i] == piece.gone(:salvaged))
   }
 }
 

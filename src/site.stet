@@ -56,6 +56,11 @@ pub type Site {
   pub readonly collapse: List<Step> = [],
   pub readonly collapse_day: Int? = none,
 }
+  claim if @collapse_day is some(day) {
+    day < @day and not @collapse.is_empty()
+  } else {
+    @collapse.is_empty()
+  }
 
 pub fn Site.new(take terms: Terms) -> Site {
   Site { pieces: terms.tower, ledger: Ledger.new(terms.budget), terms: Frozen.of(terms) }
@@ -79,8 +84,18 @@ pub fn Site.props_in_yard(self) -> Int {
 
 // Returns the site after a move, or fails with a Refusal.
 pub fn Site.after(self, move: Move) -> Site uses nothing {
-  // Nothing overloaded is left standing overnight.
+  // Nothing loose or overloaded is left standing overnight.
   claim if succeeds and move is :end_day { collapse.is_sound(result.pieces) }
+  claim if succeeds {
+    if move is :end_day { result.is_day_after(self) } else { result.is_later_today(self) }
+  }
+
+  // A day that looks safe, now and tonight, drops nothing and ends just as it was shown.
+  claim if succeeds and move is :end_day and tonight(@pieces) returns shown {
+    if collapse.is_sound(@pieces) and collapse.is_sound(shown) {
+      result.pieces == shown and result.has_same_losses(self)
+    }
+  }
 
   if @is_finished() { fail Refusal.finished }
   var next = copy self
@@ -94,6 +109,57 @@ pub fn Site.after(self, move: Move) -> Site uses nothing {
   }
 
   next
+}
+
+spec fn Site.has_same_losses(self, earlier: Site) -> Bool {
+  @falls == earlier.falls
+    and @collapse == earlier.collapse
+    and @collapse_day == earlier.collapse_day
+    and @ledger.damages == earlier.ledger.damages
+}
+
+// Until the day is worked, the tower only gains props and orders.
+pub spec fn Site.is_later_today(self, earlier: Site) -> Bool {
+  @day == earlier.day
+    and @has_same_losses(earlier)
+    and @pieces.size >= earlier.pieces.size
+    and every i, piece in earlier.pieces { Piece { ..@pieces[i], worker: piece.worker } == piece }
+}
+
+// What's kept for the replay is the day's steps, if it had any, and the list of falls gains theirs.
+pub spec fn Site.is_day_after(self, earlier: Site) -> Bool {
+  @day == earlier.day + 1
+    and if @collapse_day == earlier.day {
+      is_days_work(earlier.pieces, @collapse, @pieces)
+        and @falls == earlier.falls + @collapse.flat_map(step => step.falls)
+    } else {
+      is_cleared(earlier.pieces, @pieces) and @has_same_losses(earlier)
+    }
+}
+
+// Whether the steps are a collapse under the crews, and then one without the pieces that they took.
+spec fn is_days_work(start: [Piece], steps: [Step], end: [Piece]) -> Bool {
+  opaque
+  any split: Split {
+    steps == split.early + split.late
+      and collapse.is_collapse(start, split.early, split.noon)
+      and is_cleared(split.noon, split.dusk)
+      and collapse.is_collapse(split.dusk, split.late, end)
+  }
+}
+
+spec data Split { early: List<Step>, noon: List<Piece>, dusk: List<Piece>, late: List<Step> }
+
+// What was ordered down is salvaged, a prop may be, and nothing else changes.
+spec fn is_cleared(before: [Piece], after: [Piece]) -> Bool {
+  after.size == before.size and every i, piece in before {
+    taken = Piece { shape: piece.shape, fate: :salvaged }
+    if piece.worker is none {
+      after[i] == piece or (piece.is_prop() and after[i] == taken)
+    } else {
+      after[i] == taken
+    }
+  }
 }
 
 fn Site.hire(edit self, trade: Trade) {
@@ -147,15 +213,28 @@ fn Site.set_prop(edit self, place: Place) {
 
 // The tower has to stand twice: with the crews on it, and then without the pieces that they took.
 fn Site.end_day(edit self) {
-  claim if succeeds { collapse.is_sound(@pieces) }
+  claim if succeeds { collapse.is_sound(@pieces) and @is_day_after(old self) }
+  claim if succeeds and tonight(old @pieces) returns shown {
+    if collapse.is_sound(old @pieces) and collapse.is_sound(shown) {
+      @pieces == shown and @has_same_losses(old self)
+    }
+  }
 
   if not @ledger.pay(@daily_cost()) { fail Refusal.cannot_pay_wages }
   var steps = collapse.settle(edit @pieces, @terms.neighbors)
   for piece in @pieces { @ledger.sell(salvage_from(piece)) }
+  spec noon = @pieces
   @pieces = tonight(@pieces)
-  steps.append(collapse.settle(edit @pieces, @terms.neighbors))
+  spec dusk = @pieces
+  late = collapse.settle(edit @pieces, @terms.neighbors)
+  spec split = Split { early: steps, noon, dusk, late }
+  steps.append(late)
+  prove is_days_work(old @pieces, steps, @pieces) by { prove steps == split.early + split.late }
 
-  for step in steps {
+  for done, step in steps {
+    invariant @falls == old @falls + steps[..done].flat_map(earlier => earlier.falls)
+    invariant done > 0 or @ledger.damages == old @ledger.damages
+
     for fall in step.falls {
       @ledger.owe(cost_of(fall, step.before[fall.piece]))
       @falls.push(fall)
@@ -181,6 +260,8 @@ pub fn cost_of(fall: Fall, piece: Piece) -> Int {
 
 // Returns the tower as it will be tonight, if nothing gives way first.
 pub fn tonight(pieces: [Piece]) -> List<Piece> {
+  claim is_cleared(pieces, result)
+
   var left = pieces.map(it => if it.worker is none { it } else { it.gone(:salvaged) })
   props.gather_idle(edit left)
   left
