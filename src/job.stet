@@ -1,4 +1,6 @@
 // One try at a contract: the moves so far, and the site as it was before each of them.
+part proofs/job
+
 import ./site { Move, Site, Terms }
 
 pub type Job {
@@ -7,19 +9,65 @@ pub type Job {
   past: List<Frozen<Site>> = [],
 }
   claim @past.size == @moves.size
+  // The job began on a fresh site, and each move made the next site from the one before.
+  claim @site_before(0).is_fresh()
+  claim every i, move in @moves { site_after(@site_before(i), move) == @site_before(i + 1) }
+
+// The site as it was before that move, or as it is now if there's no such move.
+pub spec fn Job.site_before(self, position: Int) -> Site {
+  if 0 <= position < @past.size { @past[position].value } else { @site }
+}
+
+pub spec fn Job.terms(self) -> Terms { @site_before(0).terms.value }
+
+fn site_after(before: Site, move: Move) -> Site? {
+  before.after(move) catch _ { none }
+}
 
 pub fn Job.new(take terms: Terms) -> Job { Job { site: Site.new(terms) } }
 
 // Fails with a Refusal if any of the moves is refused.
 pub fn Job.replayed(take terms: Terms, moves: [Move]) -> Job {
+  claim if succeeds { result.moves == moves and result.terms() == old terms }
+
+  // If anyone has played these moves, they give back that same job, with its history.
+  claim every played: Job {
+    if played.terms() == old terms and played.moves == moves { succeeds and result == played }
+  }
+
   var job = Job.new(terms)
-  for move in moves { job.play(move) }
+  for done, move in moves {
+    invariant job.moves == moves[..done] and job.terms() == old terms
+
+    prove every played: Job {
+      if played.terms() == old terms and played.moves == moves {
+        site_after(job.site, move) is not none
+      }
+    } by {
+      same_moves_same_sites(job, played, done)
+    }
+
+    job.play(move)
+  }
+
+  prove every played: Job {
+    if played.terms() == old terms and played.moves == moves { job == played }
+  } by {
+    same_moves_same_sites(job, played, moves.size)
+    prove every i in 0..moves.size {
+      job.site_before(i) == played.site_before(i) and job.past[i] == played.past[i]
+    }
+
+    prove job.site_before(moves.size) == played.site_before(moves.size)
+  }
+
   job
 }
 
 // Fails with a Refusal, and then changes nothing.
 pub fn Job.play(edit self, move: Move) uses nothing {
   claim if fails { identical(self, old self) } else { @follows(old self, move) }
+  claim if site_after(old @site, move) is not none { succeeds }
 
   next = @site.after(move)
   @past.push(Frozen.of(replace(edit @site, next)))

@@ -66,6 +66,8 @@ pub fn Site.new(take terms: Terms) -> Site {
   Site { pieces: terms.tower, ledger: Ledger.new(terms.budget), terms: Frozen.of(terms) }
 }
 
+pub spec fn Site.is_fresh(self) -> Bool { self == Site.new(@terms.value) }
+
 pub fn Site.pieces_left(self) -> Int { @pieces.count(it => it.is_standing() and not it.is_prop()) }
 pub fn Site.is_finished(self) -> Bool { @pieces_left() == 0 }
 pub fn Site.hired(self, trade: Trade) -> Int { @crews.count(it => it == trade) }
