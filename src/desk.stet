@@ -198,8 +198,27 @@ pub fn Desk.change_replay(edit self, change: fn(edit Replay, [collapse.Step])) {
 
 // Goes back to just before the last collapse, with that day's orders still to be carried out.
 pub fn Desk.undo_collapse(edit self) {
+  claim terminates
+  claim if (old @job).site.collapse.is_empty() {
+    @job == old @job
+  } else {
+    @job.is_before_collapse_in(old @job)
+  }
+
   day = @job.site.collapse_day else return
-  while @job.site.day > day { @undo() }
+  while @job.site.day > day {
+    invariant @job.leads_to(old @job)
+    invariant if @job.site.day > day {
+      @job.site.collapse_day == day and @job.site.collapse == (old @job).site.collapse
+    } else {
+      @job.is_before_collapse_in(old @job)
+    }
+
+    decreases @job.moves.size
+
+    @undo()
+  }
+
   @say(
     "The collapse is undone. It's the morning of day {day} again, with your orders as they were."
   )

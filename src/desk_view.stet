@@ -19,6 +19,15 @@ table direction_of(key: Key) -> Direction? {
 }
 
 pub fn press(edit desk: Desk, key: Key) {
+  // In a replay, u undoes that collapse, and no other key changes the job.
+  claim if (old desk).mode is :replaying(_) {
+    if key == :char('u') and not (old desk).job.site.collapse.is_empty() {
+      desk.job.is_before_collapse_in((old desk).job)
+    } else {
+      desk.job == (old desk).job
+    }
+  }
+
   if key == :char('i') { desk.shows_numbers = not desk.shows_numbers }
   match desk.mode {
     :ordering => press_for_orders(edit desk, key)

@@ -77,10 +77,19 @@ pub fn Job.play(edit self, move: Move) uses nothing {
 // Takes back the last move, and returns it.
 pub fn Job.undo(edit self) -> Move? {
   claim result == (old @moves).last()
+  claim if (old @site).collapse_day is not none { result is not none }
   claim if result is some(move) {
-    (old self).follows(self, move)
+    (old self).follows(self, move) and (old @site).comes_from(@site, move)
   } else {
     identical(self, old self)
+  }
+
+  prove if @moves.last() is some(move) {
+    @site.comes_from(@site_before(@moves.size - 1), move)
+  } by {
+    prove if @moves.last() is some(move) {
+      site_after(@site_before(@moves.size - 1), move) == @site
+    }
   }
 
   earlier = try @past.pop()
@@ -92,4 +101,19 @@ pub fn Job.undo(edit self) -> Move? {
 // `play` and `undo` together say that an undo restores the whole job, with its own history.
 spec fn Job.follows(self, earlier: Job, move: Move) -> Bool {
   @moves == earlier.moves + [move] and identical(@past, earlier.past + [Frozen.of(earlier.site)])
+}
+
+// Whether `self` is all that `later` was, before some of its moves were made.
+pub spec fn Job.leads_to(self, later: Job) -> Bool {
+  @moves.is_prefix_of(later.moves)
+    and @past.is_prefix_of(later.past)
+    and @site == later.site_before(@moves.size)
+}
+
+// Whether `self` is all that `later` was, just before the day of its last collapse was worked.
+pub spec fn Job.is_before_collapse_in(self, later: Job) -> Bool {
+  @leads_to(later)
+    and later.moves.get(@moves.size) == :end_day
+    and later.site.collapse_day == @site.day
+    and later.site.collapse == later.site_before(@moves.size + 1).collapse
 }

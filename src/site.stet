@@ -88,9 +88,7 @@ pub fn Site.props_in_yard(self) -> Int {
 pub fn Site.after(self, move: Move) -> Site uses nothing {
   // Nothing loose or overloaded is left standing overnight.
   claim if succeeds and move is :end_day { collapse.is_sound(result.pieces) }
-  claim if succeeds {
-    if move is :end_day { result.is_day_after(self) } else { result.is_later_today(self) }
-  }
+  claim if succeeds { result.comes_from(self, move) }
 
   // A day that looks safe, now and tonight, drops nothing and ends just as it was shown.
   claim if succeeds and move is :end_day and tonight(@pieces) returns shown {
@@ -113,6 +111,10 @@ pub fn Site.after(self, move: Move) -> Site uses nothing {
   next
 }
 
+pub spec fn Site.comes_from(self, earlier: Site, move: Move) -> Bool {
+  if move is :end_day { @is_day_after(earlier) } else { @is_later_today(earlier) }
+}
+
 spec fn Site.has_same_losses(self, earlier: Site) -> Bool {
   @falls == earlier.falls
     and @collapse == earlier.collapse
@@ -121,7 +123,7 @@ spec fn Site.has_same_losses(self, earlier: Site) -> Bool {
 }
 
 // Until the day is worked, the tower only gains props and orders.
-pub spec fn Site.is_later_today(self, earlier: Site) -> Bool {
+spec fn Site.is_later_today(self, earlier: Site) -> Bool {
   @day == earlier.day
     and @has_same_losses(earlier)
     and @pieces.size >= earlier.pieces.size
@@ -129,7 +131,7 @@ pub spec fn Site.is_later_today(self, earlier: Site) -> Bool {
 }
 
 // What's kept for the replay is the day's steps, if it had any, and the list of falls gains theirs.
-pub spec fn Site.is_day_after(self, earlier: Site) -> Bool {
+spec fn Site.is_day_after(self, earlier: Site) -> Bool {
   @day == earlier.day + 1
     and if @collapse_day == earlier.day {
       is_days_work(earlier.pieces, @collapse, @pieces)

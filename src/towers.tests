@@ -1,7 +1,8 @@
 import random
 import ./crew { Trade }
 import ./job { Job }
-import ./site { Move, Site }
+import ./sample_jobs { move_for }
+import ./site { Site }
 import ./strain
 import ./collapse
 
@@ -66,21 +67,6 @@ test "the first job needs no props, and the next two can't be done safely withou
 
 test "the watchpost's rotten leg fails first under a carpenter" {
   expect first_day(:watchpost, [:carpenter], [9]).collapse[0].cause == :buckled(1)
-}
-
-// Turns a number into a move that's likely to be allowed.
-fn move_for(choice: u16, current: Site) -> Move {
-  rest = Int(choice / 8)
-  index = rest % current.pieces.size
-  places = props.places(current.pieces, current.terms.neighbors)
-  match choice % 8 {
-    0 => :hire(Trade.all[rest % 3])
-    1 => if rest % 2 == 0 { :dismiss(Trade.all[rest % 3]) } else { :cancel(index) }
-    2 if not places.is_empty() => :prop(places[rest % places.size])
-    3 => :order(index, :giant)
-    4 | 5 => :order(index, current.pieces[index].trade())
-    else => :end_day
-  }
 }
 
 test "any moves can be replayed exactly and undone exactly" (id: Id, seed: u64) {

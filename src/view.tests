@@ -1,10 +1,13 @@
 // A Session runs the view with no terminal.
 import random
 import ./towers { Id }
-import ./campaign { Campaign, Outcome }
+import ./campaign { Campaign }
 import ./desk
+import ./job { Job }
 import ./props
 import ./replay
+import ./sample_jobs { campaign_at, careless_job }
+import ./site { Move }
 
 const up = "\x1b[A"
 const down = "\x1b[B"
@@ -15,10 +18,8 @@ const left = "\x1b[D"
 type Player { app: App, session: ui.Session }
 
 // Opens that contract, in a campaign that has won all of those before it.
-fn Player.new(id: Id, size: (Int, Int) = (80, 24)) -> Player {
-  var progress = Campaign.new()
-  for earlier in Id.all[..Int(id)] { progress.record(earlier, Outcome { stars: 1, profit: 0 }) }
-  var opened = App.new(progress)
+fn Player.new(id: Id, size: (Int, Int) = (80, 24), moves: [Move] = []) -> Player {
+  var opened = App.new(campaign_at(id, moves))
   opened.open_job()
   Player { app: opened, session: ui.Session.new(size) }
 }
@@ -166,6 +167,25 @@ test "a collapse is undone completely, at once or days later" {
   expect player.types(each("u", "\rM\rru")).contains("The collapse is undone")
   expect player.desk().job == before
   expect player.types("r").contains("Nothing has fallen")
+}
+
+test "every collapse of any job can be undone from its replay, latest first" (id: Id, seed: u64) {
+  moves = careless_job(id, seed).moves
+  var job = Job.new(id.contract().terms), mornings = List<Job>()
+  for move in moves {
+    before = copy job
+    job.play(move)
+    if job.site.falls.size > before.site.falls.size { mornings.push(before) }
+  }
+
+  var player = Player(id, moves: moves)
+  while mornings.pop() is some(morning) {
+    expect player.types("ru").contains("It's the morning of day {morning.site.day} again")
+    expect player.desk().job == morning and player.desk().mode is :ordering
+    expect player.app.campaign.unfinished.get(id) == morning.moves
+  }
+
+  expect player.desk().job.site.falls.is_empty() and player.desk().job.site.ledger.damages == 0
 }
 
 fn foremans_keys(id: Id) -> Text { "f".repeat(id.contract().foremans_moves().size) }
