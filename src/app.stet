@@ -14,6 +14,15 @@ pub type App {
   // Why the last save failed.
   pub save_problem: Text? = none,
 }
+  // The campaign always has the open job's moves, so a save at any moment keeps the player's place.
+  claim if @desk is some(open) { @campaign.place_in(@chosen) == open.job.moves }
+  claim every method {
+    @campaign.keeps_progress_of(old @campaign, open_id(old @chosen, old @desk))
+  }
+
+pub spec fn open_id(chosen: Id, desk: Desk?) -> Id? {
+  if desk is none { none } else { chosen }
+}
 
 // The campaign's unfinished jobs have to be playable.
 pub fn App.new(take campaign: Campaign) -> App {
@@ -23,14 +32,15 @@ pub fn App.new(take campaign: Campaign) -> App {
 }
 
 pub fn App.choose(edit self, step: Int) {
+  proved require @desk is none
+
   offers = @campaign.offers()
   @chosen = offers[(Int(@chosen) + step).clamp(0, offers.size - 1)]
 }
 
 // Returns the chosen contract's job as the player left it.
 pub fn App.chosen_job(self) -> Job {
-  moves = @campaign.unfinished.get(@chosen) else []
-  Job.replayed(@chosen.contract().terms, moves) catch e {
+  Job.replayed(@chosen.contract().terms, @campaign.place_in(@chosen)) catch e {
     panic("moves that were allowed once are allowed again: {e.message}")
   }
 }
@@ -39,16 +49,25 @@ pub fn App.open_job(edit self) { @desk = Desk.new(@chosen.contract(), @chosen_jo
 
 // A finished job's moves are kept until now, so that a last collapse can be undone after a quit.
 pub fn App.close_job(edit self) {
-  if @desk is some(open) and open.job.site.is_finished() {
+  // Leaving a job that isn't finished loses nothing.
+  claim if old @desk is some(open) and not open.job.site.is_finished() {
+    identical(@campaign, old @campaign)
+  }
+
+  closed = @desk.take() else return
+  if closed.job.site.is_finished() {
     @campaign.keep_place(@chosen, [])
     if @campaign.is_won(@chosen) { @choose(1) }
   }
-
-  @desk = none
 }
 
 // Every change to the open job goes through here, so that the campaign keeps up with it.
 pub fn App.change_desk(edit self, change: fn(edit Desk)) {
+  // A job's result counts as soon as it's finished.
+  claim if @desk is some(open) and open.job.site.is_finished() {
+    @campaign.has_matched(@chosen, campaign.outcome(open.contract, open.job.site))
+  }
+
   edit open = @desk else return
   change(edit open)
   if open.job.site.is_finished() {

@@ -10,6 +10,8 @@ import ./scene
 import ./towers { Id }
 
 pub fn press(edit app: App, key: Key) {
+  proved require app.desk is none
+
   match key {
     :up | :left | :char('k') => app.choose(-1)
     :down | :right | :char('j') => app.choose(1)

@@ -29,6 +29,7 @@ pub type Campaign {
   pub readonly best: Map<Id, Outcome> = Map(),
   pub readonly unfinished: Map<Id, List<Move>> = Map(),
 }
+  claim every method { @keeps_bests_of(old self) }
 
 pub Campaign is Json { is_saved = true }
 
@@ -44,8 +45,26 @@ pub fn Campaign.record(edit self, id: Id, latest: Outcome) {
 
   claim every other: Id { other == id or @best.get(other) == (old @best).get(other) }
 
+  claim identical(@unfinished, old @unfinished)
+
   if @best.get(id) is some(earlier) and not latest.beats(earlier) { return }
   @best[id] = latest
+}
+
+// Whether each of `earlier`'s best results is still there, or has been bettered.
+pub spec fn Campaign.keeps_bests_of(self, earlier: Campaign) -> Bool {
+  every id: Id {
+    if earlier.best.get(id) is some(was) { @has_matched(id, was) }
+  }
+}
+
+// The same, and no job's moves have changed unless it's the `open` one.
+pub spec fn Campaign.keeps_progress_of(self, earlier: Campaign, open: Id?) -> Bool {
+  @keeps_bests_of(earlier) and every id: Id { open == id or @place_in(id) == earlier.place_in(id) }
+}
+
+pub spec fn Campaign.has_matched(self, id: Id, other: Outcome) -> Bool {
+  @best.get(id) is some(kept) and is_at_least(kept, other)
 }
 
 spec fn is_at_least(a: Outcome, b: Outcome) -> Bool {
@@ -53,8 +72,15 @@ spec fn is_at_least(a: Outcome, b: Outcome) -> Bool {
 }
 
 pub fn Campaign.keep_place(edit self, id: Id, moves: [Move]) {
+  claim @place_in(id) == moves and identical(@best, old @best)
+  claim every other: Id {
+    other == id or @place_in(other) == (old self).place_in(other)
+  }
+
   if moves.is_empty() { _ = @unfinished.swap_remove(id) } else { @unfinished[id] = moves }
 }
+
+pub fn Campaign.place_in(self, id: Id) -> [Move] { @unfinished.get(id) else [] }
 
 pub fn Campaign.is_won(self, id: Id) -> Bool { @best.get(id) is some(best) and best.stars > 0 }
 

@@ -20,6 +20,9 @@ data Options {
 
 Options is cli.Cli { saves as "--saves FOLDER" }
 
+// Every write goes through `State.save`, so its claim covers them all.
+claim never uses files except [files.read, io.make_private_folders, io.lock, State.save]
+
 // How long the program has to finish after a signal such as SIGTERM.
 const time_to_stop = 5s
 const save_delay = 200ms
@@ -28,6 +31,7 @@ type Failure { message: LogLine }
 
 // `saved` is the campaign that the file holds.
 type State { app: App, saved: Campaign }
+  claim @app.campaign.keeps_bests_of(@saved)
 
 fn save_folder(options: Options) -> Path {
   if options.saves is some(folder) { return folder.path() }
@@ -39,6 +43,9 @@ fn save_folder(options: Options) -> Path {
 fn State.has_changes(self) -> Bool { @app.campaign != @saved }
 
 fn State.save(edit self, folder: Path) {
+  // No save has a worse result than the one before it.
+  claim before save.store(_, progress) { progress.keeps_bests_of(old @saved) }
+
   save.store(folder, @app.campaign)
   @saved = @app.campaign
 }

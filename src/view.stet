@@ -1,7 +1,7 @@
 // Sends each key to the screen that's showing, and draws that screen.
 import extra/term_ui as ui
 import extra/tui { Frame, Key }
-import ./app { App }
+import ./app { App, open_id }
 import ./desk_view
 import ./help
 import ./layout
@@ -10,6 +10,8 @@ import ./replay
 import ./board_view
 
 pub fn show(edit app: App) {
+  claim app.campaign.keeps_bests_of((old app).campaign)
+
   ui.intercept_keys(event => {
     :key(key, :plain) = event else return false
     press(edit app, key)
@@ -29,6 +31,11 @@ pub fn show(edit app: App) {
 }
 
 fn press(edit app: App, key: Key) {
+  claim app.campaign.keeps_progress_of(
+    (old app).campaign,
+    open_id((old app).chosen, (old app).desk),
+  )
+
   if key == :char('q') { return ui.quit() }
   if app.help is some(page) {
     app.help = if key is :escape { none } else { page.next() }

@@ -240,6 +240,15 @@ test "knocking a tower over loses money, and opens no contract" {
   expect player.types("\r").contains("▶ The Rotten") and not player.app.campaign.is_won(:watchpost)
 }
 
+test "a worse try leaves the best result, however the job is left" {
+  var player = Player(:dovecote)
+  _ = player.types("{foremans_keys(:dovecote)}\r")
+  best = copy player.app.campaign.best
+  expect player.types("{up}\rc\tx\tx\r\r").contains("you've lost money")
+  _ = player.types(each("\r", "u", "uRy{escape}", "ru{escape}"))
+  expect player.app.campaign.best == best and best.get(:dovecote)?.stars == 3
+}
+
 test "no keys can crash the game, at any size" (id: Id, seed: u64, columns: u8, rows: u8) {
   keys = "x X c m g C M G p f u r R y ? i v \t \r \r h j k l {escape}".split(' ').list()
   var player = Player(id, (70 + columns / 2, 20 + rows / 6)), rng = random.new(seed)
