@@ -114,3 +114,16 @@ test "it says so if there's no terminal" with scenarios {
     expect result.exit_code == 1 and result.stderr.contains("can't use the terminal")
   })
 }
+
+const kept_save: [u8] = embed "kept_saves/2027-01.json"
+
+test "a kept save opens on its job, whose collapse can be replayed and undone" with scenarios {
+  scenarios.run(main, autostart: false, () => {
+    write_file(save_file, kept_save)
+    game = start()
+    press(game, "\r", "Purse     62")
+    press(game, "r", "#2 cracked stone post tears apart")
+    press(game, "l", "is no longer held down. It is lost to the sky.")
+    press(game, "u", "Day 1, 14 left")
+  })
+}
