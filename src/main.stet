@@ -29,7 +29,7 @@ const save_delay = 200ms
 
 type Failure { message: LogLine }
 
-// `saved` is the campaign that the file holds.
+// `saved` is the campaign that was last loaded or saved.
 type State { app: App, saved: Campaign }
   claim @app.campaign.keeps_bests_of(@saved)
 
@@ -40,7 +40,8 @@ fn save_folder(options: Options) -> Path {
     else fail settings.invalid("HOME", "it isn't set, so name a folder with --saves")
 }
 
-fn State.has_changes(self) -> Bool { @app.campaign != @saved }
+// A save that failed may have replaced the file all the same, so it's owed even after an undo.
+fn State.needs_saving(self) -> Bool { @app.campaign != @saved or @app.save_problem is not none }
 
 fn State.save(edit self, folder: Path) {
   // No save has a worse result than the one before it.
@@ -52,7 +53,7 @@ fn State.save(edit self, folder: Path) {
 
 // Play goes on after a failure, with a warning, and the save is tried again.
 fn autosave(folder: Path, edit state: State) {
-  if state.has_changes() and ui.every("save", save_delay) {
+  if state.needs_saving() and ui.every("save", save_delay) {
     state.app.save_problem = none
     state.save(folder) catch e { state.app.save_problem = "{e.reason}" }
   }
@@ -102,7 +103,7 @@ fn play(options: Options) -> ui.Ending {
     fail Failure { message: "can't use the terminal: {e}" }
   }
 
-  if state.has_changes() {
+  if state.needs_saving() {
     state.save(folder) catch e {
       fail Failure { message: "your last moves weren't saved: {e}" }
     }

@@ -108,6 +108,53 @@ test "a full disk is shown, and the save is made once there's room" with scenari
   })
 }
 
+test "a failed save is tried again, even if the move has been undone since" with scenarios {
+  fault = each(scenarios.DiskFault.full, :error, :error_after(1))
+  scenarios.run(main, autostart: false, () => {
+    game = start()
+    scenarios.set_disk_fault(fault)
+    press(game, "\rc", "NOT SAVED")
+    press(game, "u", "Undone")
+    scenarios.set_disk_fault(:ok)
+    expect becomes_true(2s, () => not screen(game).contains("NOT SAVED"))
+    expect not (read_file(save_file) else "").contains("carpenter")
+  })
+}
+
+test "the last move is kept if the terminal goes away" with scenarios {
+  hangs_up = each(true, false)
+  scenarios.run(main, autostart: false, () => {
+    first = start()
+    first.type_text("\rc")
+    _ = tasks.sleep(save_delay / 10)
+    if hangs_up { first.signal(:hup) } else { first.close_input() }
+    expect first.wait_for_exit(2s) == if hangs_up { 129 } else { 130 }
+    expect (read_file(save_file) else "").contains("carpenter")
+  })
+}
+
+test "whatever fails during a save, the campaign is the old one or the new one" with scenarios {
+  scenarios.run(main, autostart: false, () => {
+    first = start()
+    press(first, "\r" + "f".repeat(20) + "\r\rc", "You hired a carpenter")
+    first.type_text("q")
+    expect first.wait_for_exit(2s) == 0
+    before = read_file(save_file) else panic("it has been saved")
+
+    var code: Int? = none
+    simulate(() => {
+      second = launch()
+      second.type_text("\r\rq")
+      code = second.wait_for_exit(1m)
+    })
+
+    scenarios.power_loss()
+    after = before.replace(`{"hire":"carpenter"}`, `{"hire":"carpenter"},"end_day"`)
+    expect read_file(save_file) == after or (code != 0 and read_file(save_file) == before)
+    press(start(), "", "The Dovecote             ★★★")
+  })
+}
+
 test "it says so if there's no terminal" with scenarios {
   scenarios.run(main, autostart: false, () => {
     result = run_command("--saves saves")
