@@ -1,0 +1,172 @@
+// These tests read the screen as a player would, and hold the game to what it showed.
+import extra/tui { Style }
+import ./job { Job }
+import ./piece { Piece }
+import ./sample_jobs { careless_job }
+import ./site { Move }
+import ./towers { Id }
+
+// The picture or the panel, at the smallest size, where there's the least room for them.
+fn part_of(desk: Desk, left: Int, columns: Size) -> Frame {
+  var whole = Frame.new((layout.min_columns, layout.min_rows)), part = Frame.new((columns, 20))
+  draw(edit whole, desk)
+  for row, runs in whole.runs()[1..21] { part.put_row(-left, row, runs) }
+  part
+}
+
+fn picture_of(desk: Desk) -> Frame { part_of(desk, 0, 48) }
+fn panel_of(desk: Desk) -> Frame { part_of(desk, 49, 31) }
+
+// A row of the panel, such as "push   15/14    108%        11". `tonight` may be a word.
+data Row { load: Int, limit: Int, percent: Int, tonight: Text }
+
+fn number_in(text: Str) -> Int { text.to_int() else panic("that's a number") }
+
+fn row_in(line: Str) -> Row? {
+  ["push" | "pull" | "bend", ratio, percent, ..] = line.words().list() else return none
+  (load, limit) = ratio.cut('/')
+  Row {
+    load: number_in(load),
+    limit: number_in(try limit),
+    percent: number_in(percent.trim_suffix("%")),
+    tonight: line.words().get(3) else "",
+  }
+}
+
+fn rows_in(side: Frame) -> List<Row> { side.text().lines().filter_map(line => row_in(line)) }
+
+// Returns the style that the panel's legend gives to a percentage.
+fn legend_style(side: Frame, percent: Int) -> Style {
+  bands = [(49, "<50%"), (74, "<75%"), (89, "<90%"), (100, "holds")]
+  word = bands.first_where(band => percent <= band.0)?.1 else "buckles"
+  entry = side.runs()[19].first_where(run => run.text.trim() == word)
+  entry?.style else panic("the legend has that band")
+}
+
+// Tabs through the standing pieces, and returns the panel for each, in order of their numbers.
+fn inspect_all(take desk: Desk, pieces: [Piece]) -> List<(Size, Frame)> {
+  var panels = List<(Size, Frame)>()
+  for _ in 0..pieces.count(it => it.is_standing()) {
+    side = panel_of(desk)
+    (name, _) = side.text().cut(' ')
+    panels.push((number_in(name.trim_prefix("#")) - 1, side))
+    press(edit desk, :tab)
+  }
+
+  panels.sorted_by(entry => entry.0)
+}
+
+// Returns the first member with the highest percentage over 100, given each one's percentages.
+fn worst_of(panels: [(Size, Frame)], percent_in: fn(Row) -> Int) -> Size? {
+  var worst: Size? = none, highest = 100
+  for (index, side) in panels {
+    for row in rows_in(side) {
+      if percent_in(row) > highest { (worst, highest) = (index, percent_in(row)) }
+    }
+  }
+
+  worst
+}
+
+fn percent_tonight(row: Row) -> Int { ((row.tonight.to_int() else 0) * 100).ceil_div(row.limit) }
+
+// Returns the desk just before each day of a job was worked.
+fn mornings(id: Id, moves: [Move]) -> List<Desk> {
+  var job = Job.new(id.contract().terms), desks = List<Desk>()
+  for move in moves {
+    if move is :end_day { desks.push(Desk.new(id.contract(), job)) }
+    job.play(move)
+  }
+
+  desks
+}
+
+fn last_mornings(id: Id, seed: u64) -> List<Desk> {
+  copy mornings(id, careless_job(id, seed).moves).last_items(2)
+}
+
+fn worked(take desk: Desk) -> Desk {
+  press(edit desk, :enter)
+  desk
+}
+
+test "the panel has each member's gauges now and tonight, in the legend's colors" (
+  id: Id,
+  seed: u64,
+) {
+  for desk in last_mornings(id, seed) {
+    left = site.tonight(desk.pieces())
+    (now, later) = (strain.survey(desk.pieces()), strain.survey(left))
+    for (index, side) in inspect_all(desk, desk.pieces()) {
+      rows = rows_in(side)
+      expect rows.size == if now[index] is none { 0 } else { 3 }
+      reading = now[index] else continue
+      for i, gauge in reading.gauges() {
+        (row, runs) = (rows[i], side.runs()[4 + i])
+        expect row.load == gauge.load and row.limit == gauge.strength
+        expect row.percent == (row.load * 100).ceil_div(row.limit)
+        expect runs[0].text.starts_with(gauge.force.name)
+        expect runs[0].style == legend_style(side, row.percent)
+        if later[index] is some(forecast) {
+          expect row.tonight == "{forecast.gauges()[i].load}"
+          expect runs.last()?.style == legend_style(side, percent_tonight(row))
+        } else {
+          expect row.tonight == if left[index].is_standing() { "loose" } else { "gone" }
+        }
+      }
+    }
+  }
+}
+
+// Says from the screen alone what will fail first, and then works the day.
+fn check_forecast(desk: Desk) {
+  var viewing = copy desk
+  press(edit viewing, :char('v'))
+  panels = inspect_all(desk, desk.pieces())
+  after = worked(desk).job.site
+  cause = if after.collapse_day == desk.job.site.day { after.collapse[0].cause } else { none }
+
+  if worst_of(panels, row => row.percent) is some(first) {
+    expect cause == :buckled(first)
+  } else if picture_of(viewing).text().contains("!") {
+    expect cause is some(:came_loose | :floated_off)
+  } else if worst_of(panels, row => percent_tonight(row)) is some(first) {
+    expect cause == :buckled(first)
+  } else {
+    expect after.day == desk.job.site.day + 1 and after.falls == desk.job.site.falls
+  }
+}
+
+test "the screen foretells what fails first, and a day that looks safe drops nothing" (
+  id: Id,
+  seed: u64,
+) {
+  for desk in last_mornings(id, seed) { check_forecast(desk) }
+}
+
+test "each step of a replay shows the loads that picked what buckles" (id: Id, seed: u64) {
+  var desk = Desk.new(id.contract(), careless_job(id, seed))
+  steps = copy desk.job.site.collapse
+  press(edit desk, :char('r'))
+  for step in steps.first_items(4) {
+    if step.cause is :buckled(first) {
+      expect worst_of(inspect_all(desk, step.before), row => row.percent) == first
+    } else {
+      expect picture_of(desk).text().contains("!")
+    }
+
+    press(edit desk, :right)
+  }
+}
+
+test "a prop's preview has the loads that setting it gives" (id: Id, seed: u64, choice: u8) {
+  for morning in last_mornings(id, seed) {
+    var desk = copy morning
+    for _ in 0..choice % 16 { press(edit desk, :tab) }
+    press(edit desk, :char('p'))
+    for _ in 0..choice / 64 { press(edit desk, :right) }
+    (preview, count) = (rows_in(panel_of(desk)), desk.pieces().size)
+    if desk.mode is :propping(_) { press(edit desk, :enter) }
+    if desk.pieces().size > count { expect rows_in(panel_of(desk)) == preview }
+  }
+}
