@@ -170,3 +170,82 @@ test "a prop's preview has the loads that setting it gives" (id: Id, seed: u64, 
     if desk.pieces().size > count { expect rows_in(panel_of(desk)) == preview }
   }
 }
+
+// Returns the picture's labels, which are the text that's in reverse. Two that touch read as one.
+fn labels_in(picture: Frame) -> List<(Text, Style)> {
+  var labels = List<(Text, Style)>()
+  for runs in picture.runs() {
+    for touching in runs.split_where(run => not run.style.reverse) {
+      first = touching.first() else continue
+      labels.push((touching.map(run => run.text).join(""), Style { ..first.style, reverse: false }))
+    }
+  }
+
+  labels
+}
+
+// Expects a whole label in the right color for each piece that's loose, overloaded or on order, and
+// for every member if the numbers are on, and no others.
+fn check_labels(desk: Desk, pieces: [Piece]) {
+  (side, readings, is_grounded) = (panel_of(desk), strain.survey(pieces), strain.grounded(pieces))
+  var labels = labels_in(picture_of(desk))
+  for i, piece in pieces {
+    percent = strain.percent(readings[i])
+    initial = (piece.worker?.name else "").first_bytes(1).upper_ascii()
+    number = if desk.shows_numbers or percent > 100 { "{percent}" } else { "" }
+    expected = if not is_grounded[i] {
+      ("!", palette.warning)
+    } else if readings[i] is none {
+      (initial, palette.fixture)
+    } else {
+      ("{initial}{number}", legend_style(side, percent))
+    }
+
+    if not piece.is_standing() or expected.0.is_empty() { continue }
+    expect labels.has(expected)
+    if labels.find(expected) is some(position) { _ = labels.remove(position) }
+  }
+
+  expect labels.is_empty()
+}
+
+test "every label can be read, now, tonight and with a prop on trial" (
+  id: Id,
+  seed: u64,
+  tabs: u8,
+  shows_numbers: Bool,
+) {
+  for morning in last_mornings(id, seed) {
+    var desk = copy morning
+    if shows_numbers { press(edit desk, :char('i')) }
+    for _ in 0..tabs % 24 { press(edit desk, :tab) }
+    check_labels(desk, desk.pieces())
+    press(edit desk, :char('v'))
+    check_labels(desk, site.tonight(desk.pieces()))
+    press(edit desk, :char('p'))
+    if desk.mode is :propping(trial) { check_labels(desk, desk.pieces() + [trial.place().prop()]) }
+  }
+}
+
+test "a post and the prop alongside it each have a label of their own" {
+  contract = Id.watchpost.contract()
+  var desk = Desk.new(contract, Job.replayed(contract.terms, contract.foremans_moves()[..3]))
+  press(edit desk, :char('i'))
+  for _ in desk.pieces() {
+    press(edit desk, :tab)
+    check_labels(desk, desk.pieces())
+  }
+}
+
+test "each member is drawn in the color of the worst percentage in its panel" (id: Id, seed: u64) {
+  var desk = copy last_mornings(id, seed).last() else return
+  for _ in desk.pieces() {
+    press(edit desk, :tab)
+    side = panel_of(desk)
+    worst = rows_in(side).map(row => row.percent).max() else continue
+    expected = palette.selected(legend_style(side, worst))
+    for run in picture_of(desk).runs().flat_map(runs => runs) {
+      if run.style.background == expected.background { expect run.style == expected }
+    }
+  }
+}

@@ -12,6 +12,9 @@ import ./street { Building }
 const min_storey_rows = 3
 const max_storey_rows = 6
 
+// How many columns a label may be moved, to keep it clear of the others.
+const max_label_shift = 8
+
 // Where the street is on the frame. `left` is the column of x = 0.
 pub data Camera { left: Int, ground: Int, storey_rows: Int }
 
@@ -144,19 +147,57 @@ pub fn draw_tower(
     draw_piece(edit frame, beside(camera, pieces[i], pieces), pieces[i], shown)
   }
 
-  for i in standing {
-    (column, row) = beside(camera, pieces[i], pieces).middle(pieces[i])
-    style = style_of(readings[i], is_grounded[i])
-    if pieces[i].rubble > 0 { frame.put(column - 2, row - 1, ".:▄:.", palette.faint) }
+  for i in standing.filter(i => pieces[i].rubble > 0) {
+    (column, row) = camera.middle(pieces[i])
+    frame.put(column - 2, row - 1, ".:▄:.", palette.faint)
+  }
 
-    label = if is_grounded[i] { label_for(pieces[i], readings[i], shows_numbers) } else { "!" }
-    is_fixture = pieces[i].shape is :fixture(_, _)
-    start = if is_fixture { column + 2 } else { column - (label.size - 1) / 2 }
-    frame.put(start, row, label, palette.reversed(style))
+  // The selected piece goes first, so that its marker and its label stay together.
+  var taken = Set<(Int, Int)>()
+  for i in standing.sorted_by(i => selected != i) {
+    (column, row) = beside(camera, pieces[i], pieces).middle(pieces[i])
 
     // This marks the selection in a way that doesn't need color.
-    if selected == i { frame.put(column - 2, row, "▶", palette.bold(palette.plain)) }
+    if selected == i {
+      frame.put(column - 2, row, "▶", palette.bold(palette.plain))
+      taken.add((column - 2, row))
+    }
+
+    label = if is_grounded[i] { label_for(pieces[i], readings[i], shows_numbers) } else { "!" }
+    if label.is_empty() { continue }
+    is_fixture = pieces[i].shape is :fixture(_, _)
+    start = if is_fixture { column + 2 } else { column - (label.size - 1) / 2 }
+    is_level = pieces[i].shape is :member(member) and member.is_level()
+    spot = free_spot(frame, taken, (start, row), label.size, is_level) else continue
+    frame.put(spot.0, spot.1, label, palette.reversed(style_of(readings[i], is_grounded[i])))
+
+    // Two numbers that touched would read as one.
+    for x in spot.0 - 1..=spot.0 + label.size { taken.add((x, spot.1)) }
   }
+}
+
+// Returns the nearest place to `wanted` where a label fits, and prefers one that's along its piece.
+fn free_spot(
+  frame: Frame,
+  taken: Set<(Int, Int)>,
+  wanted: (Int, Int),
+  width: Size,
+  is_level: Bool,
+) -> (Int, Int)? {
+  row_cost = if is_level { 4 } else { 1 }
+  var nearest: (Int, Int)? = none, least = Int.max_value()
+  for down in [0, 1, -1, 2, -2] {
+    for across in -max_label_shift..=max_label_shift {
+      cost = across.abs() + down.abs() * row_cost
+      (left, row) = (wanted.0 + across, wanted.1 + down)
+      is_inside = 0 <= left <= frame.columns - width and 0 <= row < frame.rows
+      if cost < least and is_inside and every x in left..left + width { not taken.has((x, row)) } {
+        (nearest, least) = ((left, row), cost)
+      }
+    }
+  }
+
+  nearest
 }
 
 // Draws a step of a collapse when `elapsed` of its `duration` has gone by.
