@@ -90,3 +90,23 @@ test "any tower comes to rest, with all of its weight accounted for" (additions:
 
   expect tower.map(it => it.is_standing()) == is_up
 }
+
+test "a lone post under any tower reads all the weight that stands on it" (
+  additions: List<Addition>,
+  rubble: u8,
+  worker: Trade?,
+) {
+  above = additions.first_items(20).filter(it => min(it.from, it.to) >= 3)
+  post = member(:iron, (6, 0), (6, 1))
+  tower = [post] + above.map(it => Piece { ..it.piece(), rubble, worker })
+  var weight = 0
+  for i, is_grounded in strain.grounded(tower) {
+    if is_grounded {
+      weight += tower[i].own_weight() + tower[i].rubble + (tower[i].worker?.weight else 0)
+    }
+  }
+
+  reading = strain.survey(tower)[0] else panic("the post is on the ground")
+  expect reading.push.load == max(weight, 0)
+  expect reading.pull.load == max(post.own_weight() - weight, 0)
+}

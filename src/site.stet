@@ -90,6 +90,13 @@ pub fn Site.after(self, move: Move) -> Site uses nothing {
   claim if succeeds and move is :end_day { collapse.is_sound(result.pieces) }
   claim if succeeds { result.comes_from(self, move) }
 
+  // Each move is paid for in full, from what was in the purse before it.
+  claim if succeeds {
+    result.ledger.costs == @ledger.costs + @price_of(move)
+      and @price_of(move) <= @ledger.purse()
+      and result.ledger.budget == @ledger.budget
+  }
+
   // A day that looks safe, now and tonight, drops nothing and ends just as it was shown.
   claim if succeeds and move is :end_day and tonight(@pieces) returns shown {
     if collapse.is_sound(@pieces) and collapse.is_sound(shown) {
@@ -109,6 +116,15 @@ pub fn Site.after(self, move: Move) -> Site uses nothing {
   }
 
   next
+}
+
+spec fn Site.price_of(self, move: Move) -> Int {
+  match move {
+    :hire(trade) => trade.fee
+    :prop(_) => props.price
+    :end_day => @terms.toll + @crews.sum(trade => trade.wage)
+    :dismiss(_) | :order(_, _) | :cancel(_) => 0
+  }
 }
 
 pub spec fn Site.comes_from(self, earlier: Site, move: Move) -> Bool {

@@ -61,3 +61,12 @@ test "a path may go up, across and down, but not through a piece that's gone" {
 test "members that only cross don't hold each other up" {
   expect grounded([member(:iron, (0, 0), (12, 2)), member(:iron, (0, 1), (12, 1))]) == [true, false]
 }
+
+test "each gauge has its own limit, and a worn member has a third of each" {
+  (material, is_worn) = (each(piece.Material.all), each(false, true))
+  reading = survey([member(material, (0, 0), (0, 1), is_worn)])[0] else panic("it's on the ground")
+  limits =
+    [material.push, material.pull, material.bend].map(it => if is_worn { it / 3 } else { it })
+  expect reading.gauges().map(gauge => Int(gauge.strength)) == limits
+  expect reading.gauges().map(gauge => gauge.force) == Force.all
+}

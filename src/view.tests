@@ -157,6 +157,12 @@ test "a collapse plays by itself, and comes to rest on what failed first" {
   expect player.types("").contains("WHAT FAILED FIRST") and player.session.next_timeout() is none
 }
 
+test "Space pauses a replay, and plays it again" {
+  var player = Player(:watchpost)
+  expect player.types("cx\r ").contains("Space play") and player.session.next_timeout() is none
+  expect player.types(" ").contains("Space pause") and player.session.next_timeout() is not none
+}
+
 test "a collapse is undone completely, at once or days later" {
   var player = Player(:tollgate)
   _ = player.types("m")
@@ -249,9 +255,16 @@ test "a worse try leaves the best result, however the job is left" {
   expect player.app.campaign.best == best and best.get(:dovecote)?.stars == 3
 }
 
-test "no keys can crash the game, at any size" (id: Id, seed: u64, columns: u8, rows: u8) {
-  keys = "x X c m g C M G p f u r R y ? i v \t \r \r h j k l {escape}".split(' ').list()
-  var player = Player(id, (70 + columns / 2, 20 + rows / 6)), rng = random.new(seed)
+test "no keys can crash the game, at any size" (
+  id: Id,
+  seed: u64,
+  columns: u8,
+  rows: u8,
+  is_under_way: Bool,
+) {
+  keys = "x X c m g C M G p f u r R y ? i v \t \r \r h j k l {escape}".split(' ').list() + [" "]
+  moves = if is_under_way { careless_job(id, seed).moves } else { [] }
+  var player = Player(id, (70 + columns / 2, 20 + rows / 6), moves), rng = random.new(seed)
   for _ in 0..15 {
     for _ in 0..4 {
       player.session.send_keys(keys[rng.below(keys.size)], uses_alt: false)
