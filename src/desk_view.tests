@@ -93,8 +93,11 @@ fn worked(take desk: Desk) -> Desk {
 test "the panel has each member's gauges now and tonight, in the legend's colors" (
   id: Id,
   seed: u64,
+  views_tonight: Bool,
 ) {
-  for desk in last_mornings(id, seed) {
+  for morning in last_mornings(id, seed) {
+    var desk = copy morning
+    if views_tonight { press(edit desk, :char('v')) }
     left = site.tonight(desk.pieces())
     (now, later) = (strain.survey(desk.pieces()), strain.survey(left))
     for (index, side) in inspect_all(desk, desk.pieces()) {
