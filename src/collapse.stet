@@ -31,8 +31,8 @@ pub fn settle(edit pieces: List<Piece>, neighbors: [Neighbor]) -> List<Step> {
 
   var steps = List<Step>()
   while next_step(pieces, neighbors) is some(step) {
+    // The steps so far lead from the tower that we were given to the one that's left.
     invariant is_collapse(old pieces, steps, pieces)
-    invariant steps.is_empty() or not is_sound(old pieces)
 
     apply(step, edit pieces)
     steps.push(step)
@@ -199,8 +199,6 @@ fn floor_under(falling: Piece, pieces: [Piece], is_grounded: [Bool]) -> Size? {
   (doubled_x, doubled_level) = falling.doubled_middle()
   var highest: Size? = none, highest_level = 0
   for i, piece in pieces {
-    invariant if highest is some(floor) { is_floor_for(falling, pieces, is_grounded, floor) }
-
     :member(beam) = piece.shape else continue
     (left, right) = (min(beam.from.x, beam.to.x), max(beam.from.x, beam.to.x))
     is_below = 2 * left <= doubled_x <= 2 * right and 2 * beam.from.level < doubled_level
@@ -225,9 +223,7 @@ fn apply(step: Step, edit pieces: List<Piece>) {
   proved require pieces == step.before and lands_whole(step)
   claim leaves(step, pieces)
 
-  for done, fall in step.falls {
-    invariant is_after(step.before, step.falls[..done], pieces)
-
+  for fall in step.falls {
     pieces[fall.piece] =
       pieces[fall.piece].gone(if fall.landing is :sky { :flown } else { :fallen })
     if fall.landing is :floor(floor) { pieces[floor].rubble += fall.weight }

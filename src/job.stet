@@ -54,11 +54,6 @@ pub fn Job.replayed(take terms: Terms, moves: [Move]) -> Job {
     if played.terms() == old terms and played.moves == moves { job == played }
   } by {
     same_moves_same_sites(job, played, moves.size)
-    prove every i in 0..moves.size {
-      job.site_before(i) == played.site_before(i) and job.past[i] == played.past[i]
-    }
-
-    prove job.site_before(moves.size) == played.site_before(moves.size)
   }
 
   job
@@ -82,14 +77,6 @@ pub fn Job.undo(edit self) -> Move? {
     (old self).follows(self, move) and (old @site).comes_from(@site, move)
   } else {
     identical(self, old self)
-  }
-
-  prove if @moves.last() is some(move) {
-    @site.comes_from(@site_before(@moves.size - 1), move)
-  } by {
-    prove if @moves.last() is some(move) {
-      site_after(@site_before(@moves.size - 1), move) == @site
-    }
   }
 
   earlier = try @past.pop()

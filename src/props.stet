@@ -60,8 +60,6 @@ pub fn gather_idle(edit pieces: List<Piece>) {
   claim lost_only_props(old pieces, pieces)
 
   while pieces.find_where(piece => is_idle(piece, pieces)) is some(idle) {
-    invariant lost_only_props(old pieces, pieces)
-
     pieces[idle] = pieces[idle].gone(:salvaged)
   }
 }

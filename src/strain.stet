@@ -125,7 +125,6 @@ pub fn grounded(pieces: [Piece]) -> List<Bool> {
     piece.is_standing() and min(from.level, to.level) == 0
   })
 
-  prove footings == pieces.map(piece => is_footing(piece))
   connected(pieces, footings)
 }
 
@@ -146,19 +145,8 @@ pub fn connected(pieces: [Piece], take marked: List<Bool>) -> List<Bool> {
     if is_marked { pending.push(i) }
   }
 
-  prove every i in 0..pieces.size {
-    if starts[i] { is_linked(pieces, starts, i) }
-  } by {
-    start_is_linked(pieces, starts, i)
-  }
-
   while pending.pop() is some(next) {
-    invariant marked.size == pieces.size
-    invariant every j in pending { 0 <= j < pieces.size and marked[j] }
-    invariant every j in 0..pieces.size {
-      if starts[j] { marked[j] }
-    }
-
+    // Each mark has a path behind it, and is either pending or has spread to all that it touches.
     invariant every j in 0..pieces.size {
       if marked[j] { is_linked(pieces, starts, j) }
     }
@@ -171,20 +159,9 @@ pub fn connected(pieces: [Piece], take marked: List<Bool>) -> List<Bool> {
     for i, piece in pieces {
       invariant marked.size == pieces.size and marked[next]
       invariant every j in pending { 0 <= j < pieces.size and marked[j] }
-      invariant every j in 0..pieces.size {
-        if starts[j] { marked[j] }
-      }
-
-      invariant every j in 0..pieces.size {
-        if marked[j] { is_linked(pieces, starts, j) }
-      }
 
       invariant every j in 0..pieces.size {
         if marked[j] { j == next or pending.has(j) or has_spread(pieces, marked, j) }
-      }
-
-      invariant every j in 0..i {
-        if hangs_on(pieces[j], pieces[next]) { marked[j] }
       }
 
       if not marked[i] and piece.is_standing() and (piece.touches(from) or piece.touches(to)) {
@@ -232,7 +209,6 @@ pub fn survey(pieces: [Piece]) -> List<Reading?> {
 
   var readings = List.filled<Reading?>(pieces.size, none)
   for bar, forces in statics.solve(bars, loads) {
-    invariant readings.size == pieces.size
     invariant every earlier in 0..bar { readings[members[earlier].0] is not none }
     invariant every j in 0..pieces.size {
       if readings[j] is not none { is_grounded[j] and pieces[j].shape is :member(_) }

@@ -7,8 +7,5 @@ proof fn same_moves_same_sites(a: Job, b: Job, count: Int) {
   claim every i in 0..=count { a.site_before(i) == b.site_before(i) }
   decreases count
 
-  if count > 0 {
-    same_moves_same_sites(a, b, count - 1)
-    prove a.moves[count - 1] == b.moves[count - 1]
-  }
+  if count > 0 { same_moves_same_sites(a, b, count - 1) }
 }

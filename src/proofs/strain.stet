@@ -1,14 +1,6 @@
 // Why a search that spreads from piece to piece finds just the pieces that a path leads to.
 part of strain
 
-proof fn start_is_linked(pieces: [Piece], starts: [Bool], i: Int) {
-  require 0 <= i < pieces.size, starts.size == pieces.size, starts[i]
-  claim is_linked(pieces, starts, i)
-
-  hops = Hops { count: 0 }
-  prove is_within(pieces, starts, i, hops.count)
-}
-
 proof fn neighbor_is_linked(pieces: [Piece], starts: [Bool], i: Int, j: Int) {
   require 0 <= i < pieces.size, 0 <= j < pieces.size, starts.size == pieces.size
   require is_linked(pieces, starts, j), hangs_on(pieces[i], pieces[j])
@@ -94,6 +86,5 @@ pub proof fn group_is_loose(pieces: [Piece], first: Int) {
     }
   }
 
-  start_is_linked(pieces, starts, first)
   all_linked_are_marked(pieces, starts, loose)
 }
