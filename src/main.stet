@@ -44,8 +44,10 @@ fn save_folder(options: Options) -> Path {
 fn State.needs_saving(self) -> Bool { @app.campaign != @saved or @app.save_problem is not none }
 
 fn State.save(edit self, folder: Path) {
-  // No save has a worse result than the one before it.
-  claim before save.store(_, progress) { progress.keeps_bests_of(old @saved) }
+  // A save is of the campaign that's being played, and has no worse result than the one before it.
+  claim before save.store(_, progress) {
+    progress == (old @app).campaign and progress.keeps_bests_of(old @saved)
+  }
 
   save.store(folder, @app.campaign)
   @saved = @app.campaign
