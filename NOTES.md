@@ -8,7 +8,9 @@
 
 ## Rules that must always hold
 1. A piece buckles only if a load that I can see is over a strength that I can see. The most
-   overloaded piece goes first, and nothing overloaded is left standing overnight.
+   overloaded piece goes first. Any other piece falls only if it has no path to the ground. Nothing
+   overloaded or loose is left standing overnight, and a day that looks safe, now and tonight, drops
+   nothing.
 2. All of the weight reaches the ground. None is lost on the way, and none is made up.
 3. The same moves always give the same result.
 4. I can step through any collapse, and undo puts back everything: the tower, the crews, the money
@@ -26,13 +28,15 @@ The game's help pages give the crews' talents and the rules of a collapse.
 - A result is recorded as the job ends. Undoing the last day doesn't take it back, and the foreman's
   help doesn't lower it.
 - A finished job can be undone until its account is closed. After that, the contract starts afresh.
-- Wages and the toll are paid before the day's salvage is sold. A day that can't be paid for can't be
-  worked.
+- Wages and the toll are paid before the day's salvage is sold. A day that can't be paid for can't
+  be worked.
 - Each contract has only so many crews and props. Hiring someone again costs their fee again.
 - Orders can overload the tower for the moment. Nothing buckles until the day is worked.
 - A prop is one storey tall, and stands on a joint or on open ground. It goes back to the yard free
   once an end is bare, and its price isn't refunded.
 - Loads are rounded to whole numbers before they're compared, and percentages are rounded up.
+- A label in the picture moves to the nearest free spot, so that it never touches another. If
+  there's none nearby it's left out, and the panel still has its loads.
 - Only level beams catch debris. It stays there as weight, until the beam is taken or falls.
 - Loose pieces fly away if a floating stone among them lifts more than they weigh. They cost as much
   as if they'd been cleared from the street.
@@ -40,5 +44,5 @@ The game's help pages give the crews' talents and the rules of a collapse.
 - Only a job's latest collapse can be replayed. Undoing it goes back to that day's orders, however
   many days ago it was, and there's no redo.
 - A change is saved within about a fifth of a second, and on the way out. If a save fails, play goes
-  on under a warning, and the save is tried again.
+  on under a warning, and the save is tried again until it works, even if the change is undone.
 - The game won't start on a campaign that's damaged, or that's open in another game.

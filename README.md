@@ -32,24 +32,60 @@ and then without what they took. The most overloaded member buckles and lands on
 the loads are worked out again, and so on until what's left is at rest.
 
 ## What's proved
-- A piece buckles only if one of its loads is over its limit. It's the one with the highest
-  percentage, or in a tie the lowest number. A percentage is over 100 just when the load is over the
+**What falls**
+- A piece falls for one of two reasons. It buckles, because one of its loads is over its limit, and
+  it has the highest percentage, or in a tie the lowest number. Or no chain of standing pieces joins
+  it to the ground, and then all that's joined to it goes too. Nothing buckles while a piece is
+  loose.
+- After a day is worked, every standing piece has a path to the ground, every standing member has
+  gauges, and no load is over its limit. A percentage is over 100 just when the load is over the
   limit.
-- After a day is worked, no load is over its limit.
-- Undo restores the whole job as it was before the move, and a refused move changes nothing in it.
-- What's been spent never exceeds the budget plus the salvage.
-- Recording a result never makes your best for that contract worse, or changes another's.
+- If nothing is loose or overloaded, either now or in tonight's tower, the day drops nothing, adds
+  no damages and leaves just that tower.
 
-These cover the calls that return: that the game never panics is only tested. The compiler also
-checks that a move can't read a clock, a file or a random number.
+These take the loads, limits and weights as the game works them out. That those are right, and that
+the screen shows them, is only tested.
+
+**The replay**
+- The collapse that's kept for the replay is all of that day's steps, in order. It leads from the
+  morning's tower to the night's, and each step starts from what the one before left. The only other
+  change is that the pieces on order are salvaged, once, and props may be.
+- In a step, what falls is gone, a beam gains just the weight that lands on it, and nothing else
+  changes. No other move drops anything. Which beam catches a piece, whether it flies away, and what
+  it costs are only tested.
+
+**Undo and money**
+- Undo restores the whole job as it was before the move, and a refused move changes nothing in it.
+- In a replay, u restores the whole job as it was just before the day of that collapse was worked,
+  however many moves ago that was. That the key reaches the replay is only tested.
+- Replaying a job's moves is never refused, and gives that same job, with its history. That a file
+  gives back the moves, and that the next version plays them the same way, is only tested.
+- Each fee, prop and day is paid for in full, from what was in the purse before it. What's been
+  spent never exceeds the budget plus the salvage.
+
+**The campaign**
+- No key or timer makes a best result worse, and every save is of the campaign that's being played.
+  A finished job's result counts at once. How many stars it earns is only tested.
+- The campaign always holds the open job's moves. No key changes another job's, and leaving a job
+  that isn't finished changes nothing. That the campaign reaches the disk, and that the next game
+  starts from it, is only tested.
+
+These cover the calls that return: that the game never panics or hangs is only tested. The compiler
+also checks that a move can't read a clock, a file or a random number, and that only one function
+saves a file.
 
 ## What's only tested
-- That the loads are right. They're compared with textbook cases, and random frames are checked for
-  balance at every joint.
-- That the screen shows those loads, that nothing else falls unless it has lost its path to the
-  ground, where debris lands, and what it all costs.
+- That the loads are right. They're compared with textbook cases, random frames are checked for
+  balance at every joint, and a lone post has to read the weight of any tower that's put on it.
+- That the screen shows those loads. On generated jobs of every contract, at 80 by 24, tests read
+  the panel, the labels and the colors, say from the screen alone what will fail first, and work the
+  day.
 - That every contract has a safe solution within its budget, by playing the foreman's plan for each.
-- That the same moves give the same result, stepping through a collapse, the keys, and saving.
+- Saving. Generated jobs go through the file, and a save meets kills, power cuts and bad disks. A
+  kept save, in src/kept_saves, has to go on giving the same towers, money and collapses.
+- The keys, and that an allowed move is accepted.
+
+As the game starts, it checks that each saved job's moves are allowed.
 
 ## The code
 | In src/ | What's there |
@@ -61,3 +97,4 @@ checks that a move can't read a clock, a file or a random number.
 | app, desk, replay | The state of the interface |
 | view, board_view, desk_view, help | The screens and their keys |
 | scene, panel, layout, palette | Drawing |
+| proofs/ | Lemmas about paths to the ground, and about replayed moves |
