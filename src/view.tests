@@ -96,6 +96,13 @@ test "a small terminal gets a request for more room" {
   expect player.types("").contains("at least 80 by 24")
 }
 
+test "Enter at the request for more room doesn't work a day" {
+  var player = Player(:dovecote, (70, 20))
+  expect player.types("\r\r\r").contains("at least 80 by 24")
+  player.session.resize((80, 24))
+  expect player.types("").contains("Day 1, 9 left")
+}
+
 test "a prop is previewed, and then set alongside the rotten post" {
   var player = Player(:watchpost)
   expect player.types("p").contains("Press c to hire one")
