@@ -262,6 +262,34 @@ test "a worse try leaves the best result, however the job is left" {
   expect player.app.campaign.best == best and best.get(:dovecote)?.stars == 3
 }
 
+// Returns any of the game's keys but q.
+fn any_key(edit rng: random.Rng) -> Text {
+  keys = "x X c m g C M G p f u r R y ? i v \t \r \r h j k l {escape}".split(' ').list() + [" "]
+  keys[rng.below(keys.size)]
+}
+
+test "while the terminal is too small for the game, nothing changes in it, and q quits" (
+  id: Id,
+  seed: u64,
+) {
+  var player = Player(id, moves: careless_job(id, seed).moves), rng = random.new(seed)
+  for _ in 0..rng.below(8) { _ = player.types(any_key(edit rng)) }
+  (screen, before) = (player.types(""), copy player.app)
+
+  player.session.resize([(79, 24), (80, 23), (200, 10), (1, 1)][rng.below(4)])
+  for _ in 0..10 {
+    _ = player.types(any_key(edit rng))
+    player.session.advance(replay.tick)
+    expect player.app == before
+  }
+
+  player.session.resize((80, 24))
+  expect player.types("") == screen
+  player.session.resize((40, 10))
+  _ = player.types("q")
+  expect player.session.has_quit()
+}
+
 test "no keys can crash the game, at any size" (
   id: Id,
   seed: u64,
@@ -269,13 +297,10 @@ test "no keys can crash the game, at any size" (
   rows: u8,
   is_under_way: Bool,
 ) {
-  keys = "x X c m g C M G p f u r R y ? i v \t \r \r h j k l {escape}".split(' ').list() + [" "]
   moves = if is_under_way { careless_job(id, seed).moves } else { [] }
   var player = Player(id, (70 + columns / 2, 20 + rows / 6), moves), rng = random.new(seed)
   for _ in 0..15 {
-    for _ in 0..4 {
-      player.session.send_keys(keys[rng.below(keys.size)], uses_alt: false)
-    }
+    for _ in 0..4 { player.session.send_keys(any_key(edit rng), uses_alt: false) }
 
     player.session.advance(replay.tick)
     expect not player.types("").is_blank()
