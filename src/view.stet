@@ -12,21 +12,26 @@ import ./board_view
 pub fn show(edit app: App) {
   claim app.campaign.keeps_bests_of((old app).campaign)
 
-  ui.intercept_keys(event => {
-    :key(key, :plain) = event else return false
-    press(edit app, key)
-    true
-  })
+  ui.with_size((columns, rows) => {
+    // A game that can't be seen takes no moves.
+    has_room = columns >= layout.min_columns and rows >= layout.min_rows
+    ui.intercept_keys(event => {
+      :key(key, :plain) = event else return false
+      if key == :char('q') { ui.quit() } else if has_room { press(edit app, key) }
+      true
+    })
 
-  if (app.desk?.is_animating() else false) and ui.every("replay", replay.tick) {
-    app.change_desk((edit desk) => desk.change_replay((edit it, steps) => it.advance(steps)))
-  }
-
-  ui.canvas((edit frame) => {
-    draw(edit frame, app)
-    if app.save_problem is some(problem) {
-      frame.put(0, 0, " NOT SAVED: {problem} ", palette.reversed(palette.warning))
+    if has_room and (app.desk?.is_animating() else false) and ui.every("replay", replay.tick) {
+      app.change_desk((edit desk) => desk.change_replay((edit it, steps) => it.advance(steps)))
     }
+
+    ui.canvas((edit frame) => {
+      palette.clear(edit frame)
+      if has_room { draw(edit frame, app) } else { ask_for_room(edit frame) }
+      if app.save_problem is some(problem) {
+        frame.put(0, 0, " NOT SAVED: {problem} ", palette.reversed(palette.warning))
+      }
+    })
   })
 }
 
@@ -36,7 +41,6 @@ fn press(edit app: App, key: Key) {
     open_id((old app).chosen, (old app).desk),
   )
 
-  if key == :char('q') { return ui.quit() }
   if app.help is some(page) {
     app.help = if key is :escape { none } else { page.next() }
     return
@@ -55,15 +59,13 @@ fn press(edit app: App, key: Key) {
   app.change_desk((edit it) => desk_view.press(edit it, key))
 }
 
-fn draw(edit frame: Frame, app: App) {
-  palette.clear(edit frame)
-  if frame.columns < layout.min_columns or frame.rows < layout.min_rows {
-    request =
-      "Please make the terminal at least {layout.min_columns} by {layout.min_rows}, or press q."
-    _ = layout.paragraph(edit frame, (0, 0), frame.columns, request, palette.plain)
-    return
-  }
+fn ask_for_room(edit frame: Frame) {
+  request =
+    "Please make the terminal at least {layout.min_columns} by {layout.min_rows}, or press q."
+  _ = layout.paragraph(edit frame, (0, 0), frame.columns, request, palette.plain)
+}
 
+fn draw(edit frame: Frame, app: App) {
   if app.help is some(page) { return help.draw(edit frame, page) }
   match app.desk {
     none => board_view.draw(edit frame, app)

@@ -298,8 +298,10 @@ test "no keys can crash the game, at any size" (
   is_under_way: Bool,
 ) {
   moves = if is_under_way { careless_job(id, seed).moves } else { [] }
-  var player = Player(id, (70 + columns / 2, 20 + rows / 6), moves), rng = random.new(seed)
-  for _ in 0..15 {
+  var player = Player(id, moves: moves), rng = random.new(seed)
+  for round in 0..15 {
+    // A terminal that's too small takes no keys, so some rounds are at a size that does.
+    player.session.resize(if round % 3 == 2 { (80, 24) } else { (70 + columns / 2, 20 + rows / 6) })
     for _ in 0..4 { player.session.send_keys(any_key(edit rng), uses_alt: false) }
 
     player.session.advance(replay.tick)
