@@ -69,6 +69,12 @@ test "tonight's view marks what will be left with no path to the ground" {
   expect screen.contains("TONIGHT") and screen.contains("loose") and screen.contains("═!═")
 }
 
+test "the panel warns that the weathercock will be loose tonight, without its rafters" {
+  var player = Player(:dovecote)
+  screen = player.types("cc{"\t".repeat(7)}x\tx\t")
+  expect screen.contains("#9 weathercock") and screen.contains("It will be loose tonight.")
+}
+
 test "the arrows reach every piece" {
   var start = Player(each(Id.all))
   var reached = Set.of([start.desk().selected]), pending = [start.desk()].map(it => it)
