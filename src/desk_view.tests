@@ -1,5 +1,6 @@
 // These tests read the screen as a player would, and hold the game to what it showed.
 import extra/tui { Style }
+import ./crew
 import ./job { Job }
 import ./piece { Piece }
 import ./sample_jobs { careless_job }
@@ -121,6 +122,38 @@ test "the panel has each member's gauges now and tonight, in the legend's colors
   }
 }
 
+// The legend, further down, has the word too.
+fn warns_of_loose(side: Frame) -> Bool {
+  side.text().lines()[..8].any(line => line.contains("loose"))
+}
+
+// Returns a job in which all the other pieces that touch this one are on order.
+fn cut_around(id: Id, index: Size) -> Job {
+  terms = id.contract().terms
+  for_hire = crew.Trade.all.flat_map(trade => List.filled(10, trade))
+  var job = Job.new(site.Terms { ..terms, budget: 1000, for_hire })
+  (from, to) = terms.tower[index].ends()
+  for i, piece in terms.tower {
+    if i == index or not (piece.touches(from) or piece.touches(to)) { continue }
+    job.play(:hire(piece.trade()))
+    job.play(:order(i, piece.trade()))
+  }
+
+  job
+}
+
+test "a piece of any kind is called loose just if tonight leaves it with no path to the ground" {
+  id = each(Id.all)
+  for cut_off in 0..id.contract().terms.tower.size {
+    desk = Desk.new(id.contract(), cut_around(id, cut_off))
+    left = site.tonight(desk.pieces())
+    is_grounded = strain.grounded(left)
+    for (index, side) in inspect_all(desk, desk.pieces()) {
+      expect warns_of_loose(side) == (left[index].is_standing() and not is_grounded[index])
+    }
+  }
+}
+
 // Says from the screen alone what will fail first, and then works the day.
 fn check_forecast(desk: Desk) {
   var viewing = copy desk
@@ -129,9 +162,11 @@ fn check_forecast(desk: Desk) {
   after = worked(desk).job.site
   cause = if after.collapse_day == desk.job.site.day { after.collapse[0].cause } else { none }
 
+  has_loose = panels.any(entry => warns_of_loose(entry.1))
+  expect has_loose == picture_of(viewing).text().contains("!")
   if worst_of(panels, row => row.percent) is some(first) {
     expect cause == :buckled(first)
-  } else if picture_of(viewing).text().contains("!") {
+  } else if has_loose {
     expect cause is some(:came_loose | :floated_off)
   } else if worst_of(panels, row => percent_tonight(row)) is some(first) {
     expect cause == :buckled(first)
