@@ -83,10 +83,15 @@ fn inspection(pieces: [Piece], selected: Size, tonight: [Piece]?) -> List<Line> 
     }
   } else if not strain.grounded(pieces)[selected] {
     lines.push(line("It has no path to the ground.", palette.warning))
-  } else if piece.own_weight() < 0 {
-    lines.push(line("It lifts its joint by {-piece.own_weight()}.", palette.faint))
   } else {
-    lines.push(line("It's dead weight on its joint.", palette.faint))
+    lift = -piece.own_weight()
+    role = if lift > 0 { "It lifts its joint by {lift}." } else { "It's dead weight on its joint." }
+    lines.push(line(role, palette.faint))
+    if tonight is some(left)
+        and left[selected].is_standing()
+        and not strain.grounded(left)[selected] {
+      lines.push(line("It will be loose tonight.", palette.warning))
+    }
   }
 
   lines
