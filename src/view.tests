@@ -157,6 +157,13 @@ test "a collapse can be stepped through, from the gauge that failed first" {
   expect player.types("\t").contains("#3 timber beam")
 }
 
+test "a long step of a replay is told to its end" {
+  var player = Player(:turret, moves: [:hire(:mason), :order(11, :mason), :end_day])
+  screen = player.types("r{right}")
+  expect screen.contains("#2 cracked stone post, with 12 more")
+  expect screen.contains("worker is hurt!")
+}
+
 test "a collapse plays by itself, and comes to rest on what failed first" {
   var player = Player(:watchpost), screens = Set<Text>()
   screens.add(player.types("cx\r"))
