@@ -6,8 +6,10 @@ import ./panel
 pub const min_columns = 80
 pub const min_rows = 24
 
+const message_rows = 2
+
 // The rows that the title, the message and the keys take.
-const margin_rows = 4
+const margin_rows = message_rows + 2
 
 fn blank(columns: Int, rows: Int) -> Frame {
   var frame = Frame.new((columns, rows))
@@ -30,16 +32,24 @@ pub fn title(edit frame: Frame, left: Str, right: Str) {
   frame.put(frame.columns - right.char_count() - 1, 0, right, style)
 }
 
-// Wraps the text afresh, and returns the row after its last.
+// The text's own line breaks don't count.
+fn wrapped(text: Str, columns: Size, style: Style) -> List<List<Run>> {
+  tui.wrap([Run { text: text.replace("\n", " "), style }], columns)
+}
+
+// Returns the row after its last.
 pub fn paragraph(edit frame: Frame, at: (Int, Int), columns: Size, text: Str, style: Style) -> Int {
-  rows = tui.wrap([Run { text: text.replace("\n", " "), style }], columns)
+  rows = wrapped(text, columns, style)
   for i, runs in rows { frame.put_row(at.0, at.1 + i, runs) }
   at.1 + rows.size
 }
 
-// There's room for two rows.
+// One that needs more than its own rows covers the foot of the body.
 pub fn message(edit frame: Frame, text: Str, style: Style) {
-  _ = paragraph(edit frame, (0, frame.rows - 3), frame.columns, text, style)
+  rows = max(wrapped(text, frame.columns, style).size, message_rows)
+  var area = blank(frame.columns, rows)
+  _ = paragraph(edit area, (0, 0), area.columns, text, style)
+  frame.put_frame(0, frame.rows - 1 - rows, area)
 }
 
 // Each pair is a key and what it does.
