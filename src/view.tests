@@ -59,6 +59,10 @@ test "hiring, ordering and working a day" {
   expect player.types("u").contains("»†>")
 }
 
+test "nobody is told to hire the giant for a piece that's out of his reach" {
+  expect screen_after(:belfry, "X").contains("The giant can't reach that high.")
+}
+
 test "the panel shows each load against its strength, now and tonight" {
   expect screen_after(:watchpost, "\t\t").contains("push   13/14     93%        13")
   expect screen_after(:watchpost, "cx\t\t").contains("push   15/14    108%        11")
