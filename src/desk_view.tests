@@ -287,3 +287,18 @@ test "each member is drawn in the color of the worst percentage in its panel" (i
     }
   }
 }
+
+test "whenever the game says to hire someone, the key works once they're hired" {
+  (id, key) = (each(Id.all), each(Key.char('x'), Key.char('X'), Key.char('p')))
+  var start = Desk.new(id.contract(), Job.new(id.contract().terms))
+  for _ in id.contract().terms.tower {
+    press(edit start, :tab)
+    var desk = copy start
+    press(edit desk, key)
+    advice = desk.notice?.text else ""
+    trade = crew.Trade.all.first_where(it => advice.contains("You need a {it.name}")) else continue
+    desk.play(:hire(trade))
+    press(edit desk, key)
+    expect desk.mode is :propping(_) or desk.job.moves.last() == :order(start.selected, trade)
+  }
+}
