@@ -130,6 +130,7 @@ pub fn Desk.toggle_order(edit self, chosen: Trade? = none) {
     return @warn("There's no {trade.name} in town for this job.")
   }
 
+  if site.unsuited(trade, piece) is some(reason) { return @warn(reason.message) }
   if @job.site.hired(trade) == 0 { return @ask_to_hire(trade) }
   @play(:order(@selected, trade))
 }
@@ -149,7 +150,6 @@ pub fn Desk.undo(edit self) {
 pub fn Desk.start_propping(edit self) {
   site_now = @job.site
   if site_now.props_in_yard() == 0 { return @warn(site.Refusal.no_props.message) }
-  if site_now.hired(:carpenter) == 0 { return @ask_to_hire(:carpenter) }
 
   piece = @pieces()[@selected]
   places = props.places(@pieces(), site_now.terms.neighbors)
@@ -159,6 +159,7 @@ pub fn Desk.start_propping(edit self) {
     return @warn("There's no footing for a prop under that piece.")
   }
 
+  if site_now.hired(:carpenter) == 0 { return @ask_to_hire(:carpenter) }
   @mode = :propping(Propping { places })
 }
 
