@@ -199,6 +199,15 @@ test "a collapse is undone completely, at once or days later" {
   expect player.types("r").contains("Nothing has fallen")
 }
 
+test "the first of two collapses can be replayed, without undoing the second" {
+  rafters: List<Move> = [:hire(:carpenter), :order(6, :carpenter), :order(7, :carpenter), :end_day]
+  posts: List<Move> = [:order(3, :carpenter), :order(4, :carpenter), :end_day]
+  var player = Player(:dovecote, moves: rafters + posts)
+  expect player.types("r").contains("#6 timber beam has no path to the ground.")
+  expect player.types("r").contains("#9 weathercock has no path to the ground.")
+  expect player.desk().job.moves == rafters + posts
+}
+
 test "every collapse of any job can be undone from its replay, latest first" (id: Id, seed: u64) {
   moves = careless_job(id, seed).moves
   var job = Job.new(id.contract().terms), mornings = List<Job>()
