@@ -227,6 +227,48 @@ test "every collapse of any job can be undone from its replay, latest first" (id
   expect player.desk().job.site.falls.is_empty() and player.desk().job.site.ledger.damages == 0
 }
 
+// Returns the text of each step of the replay that's showing, from the first to the last.
+fn Player.watches(edit self, steps: Size) -> List<Text> {
+  var screens: List<Text> = [@types(left)]
+  for _ in 1..steps { screens.push(@types(right)) }
+
+  // The row of keys depends on how many collapses there have been.
+  screens.map(screen => screen.lines()[..23].join("\n"))
+}
+
+test "any collapse replays as it did on its day, and can be undone, whatever has fallen since" {
+  id = each(Id.all)
+  jobs = List.filled_by(120, seed => careless_job(id, u64(seed)))
+  latest = jobs.max_by(job => collapse_days(job).size) else panic("there are jobs")
+  days = collapse_days(latest)
+  expect days.size >= 2
+
+  for age, position in days.reversed() {
+    var then = Player(id, moves: latest.moves[..position + 1])
+    var now = Player(id, moves: latest.moves)
+    steps = then.desk().job.site.collapse.size
+    _ = then.types("r")
+    _ = now.types("r".repeat(age + 1))
+    expect now.watches(steps) == then.watches(steps) and now.desk().job == latest
+
+    _ = now.types("u")
+    expect now.desk().job == Job.replayed(id.contract().terms, latest.moves[..position])
+    expect now.app.campaign.unfinished.get(id) == latest.moves[..position]
+  }
+}
+
+// Returns the positions of the moves that dropped anything.
+fn collapse_days(played: Job) -> List<Size> {
+  var job = Job.new(played.site.terms.value), positions = List<Size>()
+  for position, move in played.moves {
+    fallen = job.site.falls.size
+    job.play(move)
+    if job.site.falls.size > fallen { positions.push(position) }
+  }
+
+  positions
+}
+
 fn foremans_keys(id: Id) -> Text { "f".repeat(id.contract().foremans_moves().size) }
 
 test "the campaign can be played from the first contract to the last" {
