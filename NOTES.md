@@ -41,8 +41,8 @@ The game's help pages give the crews' talents and the rules of a collapse.
 - Loose pieces fly away if a floating stone among them lifts more than they weigh. They cost as much
   as if they'd been cleared from the street.
 - The giant is never hurt.
-- Only a job's latest collapse can be replayed. Undoing it goes back to that day's orders, however
-  many days ago it was, and there's no redo.
+- Undoing a collapse goes back to that day's orders, however many days ago it was. The moves since
+  then go too, and there's no redo.
 - While the terminal is smaller than 80 by 24, the game waits, and takes no key but q.
 - A change is saved within about a fifth of a second, and on the way out. If a save fails, play goes
   on under a warning, and the save is tried again until it works, even if the change is undone.

@@ -20,7 +20,7 @@ The campaign is saved as you play, in `take-down-the-tower` under `$XDG_STATE_HO
 | p | Try a prop under it |
 | Enter | Work the day |
 | i, v | Show every load as a percentage, or the tower as it will be tonight |
-| r | Replay the last collapse. The arrows step through it, and u undoes it |
+| r | Replay the last collapse, and then each one before it. The arrows step, and u undoes it |
 | u, R | Undo a move, or start the job again |
 | f | Let the foreman make the next move of his safe plan |
 | ?, Esc, q | Read the rules, go back, or quit |

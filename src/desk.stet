@@ -21,7 +21,12 @@ pub data Notice { text: Text, is_warning: Bool = false }
 // The places that are on offer for a prop, and the one that's being tried.
 pub data Propping { places: List<Place>, choice: Size = 0 }
 
-pub type Mode = ordering | propping(Propping) | replaying(Replay) | confirming_restart
+pub type Mode =
+  | ordering
+  | propping(Propping)
+  // `move` is the position, among the job's moves, of the day that's being replayed.
+  | replaying(move: Size, Replay)
+  | confirming_restart
 
 pub type Desk {
   pub readonly contract: Frozen<Contract>,
@@ -33,6 +38,7 @@ pub type Desk {
   pub shows_numbers: Bool = false,
   pub shows_tonight: Bool = false,
 }
+  claim if @mode is :replaying(move, _) { @job.has_collapse_at(move) }
 
 pub fn Desk.new(take contract: Contract, take job: Job) -> Desk {
   var desk = Desk { contract: Frozen.of(contract), job }
@@ -188,38 +194,43 @@ pub fn Desk.ask_foreman(edit self) {
   if next is not :end_day { @say("The foreman {description(next, @pieces())}.") }
 }
 
+// Replays the last collapse.
 pub fn Desk.start_replay(edit self) {
-  if @job.site.collapse.is_empty() { return @say("Nothing has fallen on this job.") }
-  @mode = :replaying(Replay.at(@job.site.collapse, 0, is_playing: true))
+  move =
+    @job.last_collapse_before(@job.moves.size) else return @say("Nothing has fallen on this job.")
+  @mode = replay_of(@job, move)
+}
+
+// Goes to the collapse before the one that's showing, or from the first round to the last.
+pub fn Desk.replay_earlier(edit self) {
+  :replaying(shown, _) = @mode else return
+  move = @job.last_collapse_before(shown) else return @start_replay()
+  @mode = replay_of(@job, move)
+}
+
+fn replay_of(job: Job, move: Size) -> Mode {
+  :replaying(move, Replay.at(job.left_by(move).collapse, 0, is_playing: true))
 }
 
 pub fn Desk.change_replay(edit self, change: fn(edit Replay, [collapse.Step])) {
-  if edit @mode is :replaying(replay) { change(edit replay, @job.site.collapse) }
+  if edit @mode is :replaying(move, replay) { change(edit replay, @job.left_by(move).collapse) }
 }
 
-// Goes back to just before the last collapse, with that day's orders still to be carried out.
+// Goes back to just before the collapse that's showing, with that day's orders still to be carried
+// out.
 pub fn Desk.undo_collapse(edit self) {
   claim terminates
-  claim if (old @job).site.collapse.is_empty() {
-    @job == old @job
-  } else {
-    @job.is_before_collapse_in(old @job)
-  }
+  claim if old @mode is :replaying(move, _) { @job.is_before_collapse_in(old @job, move) }
 
-  day = @job.site.collapse_day else return
-  while @job.site.day > day {
-    invariant @job.leads_to(old @job)
-    invariant if @job.site.day > day {
-      @job.site.collapse_day == day and @job.site.collapse == (old @job).site.collapse
-    } else {
-      @job.is_before_collapse_in(old @job)
-    }
-
+  :replaying(move, _) = copy @mode else return
+  while @job.moves.size > move {
+    invariant @job.leads_to(old @job) and @job.moves.size >= move
     decreases @job.moves.size
 
     @undo()
   }
 
+  day = @job.site.day
   @say(
     "The collapse is undone. It's the morning of day {day} again, with your orders as they were."
   )
@@ -231,7 +242,7 @@ pub fn Desk.restart(edit self) {
   self = Desk.new(copy @contract.value, Job.new(copy @contract.terms))
 }
 
-pub fn Desk.is_animating(self) -> Bool { @mode is :replaying(shown) and shown.is_playing }
+pub fn Desk.is_animating(self) -> Bool { @mode is :replaying(_, shown) and shown.is_playing }
 
 // A last collapse is replayed before the account is shown.
 pub fn Desk.shows_account(self) -> Bool { @mode is :ordering and @job.site.is_finished() }

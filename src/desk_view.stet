@@ -20,9 +20,9 @@ table direction_of(key: Key) -> Direction? {
 
 pub fn press(edit desk: Desk, key: Key) {
   // In a replay, u undoes that collapse, and no other key changes the job.
-  claim if (old desk).mode is :replaying(_) {
-    if key == :char('u') and not (old desk).job.site.collapse.is_empty() {
-      desk.job.is_before_collapse_in((old desk).job)
+  claim if (old desk).mode is :replaying(move, _) {
+    if key == :char('u') {
+      desk.job.is_before_collapse_in((old desk).job, move)
     } else {
       desk.job == (old desk).job
     }
@@ -32,7 +32,7 @@ pub fn press(edit desk: Desk, key: Key) {
   match desk.mode {
     :ordering => press_for_orders(edit desk, key)
     :propping(propping) => press_for_prop(edit desk, propping.place(), key)
-    :replaying(_) => press_for_replay(edit desk, key)
+    :replaying(_, _) => press_for_replay(edit desk, key)
     :confirming_restart => if key == :char('y') { desk.restart() } else { desk.return_to_orders() }
   }
 }
@@ -45,6 +45,7 @@ fn press_for_replay(edit desk: Desk, key: Key) {
   match key {
     :char(' ') => desk.change_replay((edit it, steps) => it.toggle_playing(steps))
     :tab => desk.change_replay((edit it, steps) => it.inspect_next(steps))
+    :char('r') => desk.replay_earlier()
     :char('u') => desk.undo_collapse()
     :enter | :escape => desk.return_to_orders()
     else => {}
@@ -91,7 +92,7 @@ pub fn draw(edit frame: Frame, desk: Desk) {
   match desk.mode {
     :ordering | :confirming_restart => draw_orders(edit frame, desk)
     :propping(propping) => draw_propping(edit frame, desk, propping)
-    :replaying(shown) => draw_replay(edit frame, desk, shown)
+    :replaying(move, shown) => draw_replay(edit frame, desk, move, shown)
   }
 }
 
@@ -169,34 +170,36 @@ fn draw_propping(edit frame: Frame, desk: Desk, propping: Propping) {
   ])
 }
 
-fn draw_replay(edit frame: Frame, desk: Desk, shown: Replay) {
-  current = desk.job.site
-  step = current.collapse[shown.position]
+fn draw_replay(edit frame: Frame, desk: Desk, move: Size, shown: Replay) {
+  aftermath = desk.job.left_by(move)
+  step = aftermath.collapse[shown.position]
   layout.beside_panel(edit frame, (edit picture, edit side) => {
-    camera = scene.camera_for(current.terms, picture)
-    scene.draw_street(edit picture, camera, current, shown.earlier_falls(current))
+    camera = scene.camera_for(aftermath.terms, picture)
+    scene.draw_street(edit picture, camera, aftermath, shown.earlier_falls(aftermath))
     if shown.fallen_ticks() == 0 {
       scene.draw_tower(edit picture, camera, step.before, shown.inspected, desk.shows_numbers)
     } else {
       scene.draw_falling(edit picture, camera, step, shown.fallen_ticks(), replay.falling_ticks)
     }
 
-    panel.draw_replay(edit side, current.collapse, shown)
+    panel.draw_replay(edit side, aftermath.collapse, shown)
   })
 
   heading = if shown.position == 0 { "WHAT FAILED FIRST" } else { "COLLAPSE" }
   layout.title(
     edit frame,
     desk.contract.title,
-    "{heading}: step {shown.position + 1} of {current.collapse.size}",
+    "Day {aftermath.day - 1}   {heading}: step {shown.position + 1} of {aftermath.collapse.size}",
   )
-  layout.message(edit frame, replay.narration(step, current), palette.warning)
-  layout.keys(edit frame, [
+  layout.message(edit frame, replay.narration(step, aftermath), palette.warning)
+  var keys: List<(Str, Str)> = [
     ("←→", "step"),
     ("Space", if shown.is_playing { "pause" } else { "play" }),
     ("Tab", "inspect"),
     ("i", "loads"),
     ("u", "undo it"),
     ("Enter", "carry on"),
-  ])
+  ]
+  if desk.job.last_collapse_before(move) is not none { keys.insert(4, ("r", "earlier")) }
+  layout.keys(edit frame, keys)
 }

@@ -23,7 +23,7 @@ fn entries(page: Page) -> List<(Text, Text)> {
       ("Enter", "Work the day."),
       ("i", "Show each member's load as a percentage of its strength."),
       ("v", "View the tower as it will be tonight, without the pieces on order."),
-      ("r", "Replay the last collapse."),
+      ("r", "Replay the last collapse, and then each one before it."),
       ("u", "Undo a move, as far back as you like. R starts the job again."),
       ("f", "Let the foreman make the next move of his plan."),
       ("Esc", "Go back to the contracts. q quits."),

@@ -97,10 +97,38 @@ pub spec fn Job.leads_to(self, later: Job) -> Bool {
     and @site == later.site_before(@moves.size)
 }
 
-// Whether `self` is all that `later` was, just before the day of its last collapse was worked.
-pub spec fn Job.is_before_collapse_in(self, later: Job) -> Bool {
-  @leads_to(later)
-    and later.moves.get(@moves.size) == :end_day
-    and later.site.collapse_day == @site.day
-    and later.site.collapse == later.site_before(@moves.size + 1).collapse
+// Whether that move worked a day on which something fell.
+pub spec fn Job.has_collapse_at(self, position: Int) -> Bool {
+  @moves.get(position) == :end_day
+    and @site_before(position + 1).collapse_day == @site_before(position).day
+}
+
+// Whether `self` is all that `later` was, just before the collapse at that move.
+pub spec fn Job.is_before_collapse_in(self, later: Job, position: Int) -> Bool {
+  later.has_collapse_at(position) and @leads_to(later) and @moves.size == position
+}
+
+// Returns the site as that move left it.
+pub fn Job.left_by(self, position: Size) -> read Site {
+  require position < @moves.size
+  claim result == @site_before(position + 1)
+
+  if position + 1 < @past.size { @past[position + 1].value } else { @site }
+}
+
+// Returns the position of the last move before `end` that brought on a collapse.
+pub fn Job.last_collapse_before(self, end: Size) -> Size? {
+  require end <= @moves.size
+  claim if result is some(found) { found < end and @has_collapse_at(found) }
+  claim every later in 0..end { later <= (result else -1) or not @has_collapse_at(later) }
+
+  for position in reverse 0..end {
+    invariant every later in position..end { not @has_collapse_at(later) }
+
+    if @moves[position] is :end_day and @left_by(position).collapse_day == @past[position].day {
+      return position
+    }
+  }
+
+  none
 }

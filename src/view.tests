@@ -203,8 +203,12 @@ test "the first of two collapses can be replayed, without undoing the second" {
   rafters: List<Move> = [:hire(:carpenter), :order(6, :carpenter), :order(7, :carpenter), :end_day]
   posts: List<Move> = [:order(3, :carpenter), :order(4, :carpenter), :end_day]
   var player = Player(:dovecote, moves: rafters + posts)
-  expect player.types("r").contains("#6 timber beam has no path to the ground.")
-  expect player.types("r").contains("#9 weathercock has no path to the ground.")
+  second = player.types("r")
+  expect second.contains("#6 timber beam has no path to the ground.") and second.contains("Day 2")
+  expect second.contains("r earlier  u undo it  Enter carry on")
+  first = player.types("r")
+  expect first.contains("#9 weathercock has no path to the ground.") and first.contains("Day 1")
+  expect not first.contains("r earlier") and player.types("r") == second
   expect player.desk().job.moves == rafters + posts
 }
 
@@ -231,9 +235,7 @@ test "every collapse of any job can be undone from its replay, latest first" (id
 fn Player.watches(edit self, steps: Size) -> List<Text> {
   var screens: List<Text> = [@types(left)]
   for _ in 1..steps { screens.push(@types(right)) }
-
-  // The row of keys depends on how many collapses there have been.
-  screens.map(screen => screen.lines()[..23].join("\n"))
+  screens
 }
 
 test "any collapse replays as it did on its day, and can be undone, whatever has fallen since" {
