@@ -97,6 +97,9 @@ pub fn Site.after(self, move: Move) -> Site uses nothing {
       and result.ledger.budget == @ledger.budget
   }
 
+  // Only a day's work earns anything.
+  claim if succeeds and move is not :end_day { result.ledger.salvage == @ledger.salvage }
+
   // A day that looks safe, now and tonight, drops nothing and ends just as it was shown.
   claim if succeeds and move is :end_day and tonight(@pieces) returns shown {
     if collapse.is_sound(@pieces) and collapse.is_sound(shown) {
@@ -144,6 +147,7 @@ spec fn Site.is_later_today(self, earlier: Site) -> Bool {
     and @has_same_losses(earlier)
     and @pieces.size >= earlier.pieces.size
     and every i, piece in earlier.pieces { Piece { ..@pieces[i], worker: piece.worker } == piece }
+    and every i in earlier.pieces.size..@pieces.size { @pieces[i].is_prop() }
 }
 
 // What's kept for the replay is the day's steps, if it had any, and the list of falls gains theirs.

@@ -46,6 +46,16 @@ test "a carpenter on the tip breaks the arm, and it all has to be paid for" {
   expect site.ledger.damages == 4 + 2 * 2 + 40
 }
 
+test "injury pay is for each piece that falls with a crew on it, and never for the giant" {
+  (trade, injuries) = each((Trade.carpenter, 2 * 40), (Trade.giant, 0))
+  overloaded = with_piece(fixture(:cauldron, (24, 1)))
+  site = played([:hire(trade), :order(3, trade), :order(4, trade), :end_day], overloaded)
+  expect site.falls.map(fall => fall.piece) == [3, 4, 5]
+
+  // Sixteen hundredweight are cleared away, and fourteen of them hit the bakery.
+  expect site.ledger.damages == 16 + 14 * 2 + injuries
+}
+
 test "what a piece held up comes down when it's taken" {
   site = played([:hire(:giant), :order(3, :giant), :end_day])
   expect site.pieces[3].fate is :salvaged and site.pieces[4].fate is :fallen

@@ -1,7 +1,7 @@
 import random
 import ./crew { Trade }
 import ./job { Job }
-import ./sample_jobs { move_for }
+import ./sample_jobs { careless_job, move_for }
 import ./site { Site }
 import ./strain
 import ./collapse
@@ -85,6 +85,22 @@ test "any moves can be replayed exactly and undone exactly" (id: Id, seed: u64) 
 
   expect Job.replayed(terms, job.moves) == job
   while history.pop() is some(earlier) { expect job.undo() is not none and job.site == earlier }
+}
+
+test "a day earns the value of just the ordered pieces that didn't fall, or half by the giant" {
+  (id, seed) = (each(Id.all), each(0..40))
+  var current = Site.new(id.contract().terms)
+  for move in careless_job(id, u64(seed)).moves {
+    next = current.after(move)
+    var earned = 0
+    for i, piece in current.pieces {
+      if piece.worker is none or next.pieces[i].fate is not :salvaged { continue }
+      earned += if piece.worker is :giant { piece.value() / 2 } else { piece.value() }
+    }
+
+    expect next.ledger.salvage == current.ledger.salvage + earned
+    current = next
+  }
 }
 
 // Returns the percentages of a tower without these pieces, which are numbered from 1.
