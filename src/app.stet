@@ -68,6 +68,11 @@ pub fn App.change_desk(edit self, change: fn(edit Desk)) {
     @campaign.has_matched(@chosen, campaign.outcome(open.contract, open.job.site))
   }
 
+  // Until then, it earns no stars.
+  claim if @desk is some(open) and not open.job.site.is_finished() {
+    identical(@campaign.best, old @campaign.best)
+  }
+
   edit open = @desk else return
   change(edit open)
   if open.job.site.is_finished() {
