@@ -33,7 +33,8 @@ The game's help pages give the crews' talents and the rules of a collapse.
 - Each contract has only so many crews and props. Hiring someone again costs their fee again.
 - Orders can overload the tower for the moment. Nothing buckles until the day is worked.
 - A prop is one storey tall, and stands on a joint or on open ground. It goes back to the yard free
-  once an end is bare, and its price isn't refunded.
+  once an end is bare, and its price isn't refunded. That's done as the day's pieces are taken, so
+  one that's left bare by a fall that night stays until the next.
 - Loads are rounded to whole numbers before they're compared, and percentages are rounded up.
 - A label in the picture moves to the nearest free spot, so that it never touches another. If
   there's none nearby it's left out, and the panel still has its loads.
@@ -41,6 +42,7 @@ The game's help pages give the crews' talents and the rules of a collapse.
 - Loose pieces fly away if a floating stone among them lifts more than they weigh. They cost as much
   as if they'd been cleared from the street.
 - The giant is never hurt.
+- An arrow goes to the nearest piece that way, which may pass over one. Tab reaches them all.
 - Undoing a collapse goes back to that day's orders, however many days ago it was. The moves since
   then go too, and there's no redo.
 - While the terminal is smaller than 80 by 24, the game waits, and takes no key but q.

@@ -15,5 +15,5 @@ pub const giant_reach = 4
 // The heaviest piece that anyone but the giant can lower.
 pub const hoist_limit = 25
 
-// What a crew is paid if the piece that it's working on comes down.
+// What a crew is paid for each piece that comes down while it's working there.
 pub const injury_pay = 40

@@ -35,7 +35,7 @@ fn entries(page: Page) -> List<(Text, Text)> {
       ),
       (
         "Materials",
-        "Stone bears a great push and almost no pull. Iron is good at everything. A prop only bears a push. Rot and cracks leave a third of the strength.",
+        "Stone bears a great push and almost no pull. Iron is good at everything. A prop bears a push, and little else. Rot and cracks leave a third of the strength.",
       ),
       (
         "A day",
@@ -47,7 +47,7 @@ fn entries(page: Page) -> List<(Text, Text)> {
       ),
       (
         "Damages",
-        "What falls earns nothing, and costs its weight to clear. The further it drops, the wider it scatters and the harder it hits a neighbor. A crew that falls is paid {injury_pay}.",
+        "What falls earns nothing, and costs its weight to clear. The further it drops, the wider it scatters and the harder it hits a neighbor. A carpenter or a mason is paid {injury_pay} for each piece that they fall with.",
       ),
     ]
   }

@@ -382,7 +382,7 @@ test "no keys can crash the game, at any size" (
 test "both pages of help fit on the screen, and the keys don't reach the job" {
   var player = Player(:dovecote)
   expect player.types("?").contains("q quits.")
-  expect player.types("c").contains("paid 40.")
+  expect player.types("c").contains("paid 40 for each piece that they fall with.")
   expect player.types("c").contains("The Dovecote") and player.desk().job.moves.is_empty()
 }
 
