@@ -4,7 +4,14 @@
 - SPEC.md doesn't say what makes a solution "safe". Here it means that nothing buckles, falls or
   flies away.
 - It doesn't say what "within its budget" means. Here the budget is the purse that a job starts
-  with. Salvage adds to it, and nothing can be bought on credit.
+  with. Salvage adds to it, and nothing can be bought on credit. If it's meant as a cap on all
+  spending, every one of the foreman's plans is over it, and the budgets would have to go up.
+- Does a collapse that's "undone completely" take back the result of the job that it ended? Here it
+  doesn't: a best result stays, with any star and the contract that it opened. The alternative is to
+  record a result only when its account is closed.
+- Should "any collapse" still be open to replay and undo once its job's account is closed? Here
+  Enter or Esc closes the account and drops the moves, without asking. The alternative is to keep
+  them until the player starts that contract again.
 
 ## Rules that must always hold
 1. A piece buckles only if a load that I can see is over a strength that I can see. The most
@@ -28,6 +35,8 @@ The game's help pages give the crews' talents and the rules of a collapse.
 - A result is recorded as the job ends. Undoing the last day doesn't take it back, and the foreman's
   help doesn't lower it.
 - A finished job can be undone until its account is closed. After that, the contract starts afresh.
+- The game opens on the furthest contract that has a job under way, or else on the furthest one on
+  offer.
 - Wages and the toll are paid before the day's salvage is sold. A day that can't be paid for can't
   be worked.
 - Each contract has only so many crews and props. Hiring someone again costs their fee again.

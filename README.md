@@ -49,7 +49,10 @@ the screen shows them, is only tested.
 **The replay**
 - The collapse that's kept for the replay is all of that day's steps, in order. It leads from the
   morning's tower to the night's, and each step starts from what the one before left. The only other
-  change is that the pieces on order are salvaged, once, and props may be.
+  change is that the pieces on order are salvaged, once, and props may be. That only idle props go
+  is only tested.
+- A replay is always of a day on which something fell in this job. That r goes through them all, and
+  that the screen shows that day, is only tested.
 - In a step, what falls is gone, a beam gains just the weight that lands on it, and nothing else
   changes. No other move drops anything. Which beam catches a piece, whether it flies away, and what
   it costs are only tested.
@@ -61,11 +64,13 @@ the screen shows them, is only tested.
 - Replaying a job's moves is never refused, and gives that same job, with its history. That a file
   gives back the moves, and that the next version plays them the same way, is only tested.
 - Each fee, prop and day is paid for in full, from what was in the purse before it. What's been
-  spent never exceeds the budget plus the salvage.
+  spent never exceeds the budget plus the salvage, and only working a day earns salvage. How much it
+  earns is only tested.
 
 **The campaign**
 - No key or timer makes a best result worse, and every save is of the campaign that's being played.
-  A finished job's result counts at once. How many stars it earns is only tested.
+  A finished job's result counts at once, and a move that leaves a job unfinished changes no result.
+  How many stars it earns is only tested.
 - The campaign always holds the open job's moves. No key changes another job's, and leaving a job
   that isn't finished changes nothing. That the campaign reaches the disk, and that the next game
   starts from it, is only tested.
@@ -83,7 +88,8 @@ saves a file.
 - That every contract has a safe solution within its budget, by playing the foreman's plan for each.
 - Saving. Generated jobs go through the file, and a save meets kills, power cuts and bad disks. A
   kept save, in src/kept_saves, has to go on giving the same towers, money and collapses.
-- The keys, and that an allowed move is accepted.
+- The keys, that they do nothing while the terminal is too small, and that an allowed move is
+  accepted.
 
 As the game starts, it checks that each saved job's moves are allowed.
 
