@@ -224,6 +224,7 @@ pub fn Desk.undo_collapse(edit self) {
 
   :replaying(move, _) = copy @mode else return
   while @job.moves.size > move {
+    // Each undo leaves the job just as it was at some earlier move.
     invariant @job.leads_to(old @job) and @job.moves.size >= move
     decreases @job.moves.size
 

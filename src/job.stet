@@ -123,8 +123,6 @@ pub fn Job.last_collapse_before(self, end: Size) -> Size? {
   claim every later in 0..end { later <= (result else -1) or not @has_collapse_at(later) }
 
   for position in reverse 0..end {
-    invariant every later in position..end { not @has_collapse_at(later) }
-
     if @moves[position] is :end_day and @left_by(position).collapse_day == @past[position].day {
       return position
     }

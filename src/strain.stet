@@ -146,11 +146,12 @@ pub fn connected(pieces: [Piece], take marked: List<Bool>) -> List<Bool> {
   }
 
   while pending.pop() is some(next) {
-    // Each mark has a path behind it, and is either pending or has spread to all that it touches.
+    // Each mark has a path behind it.
     invariant every j in 0..pieces.size {
       if marked[j] { is_linked(pieces, starts, j) }
     }
 
+    // It's either pending, or has spread to all that it touches.
     invariant every j in 0..pieces.size {
       if marked[j] { pending.has(j) or has_spread(pieces, marked, j) }
     }
