@@ -391,3 +391,22 @@ test "a job starts again only after y" {
   expect player.types("cx\rRn").contains("Day 2")
   expect player.types("Ry").contains("Day 1") and player.app.campaign.unfinished.is_empty()
 }
+
+// The keys that end the Dovecote in a day, at a loss of 25. They leave its replay showing.
+const quick_wreck = "c\tx\r"
+
+test "a wreck can be replayed and undone after its account is closed" {
+  var player = Player(:dovecote)
+  board = player.types("{quick_wreck}\r\r")
+  expect board.contains("Your best made -25")
+  expect player.types("\r").contains("Damages                    -56")
+  expect board.contains("Enter see the account")
+
+  replayed = player.types("r")
+  expect replayed.contains("Day 1   WHAT FAILED FIRST")
+  expect replayed.contains("#2 timber post snaps: bend 120 on a limit of 27.")
+  expect player.types("u").contains("Day 1, 9 left")
+  morning = player.desk().job.site
+  expect morning.ledger.purse() == 36 and morning.ledger.damages == 0
+  expect morning.pieces[0].worker == :carpenter
+}
