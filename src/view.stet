@@ -8,6 +8,7 @@ import ./layout
 import ./palette
 import ./replay
 import ./board_view
+import ./towers { Id }
 
 pub fn show(edit app: App) {
   claim app.campaign.keeps_bests_of((old app).campaign)
@@ -41,6 +42,11 @@ fn press(edit app: App, key: Key) {
     open_id((old app).chosen, (old app).desk),
   )
 
+  // Only undoing and starting again take any move from any job, whether it's finished or not.
+  claim key == :char('u') or confirms_restart(old app, key) or every id: Id {
+    (old app).campaign.place_in(id).is_prefix_of(app.campaign.place_in(id))
+  }
+
   if app.help is some(page) {
     app.help = if key is :escape { none } else { page.next() }
     return
@@ -57,6 +63,13 @@ fn press(edit app: App, key: Key) {
   if is_leaving { return app.close_job() }
   if desk.shows_account() and key is not :char('u' | 'r') { return }
   app.change_desk((edit it) => desk_view.press(edit it, key))
+}
+
+spec fn confirms_restart(app: App, key: Key) -> Bool {
+  app.help is none
+    and app.desk is some(open)
+    and open.mode is :confirming_restart
+    and key == :char('y')
 }
 
 fn ask_for_room(edit frame: Frame) {

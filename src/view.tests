@@ -1,6 +1,5 @@
 // A Session runs the view with no terminal.
 import random
-import ./towers { Id }
 import ./campaign { Campaign }
 import ./desk
 import ./job { Job }
@@ -409,4 +408,68 @@ test "a wreck can be replayed and undone after its account is closed" {
   morning = player.desk().job.site
   expect morning.ledger.purse() == 36 and morning.ledger.damages == 0
   expect morning.pieces[0].worker == :carpenter
+}
+
+// `finish` plays the open job to its end, and `relaunch` ends the game and starts the next.
+type Act = key(Key) | finish | relaunch
+
+// One carpenter takes these pieces down on each day. They're numbered from 1.
+fn carpenters_moves(days: List<List<Int>>) -> List<Move> {
+  var moves: List<Move> = [:hire(:carpenter)]
+  for day in days {
+    moves += day.map(number => Move.order(number - 1, :carpenter)) + [:end_day]
+  }
+
+  moves
+}
+
+// Returns some ways to finish a contract. In the Dovecote's last, only the first day drops
+// anything.
+fn endings(id: Id) -> List<List<Move>> {
+  plan = id.contract().foremans_moves()
+  if id is not :dovecote { return [plan] }
+  [
+    plan,
+    carpenters_moves([[9, 8], [7, 6], [5, 4], [3, 2], [1]]),
+    carpenters_moves([[1]]),
+    carpenters_moves([[5], [2]]),
+    carpenters_moves([[8, 7], [6, 5], [4, 3], [2, 1]]),
+  ]
+}
+
+// Finishes, leaves, undoes and restarts the jobs of a new campaign at random. `check` is given the
+// game before each act, the act, and the game after it.
+fn wander(seed: u64, check: fn(App, Act, App)) {
+  keys: List<Key> =
+    [:enter, :enter, :escape, :up, :up, :down] + "urRRyyn?c".char_list().map(it => Key.char(it))
+  acts = keys.map(key => Act.key(key)) + [:finish, :finish, :finish, :finish, :relaunch]
+  var app = App.new(Campaign.new()), rng = random.new(seed)
+  for _ in 0..100 {
+    (before, act) = (copy app, acts[rng.below(acts.size)])
+    match act {
+      :key(key) => press(edit app, key)
+      :finish => app.change_desk((edit it) => {
+        made = copy it.job.moves
+        ways = endings(before.chosen).filter(way => way.first_items(made.size) == made)
+        if rng.choice(ways) is some(way) {
+          for move in way[made.size..] { it.play(move) }
+        }
+      })
+      :relaunch => app = App.new(app.campaign)
+    }
+
+    check(before, act, app)
+  }
+}
+
+test "a job opens just as it was left, finished or not, until it's started again" (seed: u64) {
+  var left_as = Map<Id, Job>()
+  wander(seed, (before, _, after) => {
+    open = after.desk else return
+    if before.desk is none {
+      expect open.job == (left_as.get(after.chosen) else Job.new(open.contract.terms))
+    }
+
+    left_as[after.chosen] = open.job
+  })
 }
