@@ -9,9 +9,6 @@
 - Does a collapse that's "undone completely" take back the result of the job that it ended? Here it
   doesn't: a best result stays, with any star and the contract that it opened. The alternative is to
   record a result only when its account is closed.
-- Should "any collapse" still be open to replay and undo once its job's account is closed? Here
-  Enter or Esc closes the account and drops the moves, without asking. The alternative is to keep
-  them until the player starts that contract again.
 
 ## Rules that must always hold
 1. A piece buckles only if a load that I can see is over a strength that I can see. The most
@@ -20,8 +17,8 @@
    nothing.
 2. All of the weight reaches the ground. None is lost on the way, and none is made up.
 3. The same moves always give the same result.
-4. I can step through any collapse, and undo puts back everything: the tower, the crews, the money
-   and the neighbors.
+4. Until I start a job again, I can step through and undo every collapse in it. Undo puts back
+   everything: the tower, the crews, the money and the neighbors.
 5. Every contract can be finished within its budget with nothing falling.
 6. I never spend money that I don't have, and a move that's refused costs me nothing.
 7. My campaign is never lost: quitting keeps my place, and a worse try never replaces a better one.
@@ -34,9 +31,13 @@ The game's help pages give the crews' talents and the rules of a collapse.
   safe, and three if it also matched the foreman's profit. More stars beat more profit.
 - A result is recorded as the job ends. Undoing the last day doesn't take it back, and the foreman's
   help doesn't lower it.
-- A finished job can be undone until its account is closed. After that, the contract starts afresh.
+- A finished job keeps its moves, across quits too, until it's started again. The board pictures its
+  tower whole, and Enter opens its account. There R asks before starting again, and any answer but y
+  returns to the account.
+- Leaving an account that shows a star picks the next contract. After a loss the board stays on that
+  contract, even if an earlier try won it.
 - The game opens on the furthest contract that has a job under way, or else on the furthest one on
-  offer.
+  offer. A finished job isn't under way until its last day is undone.
 - Wages and the toll are paid before the day's salvage is sold. A day that can't be paid for can't
   be worked.
 - Each contract has only so many crews and props. Hiring someone again costs their fee again.

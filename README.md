@@ -10,7 +10,8 @@ leans over a bakery, to twin spires and a turret on a floating stone.
     tmp/main --saves tmp/saves  # keeps the campaign in that folder
 
 The campaign is saved as you play, in `take-down-the-tower` under `$XDG_STATE_HOME` or
-`~/.local/state`.
+`~/.local/state`. A finished job keeps its moves until you start it again, so you can open its account
+from the board, and replay or undo any of its collapses.
 
 | Key | What it does |
 |-|-|
@@ -71,9 +72,9 @@ the screen shows them, is only tested.
 - No key or timer makes a best result worse, and every save is of the campaign that's being played.
   A finished job's result counts at once, and a move that leaves a job unfinished changes no result.
   How many stars it earns is only tested.
-- The campaign always holds the open job's moves. No key changes another job's, and leaving a job
-  that isn't finished changes nothing. That the campaign reaches the disk, and that the next game
-  starts from it, is only tested.
+- The campaign always holds the open job's moves. No key changes another job's, and only u, or y
+  when asked about starting again, takes any move from a job, finished or not. That the campaign
+  reaches the disk, and that the next game starts from it, is only tested.
 
 These cover the calls that return: that the game never panics or hangs is only tested. The compiler
 also checks that a move can't read a clock, a file or a random number, and that only one function

@@ -24,10 +24,17 @@ pub spec fn open_id(chosen: Id, desk: Desk?) -> Id? {
   if desk is none { none } else { chosen }
 }
 
-// The campaign's unfinished jobs have to be playable.
+// Returns a contract's job as the player left it.
+fn job_in(progress: Campaign, id: Id) -> Job {
+  Job.replayed(id.contract().terms, progress.place_in(id)) catch e {
+    panic("moves that were allowed once are allowed again: {e.message}")
+  }
+}
+
+// The campaign's jobs have to be playable.
 pub fn App.new(take campaign: Campaign) -> App {
   offers = campaign.offers()
-  chosen = offers.last_where(id => campaign.unfinished.has(id)) else offers[offers.size - 1]
+  chosen = offers.last_where(id => job_in(campaign, id).is_under_way()) else offers[offers.size - 1]
   App { campaign, chosen }
 }
 
@@ -38,26 +45,18 @@ pub fn App.choose(edit self, step: Int) {
   @chosen = offers[(Int(@chosen) + step).clamp(0, offers.size - 1)]
 }
 
-// Returns the chosen contract's job as the player left it.
-pub fn App.chosen_job(self) -> Job {
-  Job.replayed(@chosen.contract().terms, @campaign.place_in(@chosen)) catch e {
-    panic("moves that were allowed once are allowed again: {e.message}")
-  }
-}
-
+pub fn App.chosen_job(self) -> Job { job_in(@campaign, @chosen) }
 pub fn App.open_job(edit self) { @desk = Desk.new(@chosen.contract(), @chosen_job()) }
 
-// A finished job's moves are kept until now, so that a last collapse can be undone after a quit.
+// After a job that earned a star, the board goes on to the next contract.
 pub fn App.close_job(edit self) {
-  // Leaving a job that isn't finished loses nothing.
-  claim if old @desk is some(open) and not open.job.site.is_finished() {
-    identical(@campaign, old @campaign)
-  }
+  // Leaving a job loses nothing.
+  claim identical(@campaign, old @campaign)
 
   closed = @desk.take() else return
-  if closed.job.site.is_finished() {
-    @campaign.keep_place(@chosen, [])
-    if @campaign.is_won(@chosen) { @choose(1) }
+  if closed.job.site.is_finished()
+      and campaign.outcome(closed.contract, closed.job.site).stars > 0 {
+    @choose(1)
   }
 }
 

@@ -3,10 +3,12 @@ import extra/tui { Frame, Key }
 import ./app { App }
 import ./campaign { Stars }
 import ./desk { Desk }
+import ./desk_view
 import ./layout
 import ./palette
 import ./panel
 import ./scene
+import ./site { Site }
 import ./towers { Id }
 
 pub fn press(edit app: App, key: Key) {
@@ -23,8 +25,10 @@ pub fn press(edit app: App, key: Key) {
 fn star_row(stars: Stars) -> Text { "★".repeat(stars) + "☆".repeat(3 - stars) }
 
 pub fn draw(edit frame: Frame, app: App) {
+  job = app.chosen_job()
+  is_finished = job.site.is_finished()
   layout.beside_panel(edit frame, (edit picture, edit side) => {
-    current = app.chosen_job().site
+    current = if is_finished { Site.new(job.site.terms.value) } else { job.site }
     camera = scene.camera_for(current.terms, picture)
     scene.draw_street(edit picture, camera, current, current.falls)
     scene.draw_tower(edit picture, camera, current.pieces, none, shows_numbers: false)
@@ -34,7 +38,14 @@ pub fn draw(edit frame: Frame, app: App) {
   stars = app.campaign.best.values().sum(best => best.stars)
   layout.title(edit frame, "TAKE DOWN THE TOWER", "{stars} of {Id.all.size * 3} stars")
   layout.message(edit frame, app.chosen.contract().story, palette.plain)
-  opening = if app.campaign.unfinished.has(app.chosen) { "carry on" } else { "take the job" }
+  opening = if is_finished {
+    "see the account"
+  } else if job.is_under_way() {
+    "carry on"
+  } else {
+    "take the job"
+  }
+
   layout.keys(edit frame, [("↑↓", "choose"), ("Enter", opening), ("?", "help"), ("q", "quit")])
 }
 
@@ -107,6 +118,13 @@ pub fn draw_account(edit frame: Frame, desk: Desk) {
     desk.contract.title,
     "Done in {(finished.day - 1).with_noun("day", "days")}",
   )
+  if desk.mode is :confirming_restart { return desk_view.draw_restart_question(edit frame) }
   layout.message(edit frame, verdict(outcome.stars), palette.plain)
-  layout.keys(edit frame, [("Enter", "contracts"), ("u", "undo"), ("r", "replay"), ("q", "quit")])
+  layout.keys(edit frame, [
+    ("Enter", "contracts"),
+    ("u", "undo"),
+    ("r", "replay"),
+    ("R", "start again"),
+    ("q", "quit"),
+  ])
 }

@@ -1,4 +1,4 @@
-// The player's progress: the best result for each contract, and the moves of each unfinished job.
+// The player's progress: the best result for each contract, and the moves of its latest job.
 import json { Json }
 import ./contract { Contract }
 import ./site { Move, Site }
@@ -27,11 +27,15 @@ fn Outcome.beats(self, other: Outcome) -> Bool { (@stars, @profit) > (other.star
 
 pub type Campaign {
   pub readonly best: Map<Id, Outcome> = Map(),
-  pub readonly unfinished: Map<Id, List<Move>> = Map(),
+  pub readonly moves: Map<Id, List<Move>> = Map(),
 }
   claim every method { @keeps_bests_of(old self) }
 
-pub Campaign is Json { is_saved = true }
+// The name in the file is the one that players' campaigns have, though it holds finished jobs too.
+pub Campaign is Json {
+  is_saved = true
+  moves as "unfinished"
+}
 
 pub fn Campaign.new() -> Campaign { Campaign {} }
 
@@ -45,7 +49,7 @@ pub fn Campaign.record(edit self, id: Id, latest: Outcome) {
 
   claim every other: Id { other == id or @best.get(other) == (old @best).get(other) }
 
-  claim identical(@unfinished, old @unfinished)
+  claim identical(@moves, old @moves)
 
   if @best.get(id) is some(earlier) and not latest.beats(earlier) { return }
   @best[id] = latest
@@ -77,10 +81,10 @@ pub fn Campaign.keep_place(edit self, id: Id, moves: [Move]) {
     other == id or @place_in(other) == (old self).place_in(other)
   }
 
-  if moves.is_empty() { _ = @unfinished.swap_remove(id) } else { @unfinished[id] = moves }
+  if moves.is_empty() { _ = @moves.swap_remove(id) } else { @moves[id] = moves }
 }
 
-pub fn Campaign.place_in(self, id: Id) -> [Move] { @unfinished.get(id) else [] }
+pub fn Campaign.place_in(self, id: Id) -> [Move] { @moves.get(id) else [] }
 
 pub fn Campaign.is_won(self, id: Id) -> Bool { @best.get(id) is some(best) and best.stars > 0 }
 

@@ -246,4 +246,6 @@ pub fn Desk.restart(edit self) {
 pub fn Desk.is_animating(self) -> Bool { @mode is :replaying(_, shown) and shown.is_playing }
 
 // A last collapse is replayed before the account is shown.
-pub fn Desk.shows_account(self) -> Bool { @mode is :ordering and @job.site.is_finished() }
+pub fn Desk.shows_account(self) -> Bool {
+  @mode is :ordering | :confirming_restart and @job.site.is_finished()
+}

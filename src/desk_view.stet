@@ -28,6 +28,11 @@ pub fn press(edit desk: Desk, key: Key) {
     }
   }
 
+  // Only u, and y at the question, take any move back.
+  claim key == :char('u')
+    or ((old desk).mode is :confirming_restart and key == :char('y'))
+    or (old desk).job.moves.is_prefix_of(desk.job.moves)
+
   if key == :char('i') { desk.shows_numbers = not desk.shows_numbers }
   match desk.mode {
     :ordering => press_for_orders(edit desk, key)
@@ -113,10 +118,7 @@ fn draw_orders(edit frame: Frame, desk: Desk) {
     desk.contract.title,
     "{lens}Day {current.day}, {current.pieces_left()} left",
   )
-  if desk.mode is :confirming_restart {
-    layout.message(edit frame, "Start this job again? That can't be undone.", palette.warning)
-    return layout.keys(edit frame, [("y", "start again"), ("n", "carry on")])
-  }
+  if desk.mode is :confirming_restart { return draw_restart_question(edit frame) }
 
   match desk.notice {
     some(notice) => layout.message(
@@ -137,6 +139,11 @@ fn draw_orders(edit frame: Frame, desk: Desk) {
     ("v", "tonight"),
     ("?", "help"),
   ])
+}
+
+pub fn draw_restart_question(edit frame: Frame) {
+  layout.message(edit frame, "Start this job again? That can't be undone.", palette.warning)
+  layout.keys(edit frame, [("y", "start again"), ("n", "carry on")])
 }
 
 // Shows the tower with the prop in place, so that the player sees what it would do.

@@ -59,6 +59,8 @@ pub fn Job.replayed(take terms: Terms, moves: [Move]) -> Job {
   job
 }
 
+pub fn Job.is_under_way(self) -> Bool { not @moves.is_empty() and not @site.is_finished() }
+
 // Fails with a Refusal, and then changes nothing.
 pub fn Job.play(edit self, move: Move) uses nothing {
   claim if fails { identical(self, old self) } else { @follows(old self, move) }

@@ -149,7 +149,8 @@ test "whatever fails during a save, the campaign is the old one or the new one" 
     })
 
     scenarios.power_loss()
-    after = before.replace(`{"hire":"carpenter"}`, `{"hire":"carpenter"},"end_day"`)
+    after = before.replace(`[{"hire":"carpenter"}]`, `[{"hire":"carpenter"},"end_day"]`)
+    expect after != before
     expect read_file(save_file) == after or (code != 0 and read_file(save_file) == before)
     press(start(), "", "The Dovecote             ★★★")
   })

@@ -15,7 +15,7 @@ pub fn load(folder: Path) -> Campaign {
   }
 
   saved = json.decode_saved<Campaign>(contents) catch e { fail Unusable { reason: "{e}" } }
-  for id, moves in saved.unfinished {
+  for id, moves in saved.moves {
     _ = Job.replayed(id.contract().terms, moves) catch _ {
       fail Unusable { reason: "its moves for {id.contract().title} aren't allowed" }
     }

@@ -58,10 +58,11 @@ fn press(edit app: App, key: Key) {
   }
 
   desk = app.desk else return board_view.press(edit app, key)
-  is_leaving =
-    desk.mode is :ordering and (key is :escape or (key is :enter and desk.shows_account()))
-  if is_leaving { return app.close_job() }
-  if desk.shows_account() and key is not :char('u' | 'r') { return }
+  if desk.mode is :ordering {
+    if key is :escape or (key is :enter and desk.shows_account()) { return app.close_job() }
+    if desk.shows_account() and key is not :char('u' | 'r' | 'R') { return }
+  }
+
   app.change_desk((edit it) => desk_view.press(edit it, key))
 }
 

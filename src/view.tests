@@ -224,7 +224,7 @@ test "every collapse of any job can be undone from its replay, latest first" (id
   while mornings.pop() is some(morning) {
     expect player.types("ru").contains("It's the morning of day {morning.site.day} again")
     expect player.desk().job == morning and player.desk().mode is :ordering
-    expect player.app.campaign.unfinished.get(id) == morning.moves
+    expect player.app.campaign.moves.get(id) == morning.moves
   }
 
   expect player.desk().job.site.falls.is_empty() and player.desk().job.site.ledger.damages == 0
@@ -254,7 +254,7 @@ test "any collapse replays as it did on its day, and can be undone, whatever has
 
     _ = now.types("u")
     expect now.desk().job == Job.replayed(id.contract().terms, latest.moves[..position])
-    expect now.app.campaign.unfinished.get(id) == latest.moves[..position]
+    expect now.app.campaign.moves.get(id) == latest.moves[..position]
   }
 }
 
@@ -326,7 +326,7 @@ test "a worse try leaves the best result, however the job is left" {
   var player = Player(:dovecote)
   _ = player.types("{foremans_keys(:dovecote)}\r")
   best = copy player.app.campaign.best
-  expect player.types("{up}\rc\tx\tx\r\r").contains("you've lost money")
+  expect player.types("{up}\rRyc\tx\tx\r\r").contains("you've lost money")
   _ = player.types(each("\r", "u", "uRy{escape}", "ru{escape}"))
   expect player.app.campaign.best == best and best.get(:dovecote)?.stars == 3
 }
@@ -388,11 +388,20 @@ test "both pages of help fit on the screen, and the keys don't reach the job" {
 test "a job starts again only after y" {
   var player = Player(:dovecote)
   expect player.types("cx\rRn").contains("Day 2")
-  expect player.types("Ry").contains("Day 1") and player.app.campaign.unfinished.is_empty()
+  expect player.types("Ry").contains("Day 1") and player.app.campaign.moves.is_empty()
 }
 
 // The keys that end the Dovecote in a day, at a loss of 25. They leave its replay showing.
 const quick_wreck = "c\tx\r"
+
+// These end it with a collapse on each of two days, a profit of 6 and one star.
+const slow_wreck = "c\t\t\t\t\tx\r\r\t\tx\r"
+
+// Ends the game, and returns the first screen of the next.
+fn Player.relaunches(edit self) -> Text {
+  @app = App.new(@app.campaign)
+  @types("")
+}
 
 test "a wreck can be replayed and undone after its account is closed" {
   var player = Player(:dovecote)
@@ -472,4 +481,70 @@ test "a job opens just as it was left, finished or not, until it's started again
 
     left_as[after.chosen] = open.job
   })
+}
+
+test "a wreck that was left and counted can be replayed and undone in the next game" {
+  var player = Player(:dovecote)
+  expect player.types("{slow_wreck}\r\r").contains("1 of 24 stars")
+  expect player.relaunches().contains("▶ The Rotten Watchpost")
+  expect player.types("{up}\r").contains("Profit                       6")
+  second = player.types("r")
+  expect second.contains("Day 2   WHAT FAILED FIRST") and second.contains("▶ 1 #1 timber post")
+  first = player.types("r")
+  expect first.contains("Day 1   WHAT FAILED FIRST") and first.contains("▶ 1 #4 timber post")
+  morning = player.types("u")
+  expect morning.contains("Day 1, 9 left") and morning.contains("Purse     36")
+
+  board = player.types(escape)
+  expect board.contains("1 of 24 stars") and board.contains("Your best made 6")
+  expect board.contains("The Rotten Watchpost")
+}
+
+// Returns the rows between the title and the message, without the panel.
+fn picture_in(screen: Str) -> List<List<Char>> {
+  screen.lines()[1..21].map(line => copy line.pad_end(48).char_list()[..48])
+}
+
+test "the board pictures a finished job's tower whole, and its neighbors unharmed" {
+  var player = Player(:dovecote)
+  fresh = player.types(escape)
+  expect picture_in(player.types("\r{quick_wreck}\r\r")) == picture_in(fresh)
+}
+
+test "the game opens on a finished job only once its last day is undone" {
+  var player = Player(:dovecote)
+  _ = player.types(foremans_keys(:dovecote))
+  expect player.relaunches().contains("▶ The Rotten Watchpost")
+  _ = player.types("{up}\ru")
+  board = player.relaunches()
+  expect board.contains("▶ The Dovecote") and board.contains("Enter carry on")
+}
+
+test "R on an account asks first, and any answer but y returns to the account" {
+  var player = Player(:dovecote)
+  account = player.types("{slow_wreck}\r")
+  expect account.contains("R start again")
+  question = player.types("R")
+  expect question.contains("Start this job again?") and question.contains("The site is clear")
+  expect player.types(each("n", "\r", escape, "u", "r", "R", "x", down)) == account
+
+  fresh = player.types("Ry")
+  expect fresh.contains("Day 1, 9 left") and fresh.contains("Purse     40")
+  expect player.desk().job.site.crews.is_empty()
+  expect player.types("r").contains("Nothing has fallen on this job.")
+  board = player.types(escape)
+  expect board.contains("1 of 24 stars") and board.contains("Your best made 6")
+}
+
+test "a safe job's result outlasts its undo, and a wreck that takes its place" {
+  var player = Player(:dovecote)
+  expect player.types("f".repeat(15)).contains("Profit                      49")
+  undone = player.types("u")
+  expect undone.contains("Day 3, 1 left") and undone.contains("Purse     54")
+  for keys in ["{escape}", "\rRy{quick_wreck}\r\r"] {
+    board = player.types(keys)
+    expect board.contains("3 of 24 stars") and board.contains("Your best made 49")
+  }
+
+  expect player.types("\r").contains("Profit                     -25")
 }

@@ -44,6 +44,7 @@ with tempfile.TemporaryDirectory() as home:
         with open(f"{home}/.local/state/take-down-the-tower/campaign.json") as file:
             campaign = json.load(file)
         assert [best["stars"] for _, best in campaign["best"]] == [3] * won, campaign
-        assert campaign["unfinished"] == [], campaign
+        assert len(campaign["unfinished"]) == won, campaign  # Finished jobs keep their moves too.
 
-    assert b"Every tower is down" in play(home, b"")
+    board = play(home, b"")
+    assert b"Every tower is down" in board and b"see the account" in board
