@@ -548,3 +548,20 @@ test "a safe job's result outlasts its undo, and a wreck that takes its place" {
 
   expect player.types("\r").contains("Profit                     -25")
 }
+
+test "a wreck that's undone on its account leaves no best, in this game or the next" {
+  var player = Player(:dovecote)
+  expect player.types("{quick_wreck}\r").contains("Profit                     -25")
+  board = player.types("u{escape}")
+  expect board.contains("▶ The Dovecote") and not board.contains("Your best made")
+  expect player.relaunches() == board
+}
+
+test "a wreck that's undone in its replay earns no star, and opens no contract" {
+  var player = Player(:dovecote)
+  morning = player.types("{slow_wreck}ru")
+  expect morning.contains("Day 1, 9 left") and morning.contains("Purse     36")
+  board = player.types(escape)
+  expect board.contains(" 0 of 24 stars") and not board.contains("Your best made")
+  expect not board.contains("The Rotten Watchpost")
+}
