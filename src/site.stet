@@ -70,6 +70,7 @@ pub spec fn Site.is_fresh(self) -> Bool { self == Site.new(@terms.value) }
 
 pub fn Site.pieces_left(self) -> Int { @pieces.count(it => it.is_standing() and not it.is_prop()) }
 pub fn Site.is_finished(self) -> Bool { @pieces_left() == 0 }
+pub fn Site.is_finished_safely(self) -> Bool { @is_finished() and @falls.is_empty() }
 pub fn Site.hired(self, trade: Trade) -> Int { @crews.count(it => it == trade) }
 pub fn Site.in_town(self, trade: Trade) -> Int { @terms.for_hire.count(it => it == trade) }
 pub fn Site.daily_cost(self) -> Int { @terms.toll + @crews.sum(trade => trade.wage) }

@@ -47,6 +47,14 @@ fn press(edit app: App, key: Key) {
     (old app).campaign.place_in(id).is_prefix_of(app.campaign.place_in(id))
   }
 
+  // Unless a key leaves the job or finishes it safely, it changes no result. So a wreck that's
+  // undone first leaves no trace.
+  claim if app.desk is some(open)
+      and not open.job.site.is_finished_safely()
+      and not confirms_restart(old app, key) {
+    identical(app.campaign.best, (old app).campaign.best)
+  }
+
   if app.help is some(page) {
     app.help = if key is :escape { none } else { page.next() }
     return

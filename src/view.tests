@@ -1,6 +1,6 @@
 // A Session runs the view with no terminal.
 import random
-import ./campaign { Campaign }
+import ./campaign { Campaign, Outcome }
 import ./desk
 import ./job { Job }
 import ./props
@@ -564,4 +564,34 @@ test "a wreck that's undone in its replay earns no star, and opens no contract" 
   board = player.types(escape)
   expect board.contains(" 0 of 24 stars") and not board.contains("Your best made")
   expect not board.contains("The Rotten Watchpost")
+}
+
+// Returns the result of the open job, if it's finished.
+fn result_in(app: App) -> Outcome? {
+  open = try app.desk
+  if open.job.site.is_finished() { campaign.outcome(open.contract, open.job.site) } else { none }
+}
+
+test "the record is the best of the safe jobs, and of the wrecks that were left finished" (
+  seed: u64,
+) {
+  var counted = List<(Id, Outcome)>()
+  wander(seed, (before, act, after) => {
+    starts_again =
+      act == :key(:char('y')) and before.help is none and before.desk?.mode == :confirming_restart
+    if (after.desk is none or starts_again) and result_in(before) is some(left_with) {
+      counted.push((before.chosen, left_with))
+    }
+
+    if after.desk is some(open)
+        and open.job.site.falls.is_empty()
+        and result_in(after) is some(safe) {
+      counted.push((after.chosen, safe))
+    }
+
+    for id in Id.all {
+      results = counted.filter(it => it.0 == id).map(it => it.1)
+      expect after.campaign.best.get(id) == results.max_by(it => (it.stars, it.profit))
+    }
+  })
 }
