@@ -1,14 +1,7 @@
 # Notes
 
 ## Open questions
-- SPEC.md doesn't say what makes a solution "safe". Here it means that nothing buckles, falls or
-  flies away.
-- It doesn't say what "within its budget" means. Here the budget is the purse that a job starts
-  with. Salvage adds to it, and nothing can be bought on credit. If it's meant as a cap on all
-  spending, every one of the foreman's plans is over it, and the budgets would have to go up.
-- Does a collapse that's "undone completely" take back the result of the job that it ended? Here it
-  doesn't: a best result stays, with any star and the contract that it opened. The alternative is to
-  record a result only when its account is closed.
+None.
 
 ## Rules that must always hold
 1. A piece buckles only if a load that I can see is over a strength that I can see. The most
@@ -21,16 +14,23 @@
    everything: the tower, the crews, the money and the neighbors.
 5. Every contract can be finished within its budget with nothing falling.
 6. I never spend money that I don't have, and a move that's refused costs me nothing.
-7. My campaign is never lost: quitting keeps my place, and a worse try never replaces a better one.
+7. My campaign is never lost: quitting keeps my place, and a result that has counted is never lost or
+   made worse.
+8. A wreck that I undo before leaving it changes nothing on my record.
 
 ## Other rules
 The game's help pages give the crews' talents and the rules of a collapse.
+- A job is "safe" if nothing falls or flies away.
+- The budget is the purse that a job starts with. Salvage adds to it.
 - A job is done when none of the tower is standing, however it came down. Its profit is the purse,
   less the damages.
 - It earns one star for a profit of 0 or more, which opens the next contract, two if it was also
   safe, and three if it also matched the foreman's profit. More stars beat more profit.
-- A result is recorded as the job ends. Undoing the last day doesn't take it back, and the foreman's
-  help doesn't lower it.
+- The foreman's help doesn't lower a result.
+- An account shows its stars and profit at once, even if they haven't counted yet. Reading the help,
+  or saying no to starting again, isn't leaving the job.
+- If the game is killed, the save decides: a wreck counts if it's there finished, even if it was
+  undone in the moment since.
 - A finished job keeps its moves, across quits too, until it's started again. The board pictures its
   tower whole, and Enter opens its account. There R asks before starting again, and any answer but y
   returns to the account.

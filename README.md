@@ -13,6 +13,12 @@ The campaign is saved as you play, in `take-down-the-tower` under `$XDG_STATE_HO
 `~/.local/state`. A finished job keeps its moves until you start it again, so you can open its account
 from the board, and replay or undo any of its collapses.
 
+A job in which nothing fell counts as soon as it's finished. One in which anything fell counts only
+when you leave it finished: by going to the board, by starting it again, or by the game ending in any
+way once its last day is saved. Undo it before that, and it leaves no trace. A result that has counted
+is yours for good. Undoing the job later restores the tower, the crews, the money and the neighbors,
+but takes away no star and no contract.
+
 | Key | What it does |
 |-|-|
 | arrows, hjkl, Tab | Pick a piece, and see its loads against its limits, now and tonight |
@@ -70,8 +76,12 @@ the screen shows them, is only tested.
 
 **The campaign**
 - No key or timer makes a best result worse, and every save is of the campaign that's being played.
-  A finished job's result counts at once, and a move that leaves a job unfinished changes no result.
-  How many stars it earns is only tested.
+  Starting the game loses no result and no move of the campaign that it loaded, and counts each job
+  that's finished in it.
+- A job in which nothing fell counts at once. No other job changes a result while it stays open. The
+  key that goes to the board, or starts a job again, counts it if it's finished, and otherwise
+  changes no result. How many stars a job earns, and that nothing else is ever added to the record,
+  are only tested.
 - The campaign always holds the open job's moves. No key changes another job's, and only u, or y
   when asked about starting again, takes any move from a job, finished or not. That the campaign
   reaches the disk, and that the next game starts from it, is only tested.

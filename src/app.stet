@@ -31,11 +31,36 @@ fn job_in(progress: Campaign, id: Id) -> Job {
   }
 }
 
-// The campaign's jobs have to be playable.
-pub fn App.new(take campaign: Campaign) -> App {
-  offers = campaign.offers()
-  chosen = offers.last_where(id => job_in(campaign, id).is_under_way()) else offers[offers.size - 1]
-  App { campaign, chosen }
+// The campaign's jobs have to be playable. One that's finished was left that way, however the last
+// game ended, so it counts now if it hasn't yet.
+pub fn App.new(take progress: Campaign) -> App {
+  claim result.campaign.keeps_progress_of(old progress, none)
+  claim every id in Id.all { has_counted_job(result.campaign, id) }
+
+  var under_way = List<Id>()
+  for done, id in Id.all {
+    invariant progress.keeps_progress_of(old progress, none)
+    invariant every earlier in Id.all[..done] { has_counted_job(progress, earlier) }
+
+    job = job_in(progress, id)
+    progress.count_if_finished(id, id.contract(), job.site)
+    if job.is_under_way() { under_way.push(id) }
+  }
+
+  offers = progress.offers()
+  chosen = offers.last_where(id => under_way.has(id)) else offers[offers.size - 1]
+  App { campaign: progress, chosen }
+}
+
+// Whether the job that the campaign holds for that contract has counted, if it's finished.
+spec fn has_counted_job(progress: Campaign, id: Id) -> Bool {
+  every played: Job {
+    if played.terms() == id.contract().terms
+        and played.moves == progress.place_in(id)
+        and played.site.is_finished() {
+      progress.has_matched(id, campaign.outcome(id.contract(), played.site))
+    }
+  }
 }
 
 pub fn App.choose(edit self, step: Int) {
@@ -50,31 +75,42 @@ pub fn App.open_job(edit self) { @desk = Desk.new(@chosen.contract(), @chosen_jo
 
 // After a job that earned a star, the board goes on to the next contract.
 pub fn App.close_job(edit self) {
-  // Leaving a job loses nothing.
-  claim identical(@campaign, old @campaign)
+  // Leaving a job loses no moves, and if it isn't finished, changes nothing at all.
+  claim identical(@campaign.moves, old @campaign.moves)
+  claim if old @desk is some(open) and not open.job.site.is_finished() {
+    identical(@campaign, old @campaign)
+  }
 
   closed = @desk.take() else return
+  @campaign.count_if_finished(@chosen, closed.contract, closed.job.site)
   if closed.job.site.is_finished()
       and campaign.outcome(closed.contract, closed.job.site).stars > 0 {
     @choose(1)
   }
 }
 
+pub fn App.restart_job(edit self) {
+  closed = @desk.take() else return
+  @campaign.count_if_finished(@chosen, closed.contract, closed.job.site)
+  @campaign.keep_place(@chosen, [])
+  @open_job()
+}
+
 // Every change to the open job goes through here, so that the campaign keeps up with it.
 pub fn App.change_desk(edit self, change: fn(edit Desk)) {
-  // A job's result counts as soon as it's finished.
-  claim if @desk is some(open) and open.job.site.is_finished() {
+  // A job in which nothing fell counts as soon as it's finished.
+  claim if @desk is some(open) and open.job.site.is_finished_safely() {
     @campaign.has_matched(@chosen, campaign.outcome(open.contract, open.job.site))
   }
 
-  // Until then, it earns no stars.
-  claim if @desk is some(open) and not open.job.site.is_finished() {
+  // Any other earns nothing while it's open, since it may yet be undone.
+  claim if @desk is some(open) and not open.job.site.is_finished_safely() {
     identical(@campaign.best, old @campaign.best)
   }
 
   edit open = @desk else return
   change(edit open)
-  if open.job.site.is_finished() {
+  if open.job.site.is_finished_safely() {
     @campaign.record(@chosen, campaign.outcome(open.contract, open.job.site))
   }
 

@@ -55,6 +55,10 @@ pub fn Campaign.record(edit self, id: Id, latest: Outcome) {
   @best[id] = latest
 }
 
+pub fn Campaign.count_if_finished(edit self, id: Id, contract: Contract, left: Site) {
+  if left.is_finished() { @record(id, outcome(contract, left)) }
+}
+
 // Whether each of `earlier`'s best results is still there, or has been bettered.
 pub spec fn Campaign.keeps_bests_of(self, earlier: Campaign) -> Bool {
   every id: Id {

@@ -239,10 +239,6 @@ pub fn Desk.undo_collapse(edit self) {
 
 pub fn Desk.ask_to_restart(edit self) { @mode = :confirming_restart }
 
-pub fn Desk.restart(edit self) {
-  self = Desk.new(copy @contract.value, Job.new(copy @contract.terms))
-}
-
 pub fn Desk.is_animating(self) -> Bool { @mode is :replaying(_, shown) and shown.is_playing }
 
 // A last collapse is replayed before the account is shown.

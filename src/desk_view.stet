@@ -28,17 +28,16 @@ pub fn press(edit desk: Desk, key: Key) {
     }
   }
 
-  // Only u, and y at the question, take any move back.
-  claim key == :char('u')
-    or ((old desk).mode is :confirming_restart and key == :char('y'))
-    or (old desk).job.moves.is_prefix_of(desk.job.moves)
+  // Only u takes any move back.
+  claim key == :char('u') or (old desk).job.moves.is_prefix_of(desk.job.moves)
 
   if key == :char('i') { desk.shows_numbers = not desk.shows_numbers }
   match desk.mode {
     :ordering => press_for_orders(edit desk, key)
     :propping(propping) => press_for_prop(edit desk, propping.place(), key)
     :replaying(_, _) => press_for_replay(edit desk, key)
-    :confirming_restart => if key == :char('y') { desk.restart() } else { desk.return_to_orders() }
+    // A yes never gets here, since it may change the campaign's results.
+    :confirming_restart => desk.return_to_orders()
   }
 }
 

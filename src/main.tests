@@ -67,6 +67,58 @@ test "a collapse that levels the tower can be undone after a quit" with scenario
   })
 }
 
+// From the board, this ends the Dovecote with two collapses and one star, and stays in the replay.
+const slow_wreck = "\rc\t\t\t\t\tx\r\r\t\tx\r"
+
+test "a wreck counts however the game ends, and its account can still be opened" with scenarios {
+  (keys, code) = each(("q", 0), ("\x03", 130), ("\r", 137), ("", 143), ("\rR", 129))
+  scenarios.run(main, autostart: false, () => {
+    first = start()
+    press(first, slow_wreck, "Day 2   WHAT FAILED FIRST")
+    first.type_text(keys)
+    _ = tasks.sleep(1s)
+    match code {
+      129 => first.signal(:hup)
+      137 => first.signal(:kill)
+      143 => first.signal(:term)
+      else => {}
+    }
+
+    expect first.wait_for_exit(2s) == code
+
+    second = start()
+    expect screen(second).contains("1 of 24 stars") and screen(second).contains("▶ The Rotten")
+    press(second, "k\r", "Profit                       6")
+
+    // It has counted, so undoing it now takes nothing away.
+    press(second, "rru", "Day 1, 9 left")
+    second.type_text("q")
+    expect second.wait_for_exit(2s) == 0
+    third = screen(start())
+    expect third.contains("1 of 24 stars") and third.contains("Your best made 6")
+  })
+}
+
+test "a wreck that was saved and then undone is on no later game's record" with scenarios {
+  is_killed = each(true, false)
+  scenarios.run(main, autostart: false, () => {
+    first = start()
+    press(first, slow_wreck + "\r", "The site is clear")
+    _ = tasks.sleep(1s)
+    press(first, "u", "Undone")
+    if is_killed {
+      _ = tasks.sleep(1s)
+      first.signal(:kill)
+    } else {
+      first.type_text("q")
+    }
+
+    expect first.wait_for_exit(2s) == if is_killed { 137 } else { 0 }
+    board = screen(start())
+    expect board.contains(" 0 of 24 stars") and not board.contains("Your best made")
+  })
+}
+
 test "a second game can't open the same campaign" with scenarios {
   scenarios.run(main, autostart: false, () => {
     first = start()

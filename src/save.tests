@@ -13,7 +13,9 @@ test "any job comes back from the file as it was, with its history" (id: Id, see
   progress = campaign_at(id, job.moves)
   store(".", progress)
   loaded = load(".")
-  expect loaded == progress and App.new(loaded).chosen_job() == job
+  var game = App.new(loaded)
+  game.choose(Int(id) - Int(game.chosen))
+  expect loaded == progress and game.chosen_job() == job
 }
 
 // A player's file, which later versions have to read the same way. Never write it again: if a test

@@ -2,6 +2,7 @@
 import extra/term_ui as ui
 import extra/tui { Frame, Key }
 import ./app { App, open_id }
+import ./campaign
 import ./desk_view
 import ./help
 import ./layout
@@ -55,6 +56,15 @@ fn press(edit app: App, key: Key) {
     identical(app.campaign.best, (old app).campaign.best)
   }
 
+  // A job that's left, for the board or a new start, counts if it's finished, and only then.
+  claim if (old app).desk is some(left) and (app.desk is none or confirms_restart(old app, key)) {
+    if left.job.site.is_finished() {
+      app.campaign.has_matched((old app).chosen, campaign.outcome(left.contract, left.job.site))
+    } else {
+      identical(app.campaign.best, (old app).campaign.best)
+    }
+  }
+
   if app.help is some(page) {
     app.help = if key is :escape { none } else { page.next() }
     return
@@ -66,6 +76,7 @@ fn press(edit app: App, key: Key) {
   }
 
   desk = app.desk else return board_view.press(edit app, key)
+  if desk.mode is :confirming_restart and key == :char('y') { return app.restart_job() }
   if desk.mode is :ordering {
     if key is :escape or (key is :enter and desk.shows_account()) { return app.close_job() }
     if desk.shows_account() and key is not :char('u' | 'r' | 'R') { return }

@@ -19,6 +19,7 @@ type Player { app: App, session: ui.Session }
 // Opens that contract, in a campaign that has won all of those before it.
 fn Player.new(id: Id, size: (Int, Int) = (80, 24), moves: [Move] = []) -> Player {
   var opened = App.new(campaign_at(id, moves))
+  opened.choose(Int(id) - Int(opened.chosen))
   opened.open_job()
   Player { app: opened, session: ui.Session.new(size) }
 }
@@ -594,4 +595,11 @@ test "the record is the best of the safe jobs, and of the wrecks that were left 
       expect after.campaign.best.get(id) == results.max_by(it => (it.stars, it.profit))
     }
   })
+}
+
+test "neither the help nor a no to starting again leaves a wreck" {
+  var player = Player(:dovecote)
+  expect player.types("{slow_wreck}\r").contains("The site is clear   ★☆☆")
+  for key in each(["?", escape], ["R", "n"], ["R", escape], ["r", escape]) { _ = player.types(key) }
+  expect player.types("u{escape}").contains(" 0 of 24 stars")
 }
