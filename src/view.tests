@@ -79,9 +79,9 @@ test "the panel warns that the weathercock will be loose tonight, without its ra
   expect screen.contains("#9 weathercock") and screen.contains("It will be loose tonight.")
 }
 
-test "the arrows reach every piece" {
-  var start = Player(each(Id.all))
-  var reached = Set.of([start.desk().selected]), pending = [start.desk()].map(it => it)
+// Returns each piece that the arrows alone lead to, from the one that's picked.
+fn reached_by_arrows(start: desk.Desk) -> Set<Size> {
+  var reached = Set.of([start.selected]), pending: List<desk.Desk> = [start]
   while pending.pop() is some(from) {
     for direction in desk.Direction.all {
       var moved = copy from
@@ -92,7 +92,21 @@ test "the arrows reach every piece" {
     }
   }
 
-  expect reached.size == start.desk().pieces().size
+  reached
+}
+
+test "the arrows reach every piece" {
+  start = Player(each(Id.all)).desk()
+  expect reached_by_arrows(start).size == start.pieces().size
+}
+
+test "the arrows lead from each piece of the perch to each other, once it has a prop" {
+  var player = Player(:perch)
+  expect player.types("fffff").contains("The foreman set a prop.")
+  for _ in 0..18 {
+    expect reached_by_arrows(player.desk()).size == 18
+    _ = player.types("\t")
+  }
 }
 
 test "the arrows and hjkl go the way that they point" {
