@@ -302,3 +302,65 @@ test "whenever the game says to hire someone, the key works once they're hired" 
     expect desk.mode is :propping(_) or desk.job.moves.last() == :order(start.selected, trade)
   }
 }
+
+const arrow_keys: List<Key> = [:left, :right, :up, :down]
+
+// Tabs to each standing piece, and returns the piece that each of `arrow_keys` picks from there.
+fn arrows_in(take desk: Desk) -> Map<Size, List<Size>> {
+  var landings = Map<Size, List<Size>>()
+  for _ in 0..desk.pieces().count(it => it.is_standing()) {
+    landings[desk.selected] = arrow_keys.map(key => {
+      var moved = copy desk
+      press(edit moved, key)
+      moved.selected
+    })
+
+    press(edit desk, :tab)
+  }
+
+  landings
+}
+
+fn check_arrows_reach_all(desk: Desk) {
+  pieces = desk.pieces()
+  standing = Set.of(List.filled_by(pieces.size, i => Size(i)).filter(i => pieces[i].is_standing()))
+  landings = arrows_in(desk)
+  for start in standing {
+    var reached: List<Size> = [start], done = 0
+    while done < reached.size {
+      for next in landings[reached[done]] { reached.push_unique(next) }
+      done += 1
+    }
+
+    expect Set.of(reached) == standing
+  }
+}
+
+// Returns the desk after each move that leaves the job unfinished with a piece more or fewer.
+fn stages_of(id: Id, moves: [Move]) -> List<Desk> {
+  var job = Job.new(id.contract().terms), stages = List<Desk>()
+  for move in moves {
+    job.play(move)
+    if move is :prop(_) | :end_day and job.is_under_way() {
+      stages.push(Desk.new(id.contract(), job))
+    }
+  }
+
+  stages
+}
+
+test "the arrows lead from anything that's standing to all the rest, throughout the foreman's plans" {
+  id = each(Id.all)
+  for stage in stages_of(id, id.contract().foremans_moves()) { check_arrows_reach_all(stage) }
+}
+
+test "the arrows lead from anything that's standing to all the rest, throughout any job" (
+  id: Id,
+  seed: u64,
+) {
+  var stages = stages_of(id, careless_job(id, seed).moves)
+  for edit stage in stages {
+    stage.shows_tonight = seed % 2 == 1
+    check_arrows_reach_all(stage)
+  }
+}
