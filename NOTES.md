@@ -17,6 +17,7 @@ None.
 7. My campaign is never lost: quitting keeps my place, and a result that has counted is never lost or
    made worse.
 8. A wreck that I undo before leaving it changes nothing on my record.
+9. The arrows can reach everything that's standing, and never move the opposite way.
 
 ## Other rules
 The game's help pages give the crews' talents and the rules of a collapse.
@@ -52,7 +53,8 @@ The game's help pages give the crews' talents and the rules of a collapse.
 - Loose pieces fly away if a floating stone among them lifts more than they weigh. They cost as much
   as if they'd been cleared from the street.
 - The giant is never hurt.
-- An arrow goes to the nearest piece that way, which may pass over one. Tab reaches them all.
+- An arrow goes to the nearest piece that way, which may pass over one. If that would leave a piece out
+  of reach, the closest arrow that can be spared goes to it instead.
 - Undoing a collapse goes back to that day's orders, however many days ago it was. The moves since
   then go too, and there's no redo.
 - While the terminal is smaller than 80 by 24, the game waits, and takes no key but q.

@@ -86,6 +86,10 @@ the screen shows them, is only tested.
   when asked about starting again, takes any move from a job, finished or not. That the campaign
   reaches the disk, and that the next game starts from it, is only tested.
 
+**The arrows**
+- An arrow never moves the opposite way, going by the spots that the game gives the pieces. That the
+  screen has them there, and that the arrows reach them all, is only tested.
+
 These cover the calls that return: that the game never panics or hangs is only tested. The compiler
 also checks that a move can't read a clock, a file or a random number, and that only one function
 saves a file.
@@ -111,7 +115,7 @@ As the game starts, it checks that each saved job's moves are allowed.
 | piece, crew, props, street, ledger | Materials, trades, props, neighbors and money |
 | site, job | The rules of a day, and undo |
 | contract, towers, campaign, save | The contracts with their plans, and the player's progress |
-| app, desk, replay | The state of the interface |
+| app, desk, replay, arrows | The state of the interface, and where the arrows lead |
 | view, board_view, desk_view, help | The screens and their keys |
 | scene, panel, layout, palette | Drawing |
 | proofs/ | Lemmas about paths to the ground, and about replayed moves |

@@ -1,4 +1,5 @@
 // A job as the player has it open: what's selected, and what each command does.
+import ./arrows { Direction, Spot }
 import ./contract { Contract }
 import ./crew { Trade }
 import ./job { Job }
@@ -8,13 +9,6 @@ import ./replay { Replay }
 import ./site { Move }
 import ./statics
 import ./collapse
-
-pub table Direction | dx: Int | dy: Int {
-  left              | -1      | 0
-  right             | 1       | 0
-  up                | 0       | 1
-  down              | 0       | -1
-}
 
 pub data Notice { text: Text, is_warning: Bool = false }
 
@@ -57,24 +51,18 @@ fn Desk.select_highest(edit self) {
   @selected = @standing().max_by(i => @pieces()[i].doubled_middle().1) else 0
 }
 
-// Moves to the nearest piece in that direction, and prefers one that's in line.
 pub fn Desk.move_cursor(edit self, direction: Direction) {
   @notice = none
-  (x, y) = position(@pieces()[@selected])
-  nearest = @standing().filter_map(i => {
-    (to_x, to_y) = position(@pieces()[i])
-    ahead = (to_x - x) * direction.dx + (to_y - y) * direction.dy
-    aside = (to_x - x) * direction.dy + (to_y - y) * direction.dx
-    if ahead > 0 { (ahead * ahead + 3 * aside * aside, i) } else { none }
-  })
-
-  if nearest.min() is some((_, i)) { @selected = i }
+  standing = @standing()
+  from = standing.find(@selected) else panic("a standing piece is picked until the job is finished")
+  spots = standing.map(i => position(@pieces()[i]))
+  @selected = standing[arrows.destination(spots, from, direction)]
 }
 
 // In half ells. A prop is shifted, as it's drawn, in case it's alongside a member.
-fn position(piece: Piece) -> (Int, Int) {
+fn position(piece: Piece) -> Spot {
   (x, level) = piece.doubled_middle()
-  (if piece.is_prop() { x + 4 } else { x }, level * statics.storey_height)
+  Spot { x: if piece.is_prop() { x + 4 } else { x }, y: level * statics.storey_height }
 }
 
 pub fn Desk.select_next(edit self) {

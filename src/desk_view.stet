@@ -1,6 +1,7 @@
 // The screen for a job, and its keys.
 import extra/tui { Frame, Key }
-import ./desk { Desk, Direction, Propping }
+import ./arrows { Direction }
+import ./desk { Desk, Propping }
 import ./layout
 import ./palette
 import ./panel

@@ -1,5 +1,6 @@
 // A Session runs the view with no terminal.
 import random
+import ./arrows { Direction }
 import ./campaign { Campaign, Outcome }
 import ./desk
 import ./job { Job }
@@ -83,7 +84,7 @@ test "the panel warns that the weathercock will be loose tonight, without its ra
 fn reached_by_arrows(start: desk.Desk) -> Set<Size> {
   var reached = Set.of([start.selected]), pending: List<desk.Desk> = [start]
   while pending.pop() is some(from) {
-    for direction in desk.Direction.all {
+    for direction in Direction.all {
       var moved = copy from
       moved.move_cursor(direction)
       if reached.has(moved.selected) { continue }
