@@ -75,6 +75,9 @@ fn Link.length(self, spots: [Spot]) -> Int {
   ahead * ahead + 3 * aside * aside
 }
 
+// Columns are rounded in the picture, so a left or a right that makes no headway may look backward.
+fn Link.is_last_resort(self, spots: [Spot]) -> Bool { @direction.dx != 0 and @ahead(spots) == 0 }
+
 fn nearest(spots: [Spot], from: Size, direction: Direction) -> Size {
   require from < spots.size
   claim never_goes_back(spots, from, direction, result)
@@ -83,8 +86,7 @@ fn nearest(spots: [Spot], from: Size, direction: Direction) -> Size {
   links.filter(link => link.ahead(spots) > 0).min_by(link => link.length(spots))?.to else from
 }
 
-// Returns the shortest link that brings a spot into reach and puts none out of it. A link that
-// makes no headway, as between two spots in one place, is a last resort.
+// Returns the shortest link that brings a spot into reach and puts none out of it.
 //
 // There's always one while any spot is out of reach. Take n spots that all lead to each other, and
 // to no others. Of their arrows, 2(n - 1) are enough for that: a tree out from one of them, and a
@@ -102,7 +104,7 @@ fn shortest_detour(spots: [Spot], routes: Routes) -> Link? {
 
   links
     .filter(link => link.ahead(spots) >= 0)
-    .sorted_by(link => (link.ahead(spots) == 0, link.length(spots)))
+    .sorted_by(link => (link.is_last_resort(spots), link.length(spots)))
     .first_where(link => cuts_nothing_off(copy routes, link))
 }
 

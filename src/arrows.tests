@@ -65,3 +65,9 @@ test "the shortest detour is taken, by an arrow that can be spared" {
     }
   }
 }
+
+test "of two spots in one place, one leads to the other, and nothing jumps there from afar" {
+  spots = [(0, 6), (0, 6), (57, 6), (59, 6)].map(((x, y)) => Spot { x, y })
+  expect destination(spots, 0, :up) == 1
+  expect destination(spots, 3, :left) == 2 and destination(spots, 2, :left) == 0
+}
