@@ -364,3 +364,26 @@ test "the arrows lead from anything that's standing to all the rest, throughout 
     check_arrows_reach_all(stage)
   }
 }
+
+// Returns the column and the row of the mark on the piece that's picked. Tonight's view leaves
+// out one that's on order.
+fn mark_in(desk: Desk, size: (Size, Size)) -> (Int, Int)? {
+  var frame = Frame.new(size)
+  draw(edit frame, desk)
+  for row, line in frame.text().lines() {
+    if line.char_list().find('▶') is some(column) { return (column, row) }
+  }
+
+  expect desk.shows_tonight
+  none
+}
+
+test "the right arrow doesn't go to a raking prop that's drawn to the left" {
+  contract = Id.perch.contract()
+  moves: List<Move> = [:hire(:carpenter), :prop(props.place((26, 0), (20, 1)))]
+  var desk = Desk.new(contract, Job.replayed(contract.terms, moves))
+  while desk.selected != 4 { press(edit desk, :tab) }
+  (before, _) = mark_in(desk, (80, 24)) else panic("it's marked")
+  press(edit desk, :right)
+  expect mark_in(desk, (80, 24)) is some((after, _)) and after >= before
+}
