@@ -387,3 +387,32 @@ test "the right arrow doesn't go to a raking prop that's drawn to the left" {
   press(edit desk, :right)
   expect mark_in(desk, (80, 24)) is some((after, _)) and after >= before
 }
+
+fn check_arrows_go_their_way(take desk: Desk, size: (Size, Size)) {
+  landings = arrows_in(desk)
+  var marks = Map<Size, (Int, Int)>()
+  for _ in 0..landings.size {
+    if mark_in(desk, size) is some(mark) { marks[desk.selected] = mark }
+    press(edit desk, :tab)
+  }
+
+  for from, ends in landings {
+    (column, row) = marks.get(from) else continue
+    [left, right, up, down] =
+      ends.map(end => marks.get(end) else (column, row)) else panic("there are four arrows")
+    expect left.0 <= column <= right.0 and up.1 <= row <= down.1
+  }
+}
+
+test "no arrow moves the mark the opposite way, in either view and at any scale" (
+  id: Id,
+  seed: u64,
+  extra_rows: u8,
+  shows_tonight: Bool,
+) {
+  job = careless_job(id, seed)
+  if job.site.is_finished() { return }
+  var desk = Desk.new(id.contract(), job)
+  desk.shows_tonight = shows_tonight
+  check_arrows_go_their_way(desk, (140, 24 + extra_rows % 24))
+}
