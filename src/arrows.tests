@@ -44,8 +44,7 @@ test "if the nearest spots lead everywhere, every arrow goes to the nearest" (
 }
 
 test "the shortest detour is taken, by an arrow that can be spared" {
-  // These are the perch's ground posts, and some of what's over them. No arrow's nearest is the
-  // right-hand post.
+  // No arrow's nearest is the second of these spots.
   spots = [
     (38, 6),
     (54, 6),

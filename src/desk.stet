@@ -43,6 +43,11 @@ pub fn Desk.new(take contract: Contract, take job: Job) -> Desk {
 // Returns the pieces that can be selected.
 pub fn Desk.pieces(self) -> [Piece] { @job.site.pieces }
 
+// Returns them as the picture has them.
+pub fn Desk.shown_pieces(self) -> List<Piece> {
+  if @shows_tonight { site.tonight(@pieces()) } else { @pieces() }
+}
+
 fn Desk.standing(self) -> List<Size> {
   List.filled_by(@pieces().size, i => Size(i)).filter(i => @pieces()[i].is_standing())
 }
@@ -55,14 +60,19 @@ pub fn Desk.move_cursor(edit self, direction: Direction) {
   @notice = none
   standing = @standing()
   from = standing.find(@selected) else panic("a standing piece is picked until the job is finished")
-  spots = standing.map(i => position(@pieces()[i]))
+  shown = @shown_pieces()
+  spots = standing.map(i => position(shown[i], shown))
   @selected = standing[arrows.destination(spots, from, direction)]
 }
 
-// In half ells. A prop is shifted, as it's drawn, in case it's alongside a member.
-fn position(piece: Piece) -> Spot {
+// In half ells. A prop that's alongside a member is drawn two columns to its right. That's from two
+// to four half ells, by the picture's scale, so three is on the wrong side of no other piece.
+fn position(piece: Piece, pieces: [Piece]) -> Spot {
   (x, level) = piece.doubled_middle()
-  Spot { x: if piece.is_prop() { x + 4 } else { x }, y: level * statics.storey_height }
+  Spot {
+    x: if props.is_alongside(piece, pieces) { x + 3 } else { x },
+    y: level * statics.storey_height,
+  }
 }
 
 pub fn Desk.select_next(edit self) {

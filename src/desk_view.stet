@@ -103,12 +103,10 @@ pub fn draw(edit frame: Frame, desk: Desk) {
 
 fn draw_orders(edit frame: Frame, desk: Desk) {
   current = desk.job.site
-  tonight = site.tonight(current.pieces)
   layout.beside_panel(edit frame, (edit picture, edit side) => {
     camera = scene.camera_for(current.terms, picture)
     scene.draw_street(edit picture, camera, current, current.falls)
-    shown = if desk.shows_tonight { tonight[..] } else { current.pieces[..] }
-    scene.draw_tower(edit picture, camera, shown, desk.selected, desk.shows_numbers)
+    scene.draw_tower(edit picture, camera, desk.shown_pieces(), desk.selected, desk.shows_numbers)
     panel.draw(edit side, current, current.pieces, desk.selected)
   })
 

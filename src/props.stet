@@ -55,6 +55,15 @@ fn feet_for(head: Joint, joints: [Joint], neighbors: [Neighbor]) -> List<Joint> 
   feet
 }
 
+// Whether it's a prop that joins the same two joints as a standing member of the tower.
+pub fn is_alongside(piece: Piece, pieces: [Piece]) -> Bool {
+  (foot, head) = piece.ends()
+  piece.is_prop()
+    and pieces.any(
+      it => it.is_standing() and not it.is_prop() and it.touches(foot) and it.touches(head)
+    )
+}
+
 // Takes back each prop that has a bare end, and all of them once the tower has gone.
 pub fn gather_idle(edit pieces: List<Piece>) {
   claim lost_only_props(old pieces, pieces)

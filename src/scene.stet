@@ -3,6 +3,7 @@ import extra/tui { Frame, Style }
 import ./collapse { Fall, Step }
 import ./palette
 import ./piece { Fixture, Material, Member, Piece }
+import ./props
 import ./site { Site, Terms }
 import ./statics { Joint }
 import ./strain { Reading }
@@ -222,12 +223,11 @@ pub fn draw_falling(edit frame: Frame, camera: Camera, step: Step, elapsed: Int,
 
 // A prop that's alongside a member is drawn to its right.
 fn beside(camera: Camera, piece: Piece, pieces: [Piece]) -> Camera {
-  (foot, head) = piece.ends()
-  is_doubled = piece.is_prop()
-    and pieces.any(
-      it => it.is_standing() and not it.is_prop() and it.touches(foot) and it.touches(head)
-    )
-  if is_doubled { Camera { ..camera, left: camera.left + 2 } } else { camera }
+  if props.is_alongside(piece, pieces) {
+    Camera { ..camera, left: camera.left + 2 }
+  } else {
+    camera
+  }
 }
 
 // Returns the initial of the crew that's on a piece, and its strain if that's wanted or fatal.
