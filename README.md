@@ -103,6 +103,8 @@ saves a file.
 - That every contract has a safe solution within its budget, by playing the foreman's plan for each.
 - Saving. Generated jobs go through the file, and a save meets kills, power cuts and bad disks. A
   kept save, in src/kept_saves, has to go on giving the same towers, money and collapses.
+- That the arrows lead from any standing piece or prop to any other, and go to something near. That's
+  tried at every stage of generated jobs, and the first also on heaps, rows and clusters of spots.
 - The keys, that they do nothing while the terminal is too small, and that an allowed move is
   accepted.
 

@@ -5,6 +5,7 @@ import ./job { Job }
 import ./piece { Piece }
 import ./sample_jobs { careless_job }
 import ./site { Move }
+import ./statics
 import ./towers { Id }
 
 // The picture or the panel, at the smallest size, where there's the least room for them.
@@ -415,4 +416,32 @@ test "no arrow moves the mark the opposite way, in either view and at any scale"
   var desk = Desk.new(id.contract(), job)
   desk.shows_tonight = shows_tonight
   check_arrows_go_their_way(desk, (140, 24 + extra_rows % 24))
+}
+
+// Returns how far right and up it is from one piece's middle to another's, in half ells.
+fn offset(from: Piece, to: Piece) -> (Int, Int) {
+  (a, b) = (from.doubled_middle(), to.doubled_middle())
+  (b.0 - a.0, (b.1 - a.1) * statics.storey_height)
+}
+
+fn length_of(way: (Int, Int)) -> Int { (way.0 * way.0 + way.1 * way.1).isqrt() }
+
+// An arrow prefers what's in line, which can be nearly twice as far as what's off to the side.
+test "an arrow goes at most twice as far as the nearest piece that way, and a storey more" (
+  id: Id,
+  seed: u64,
+) {
+  storey = 2 * statics.storey_height
+  for stage in stages_of(id, careless_job(id, seed).moves) {
+    pieces = stage.pieces()
+    for from, ends in arrows_in(stage) {
+      ways = pieces.filter(it => it.is_standing()).map(it => offset(pieces[from], it))
+      for arrow, end in ends {
+        // A prop may be drawn up to two ells to the side, so left and right begin beyond that.
+        that_way = ways.filter(((x, y)) => [x < -4, x > 4, y > 0, y < 0][arrow])
+        nearest = that_way.map(way => length_of(way)).min() else continue
+        expect length_of(offset(pieces[from], pieces[end])) <= 2 * nearest + storey
+      }
+    }
+  }
 }
