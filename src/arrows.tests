@@ -1,5 +1,3 @@
-import arrays
-
 // Whether the routes lead from each spot to all of the others. It shares no code with the search.
 fn is_connected(routes: Routes) -> Bool {
   count = routes.size
@@ -36,10 +34,12 @@ test "if the nearest spots lead everywhere, every arrow goes to the nearest" (
   places: List<(u8, u8)>,
 ) {
   spots = places.first_items(40).map(((x, y)) => Spot { x, y })
-  plain: Routes = List.filled_by(
-    spots.size,
-    from => arrays.map([Direction.left, :right, :up, :down], way => nearest(spots, from, way)),
-  )
+  plain: Routes = List.filled_by(spots.size, from => [
+    nearest(spots, from, :left),
+    nearest(spots, from, :right),
+    nearest(spots, from, :up),
+    nearest(spots, from, :down),
+  ])
   if is_connected(plain) { expect routes_among(spots) == plain }
 }
 
