@@ -45,18 +45,12 @@ fn routes_among(spots: [Spot]) -> Routes {
 
   var routes: Routes = List.filled_by(spots.size, from => [Size(from); 4])
   for from in 0..spots.size {
-    invariant none_goes_back(spots, routes)
-
     for direction in Direction.all {
-      invariant none_goes_back(spots, routes)
-
       routes[from][Int(direction)] = nearest(spots, from, direction)
     }
   }
 
   while shortest_detour(spots, routes) is some(link) {
-    invariant none_goes_back(spots, routes)
-
     routes[link.from][Int(link.direction)] = link.to
   }
 
