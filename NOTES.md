@@ -18,6 +18,9 @@ None.
    made worse.
 8. A wreck that I undo before leaving it changes nothing on my record.
 9. The arrows can reach everything that's standing, and never move the opposite way.
+10. The foreman keeps his word. Once he has quoted a profit, pressing only f finishes the job with
+    exactly that profit, with no move refused and nothing more falling, even if I quit on the way.
+11. A job with a move of the foreman's in it never earns three stars.
 
 ## Other rules
 The game's help pages give the crews' talents and the rules of a collapse.
@@ -26,8 +29,17 @@ The game's help pages give the crews' talents and the rules of a collapse.
 - A job is done when none of the tower is standing, however it came down. Its profit is the purse,
   less the damages.
 - It earns one star for a profit of 0 or more, which opens the next contract, two if it was also
-  safe, and three if it also matched the foreman's profit. More stars beat more profit.
-- The foreman's help doesn't lower a result.
+  safe, and three if it also matched the profit of the foreman's plan, with no move of his. More
+  stars beat more profit.
+- The foreman names his price with the first move of his that's in the job. If there are any, the
+  account counts them, and says that they cost a star if the same moves by hand would earn three.
+- A move of his that's undone no longer counts, and the same move made by hand is mine. So is every
+  move in a campaign that was saved before his help had a price.
+- His quote is the profit that the account would show, with any damages so far, so it may be a loss.
+  He answers within two seconds, and the same job always gets the same answer.
+- When he sees no way, he never says that there's none. He offers the latest morning from which he
+  has one, which is the start of a day, before any move. y undoes the moves since then, as u would,
+  and any other answer only closes the offer.
 - An account shows its stars and profit at once, even if they haven't counted yet. Reading the help,
   or saying no to starting again, isn't leaving the job.
 - If the game is killed, the save decides: a wreck counts if it's there finished, even if it was
@@ -40,7 +52,7 @@ The game's help pages give the crews' talents and the rules of a collapse.
 - The game opens on the furthest contract that has a job under way, or else on the furthest one on
   offer. A finished job isn't under way until its last day is undone.
 - Wages and the toll are paid before the day's salvage is sold. A day that can't be paid for can't
-  be worked.
+  be worked. If the purse can't meet even the toll, Enter points to F instead of the crews.
 - Each contract has only so many crews and props. Hiring someone again costs their fee again.
 - Orders can overload the tower for the moment. Nothing buckles until the day is worked.
 - A prop is one storey tall, and stands on a joint or on open ground. It goes back to the yard free
