@@ -39,7 +39,7 @@ fn rows_in(side: Frame) -> List<Row> { side.text().lines().filter_map(line => ro
 
 // Returns the style that the panel's legend gives to a percentage.
 fn legend_style(side: Frame, percent: Int) -> Style {
-  bands = [(49, "<50%"), (74, "<75%"), (89, "<90%"), (100, "holds")]
+  bands = [(49, "<50%"), (74, "<75%"), (89, "<90%"), (100, "≤100%")]
   word = bands.first_where(band => percent <= band.0)?.1 else "buckles"
   entry = side.runs()[19].first_where(run => run.text.trim() == word)
   entry?.style else panic("the legend has that band")
