@@ -50,7 +50,7 @@ fn timeline(steps: [Step], position: Size) -> List<Line> {
     }
 
     style = if i == position { palette.selected(palette.plain) } else { palette.faint }
-    lines.push(line("{if i == position { "▶" } else { " " }}{number(i + 1, 2)} {event}", style))
+    lines.push(line("{if i == position { "▶" } else { " " }}{number(i + 1, 2)}: {event}", style))
   }
 
   lines.grow_to(timeline_rows + 2, [])

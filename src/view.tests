@@ -166,7 +166,7 @@ test "a collapse can be stepped through, from the gauge that failed first" {
   first = player.types("cx\r")
   expect first.contains("WHAT FAILED FIRST") and first.contains("push   15/14    108%")
   expect first.contains("#2 rotten timber post is crushed: push 15 on a limit of 14.")
-  expect first.contains("▶ 1 #2 rotten timber post") and not first.contains("cottage -")
+  expect first.contains("▶ 1: #2 rotten timber post") and not first.contains("cottage -")
 
   steps = player.desk().job.site.collapse.size
   expect steps > 2 and player.types(right).contains("step 2 of {steps}")
@@ -174,6 +174,10 @@ test "a collapse can be stepped through, from the gauge that failed first" {
   expect last.contains("step {steps} of {steps}") and last.contains("cottage -")
   expect player.types(left.repeat(steps)).contains("step 1 of")
   expect player.types("\t").contains("#3 timber beam")
+}
+
+test "the replay's list sets a step's number apart from its count of pieces" {
+  expect screen_after(:dovecote, quick_wreck).contains(" 2: 7 pieces left loose")
 }
 
 test "a long step of a replay is told to its end" {
@@ -505,9 +509,9 @@ test "a wreck that was left and counted can be replayed and undone in the next g
   expect player.relaunches().contains("▶ The Rotten Watchpost")
   expect player.types("{up}\r").contains("Profit                       6")
   second = player.types("r")
-  expect second.contains("Day 2   WHAT FAILED FIRST") and second.contains("▶ 1 #1 timber post")
+  expect second.contains("Day 2   WHAT FAILED FIRST") and second.contains("▶ 1: #1 timber post")
   first = player.types("r")
-  expect first.contains("Day 1   WHAT FAILED FIRST") and first.contains("▶ 1 #4 timber post")
+  expect first.contains("Day 1   WHAT FAILED FIRST") and first.contains("▶ 1: #4 timber post")
   morning = player.types("u")
   expect morning.contains("Day 1, 9 left") and morning.contains("Purse     36")
 
