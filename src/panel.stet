@@ -143,7 +143,7 @@ fn money(site_now: Site) -> List<Line> {
 fn legend() -> List<Line> {
   bands = [("<50% ", 0), ("<75% ", 50), ("<90% ", 75), ("≤100% ", 90), ("buckles", 101)]
   [
-    line("═ timber ▓ stone ━ iron ┊ prop", palette.faint),
+    line("═ timber ▓ stone ▞━ iron ┊ prop", palette.faint),
     line("≈§ rotten ░ cracked ! loose", palette.faint),
     bands.map(((text, percent)) => Run { text, style: palette.for_strain(percent) }),
   ]

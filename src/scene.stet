@@ -83,8 +83,8 @@ table glyphs(material: Material, is_worn: Bool) -> [Str; 4] {
   :timber | true  => ["≈", "§", "≈", "≈"]
   :stone  | false => ["▓", "▓▓", "▓", "▓"]
   :stone  | true  => ["░", "░░", "░", "░"]
-  :iron   | false => ["━", "┃", "━", "━"]
-  :iron   | true  => ["╍", "╏", "╍", "╍"]
+  :iron   | false => ["━", "┃", "▞", "▚"]
+  :iron   | true  => ["╍", "╏", "▞", "▚"]
   :prop   | _     => ["·", "┊", "·", "·"]
 }
 
@@ -262,10 +262,25 @@ fn draw_member(edit frame: Frame, camera: Camera, member: Member, style: Style) 
   for step in 1..up {
     column = low.0 + (2 * across * step + up).floor_div(2 * up)
     width = max(across.abs().ceil_div(up), if member.material is :stone { 2 } else { 1 })
-    text = if member.is_upright() { "{upright}" } else { slope.repeat(width) }
+    text = if member.is_upright() {
+      "{upright}"
+    } else if member.material is :iron and not member.is_worn {
+      unbroken(slope, width, rises: across > 0)
+    } else {
+      slope.repeat(width)
+    }
+
     frame.put(column - (text.char_count() - 1) / 2, low.1 - step, text, style)
   }
 
   if member.material is :prop { return }
   for end in [low, high] { frame.put(end.0, end.1, "■", palette.faint) }
+}
+
+// Returns one row of a line that meets the rows above and below, if it moves over by `width`
+// columns a row. Each half of the row gets as many half columns as that.
+fn unbroken(middle: Str, width: Int, rises: Bool) -> Text {
+  (left, right) = if rises { ("▄", "▀") } else { ("▀", "▄") }
+  row = left.repeat((width - 1) / 2) + middle + right.repeat((width - 1) / 2)
+  if width % 2 == 1 { row } else if rises { "▗{row}▘" } else { "▝{row}▖" }
 }

@@ -16,6 +16,29 @@ test "timber, stone, iron and wear can be told apart without color" {
   expect drawn(:watchpost, (49, 20), selected: 1).text().contains("║             ▶ §")
 }
 
+test "sloping iron is an unbroken slope, up to the belfry's bell and out from the turret's stalk" {
+  belfry = drawn(:belfry, (48, 20)).text()
+  expect belfry.contains("║  ▗▞▘ ▝▚▖  ║\n") and belfry.contains("║▗▞▘     ▝▚▖║\n")
+  turret = drawn(:turret, (48, 20)).text()
+  expect turret.contains(" ▝▚▖     ▗▞▘") and turret.contains("   ▝▚▖ ▗▞▘")
+}
+
+// Returns the glyphs of a lone member that moves over by `across` ells in a storey.
+fn glyphs_of(material: Material, is_worn: Bool, across: Int, storey_rows: Int) -> Set<Char> {
+  var frame = Frame.new((60, 8))
+  bar = piece.member(material, (0, 0), (across, 1), is_worn)
+  draw_piece(edit frame, Camera { left: 30, ground: 7, storey_rows }, bar, palette.plain)
+  Set.of(frame.text().char_list().filter(it => it is not ' ' | '\n' | '■'))
+}
+
+test "sloping iron leans its own way at any scale, and shares no glyph with timber" {
+  (across, rows) = (each(-11, -6, -3, 3, 4, 7, 11), each(min_storey_rows..=max_storey_rows))
+  is_worn = each(false, true)
+  iron = glyphs_of(:iron, is_worn, across, rows)
+  expect iron.has('▞') == (across > 0) and iron.has('▚') == (across < 0)
+  expect not iron.has_any(glyphs_of(:timber, is_worn, across, rows))
+}
+
 test "each member is colored by its strain, and can show it as a number" {
   frame = drawn(:watchpost, (49, 20), shows_numbers: true)
   runs = frame.runs().flat_map(row => row)
