@@ -15,7 +15,7 @@ pub type App {
   pub save_problem: Text? = none,
 }
   // The campaign always has the open job's moves, so a save at any moment keeps the player's place.
-  claim if @desk is some(open) { @campaign.place_in(@chosen) == open.job.moves }
+  claim if @desk is some(open) { @campaign.holds(@chosen, open.job) }
   claim every method {
     @campaign.keeps_progress_of(old @campaign, open_id(old @chosen, old @desk))
   }
@@ -26,7 +26,7 @@ pub spec fn open_id(chosen: Id, desk: Desk?) -> Id? {
 
 // Returns a contract's job as the player left it.
 fn job_in(progress: Campaign, id: Id) -> Job {
-  Job.replayed(id.contract().terms, progress.place_in(id)) catch e {
+  Job.replayed(id.contract().terms, progress.place_in(id), progress.help_in(id)) catch e {
     panic("moves that were allowed once are allowed again: {e.message}")
   }
 }
@@ -56,7 +56,7 @@ pub fn App.new(take progress: Campaign) -> App {
 spec fn has_counted_job(progress: Campaign, id: Id) -> Bool {
   every played: Job {
     if played.terms() == id.contract().terms
-        and played.moves == progress.place_in(id)
+        and progress.holds(id, played)
         and played.site.is_finished() {
       progress.has_matched(id, campaign.outcome(id.contract(), played.site))
     }
@@ -92,7 +92,7 @@ pub fn App.close_job(edit self) {
 pub fn App.restart_job(edit self) {
   closed = @desk.take() else return
   @campaign.count_if_finished(@chosen, closed.contract, closed.job.site)
-  @campaign.keep_place(@chosen, [])
+  @campaign.keep_place(@chosen, [], [])
   @open_job()
 }
 
@@ -114,5 +114,5 @@ pub fn App.change_desk(edit self, change: fn(edit Desk)) {
     @campaign.record(@chosen, campaign.outcome(open.contract, open.job.site))
   }
 
-  @campaign.keep_place(@chosen, open.job.moves)
+  @campaign.keep_place(@chosen, open.job.moves, open.job.by_foreman)
 }

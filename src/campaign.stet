@@ -1,6 +1,7 @@
 // The player's progress: the best result for each contract, and the moves of its latest job.
 import json { Json }
 import ./contract { Contract }
+import ./job { Job }
 import ./site { Move, Site }
 import ./towers { Id }
 
@@ -28,6 +29,9 @@ fn Outcome.beats(self, other: Outcome) -> Bool { (@stars, @profit) > (other.star
 pub type Campaign {
   pub readonly best: Map<Id, Outcome> = Map(),
   pub readonly moves: Map<Id, List<Move>> = Map(),
+  // The positions of the moves that the foreman made. A file from before his help had a price has
+  // none, so its moves are all the player's.
+  pub readonly by_foreman: Map<Id, List<Size>> = Map(),
 }
   claim every method { @keeps_bests_of(old self) }
 
@@ -49,7 +53,7 @@ pub fn Campaign.record(edit self, id: Id, latest: Outcome) {
 
   claim every other: Id { other == id or @best.get(other) == (old @best).get(other) }
 
-  claim identical(@moves, old @moves)
+  claim identical(@moves, old @moves) and identical(@by_foreman, old @by_foreman)
 
   if @best.get(id) is some(earlier) and not latest.beats(earlier) { return }
   @best[id] = latest
@@ -68,7 +72,16 @@ pub spec fn Campaign.keeps_bests_of(self, earlier: Campaign) -> Bool {
 
 // The same, and no job's moves have changed unless it's the `open` one.
 pub spec fn Campaign.keeps_progress_of(self, earlier: Campaign, open: Id?) -> Bool {
-  @keeps_bests_of(earlier) and every id: Id { open == id or @place_in(id) == earlier.place_in(id) }
+  @keeps_bests_of(earlier) and every id: Id { open == id or @has_same_job(earlier, id) }
+}
+
+spec fn Campaign.has_same_job(self, other: Campaign, id: Id) -> Bool {
+  @place_in(id) == other.place_in(id) and @help_in(id) == other.help_in(id)
+}
+
+// Whether it has that job's moves, and whose each one was.
+pub spec fn Campaign.holds(self, id: Id, job: Job) -> Bool {
+  @place_in(id) == job.moves and @help_in(id) == job.by_foreman
 }
 
 pub spec fn Campaign.has_matched(self, id: Id, other: Outcome) -> Bool {
@@ -79,16 +92,16 @@ spec fn is_at_least(a: Outcome, b: Outcome) -> Bool {
   a.stars > b.stars or (a.stars == b.stars and a.profit >= b.profit)
 }
 
-pub fn Campaign.keep_place(edit self, id: Id, moves: [Move]) {
-  claim @place_in(id) == moves and identical(@best, old @best)
-  claim every other: Id {
-    other == id or @place_in(other) == (old self).place_in(other)
-  }
+pub fn Campaign.keep_place(edit self, id: Id, moves: [Move], by_foreman: [Size]) {
+  claim @place_in(id) == moves and @help_in(id) == by_foreman and identical(@best, old @best)
+  claim every other: Id { other == id or @has_same_job(old self, other) }
 
   if moves.is_empty() { _ = @moves.swap_remove(id) } else { @moves[id] = moves }
+  if by_foreman.is_empty() { _ = @by_foreman.swap_remove(id) } else { @by_foreman[id] = by_foreman }
 }
 
 pub fn Campaign.place_in(self, id: Id) -> [Move] { @moves.get(id) else [] }
+pub fn Campaign.help_in(self, id: Id) -> [Size] { @by_foreman.get(id) else [] }
 
 pub fn Campaign.is_won(self, id: Id) -> Bool { @best.get(id) is some(best) and best.stars > 0 }
 

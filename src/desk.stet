@@ -2,7 +2,7 @@
 import ./arrows { Direction, Spot }
 import ./contract { Contract }
 import ./crew { Trade }
-import ./job { Job }
+import ./job { Job, Maker }
 import ./piece { Piece, name_of }
 import ./props { Place }
 import ./replay { Replay }
@@ -84,10 +84,10 @@ pub fn Desk.select_next(edit self) {
 fn Desk.say(edit self, text: Str) { @notice = Notice { text } }
 fn Desk.warn(edit self, text: Str) { @notice = Notice { text, is_warning: true } }
 
-pub fn Desk.play(edit self, move: Move) {
+pub fn Desk.play(edit self, move: Move, maker: Maker = :player) {
   @mode = :ordering
   before = copy @job.site
-  @job.play(move) catch refusal { return @warn(refusal.message) }
+  @job.play(move, maker) catch refusal { return @warn(refusal.message) }
   if move is :end_day {
     @shows_tonight = false
     @report_day(before)
@@ -188,7 +188,7 @@ pub fn Desk.ask_foreman(edit self) {
 
   next = plan.get(agreed) else return
   if next is :order(index, _) { @selected = index }
-  @play(next)
+  @play(next, :foreman)
   if next is not :end_day { @say("The foreman {description(next, @pieces())}.") }
 }
 

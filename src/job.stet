@@ -3,15 +3,27 @@ part proofs/job
 
 import ./site { Move, Site, Terms }
 
+pub type Maker = player | foreman
+
 pub type Job {
   pub readonly site: Site,
   pub readonly moves: List<Move> = [],
+  // The positions of the moves that the foreman made.
+  pub readonly by_foreman: List<Size> = [],
   past: List<Frozen<Site>> = [],
 }
   claim @past.size == @moves.size
+  claim are_positions(@by_foreman, @moves.size)
   // The job began on a fresh site, and each move made the next site from the one before.
   claim @site_before(0).is_fresh()
   claim every i, move in @moves { site_after(@site_before(i), move) == @site_before(i + 1) }
+
+// Whether these are some of the positions in a list of that size, in order.
+pub fn are_positions(positions: [Size], size: Size) -> Bool {
+  every i, position in positions {
+    position < size and positions[..i].all(earlier => earlier < position)
+  }
+}
 
 // The site as it was before that move, or as it is now if there's no such move.
 pub spec fn Job.site_before(self, position: Int) -> Site {
@@ -27,12 +39,17 @@ fn site_after(before: Site, move: Move) -> Site? {
 pub fn Job.new(take terms: Terms) -> Job { Job { site: Site.new(terms) } }
 
 // Fails with a Refusal if any of the moves is refused.
-pub fn Job.replayed(take terms: Terms, moves: [Move]) -> Job {
-  claim if succeeds { result.moves == moves and result.terms() == old terms }
+pub fn Job.replayed(take terms: Terms, moves: [Move], by_foreman: [Size] = []) -> Job {
+  require are_positions(by_foreman, moves.size)
+  claim if succeeds {
+    result.moves == moves and result.by_foreman == by_foreman and result.terms() == old terms
+  }
 
   // If anyone has played these moves, they give back that same job, with its history.
   claim every played: Job {
-    if played.terms() == old terms and played.moves == moves { succeeds and result == played }
+    if played.terms() == old terms and played.moves == moves and played.by_foreman == by_foreman {
+      succeeds and result == played
+    }
   }
 
   var job = Job.new(terms)
@@ -50,8 +67,11 @@ pub fn Job.replayed(take terms: Terms, moves: [Move]) -> Job {
     job.play(move)
   }
 
+  job.by_foreman = by_foreman
   prove every played: Job {
-    if played.terms() == old terms and played.moves == moves { job == played }
+    if played.terms() == old terms and played.moves == moves and played.by_foreman == by_foreman {
+      job == played
+    }
   } by {
     same_moves_same_sites(job, played, moves.size)
   }
@@ -62,12 +82,13 @@ pub fn Job.replayed(take terms: Terms, moves: [Move]) -> Job {
 pub fn Job.is_under_way(self) -> Bool { not @moves.is_empty() and not @site.is_finished() }
 
 // Fails with a Refusal, and then changes nothing.
-pub fn Job.play(edit self, move: Move) uses nothing {
-  claim if fails { identical(self, old self) } else { @follows(old self, move) }
+pub fn Job.play(edit self, move: Move, maker: Maker = :player) uses nothing {
+  claim if fails { identical(self, old self) } else { @follows(old self, move, maker) }
   claim if site_after(old @site, move) is not none { succeeds }
 
   next = @site.after(move)
   @past.push(Frozen.of(replace(edit @site, next)))
+  if maker is :foreman { @by_foreman.push(@moves.size) }
   @moves.push(move)
 }
 
@@ -76,20 +97,32 @@ pub fn Job.undo(edit self) -> Move? {
   claim result == (old @moves).last()
   claim if (old @site).collapse_day is not none { result is not none }
   claim if result is some(move) {
-    (old self).follows(self, move) and (old @site).comes_from(@site, move)
+    (old self).follows(self, move, (old self).maker_of(@moves.size))
+      and (old @site).comes_from(@site, move)
   } else {
     identical(self, old self)
   }
 
   earlier = try @past.pop()
   @site = earlier.value
+  if @by_foreman.last() == @past.size { _ = @by_foreman.pop() }
   @moves.pop()
 }
 
 // Whether `self` is `earlier` with one more move. Only one `earlier` can fit, so the claims of
 // `play` and `undo` together say that an undo restores the whole job, with its own history.
-spec fn Job.follows(self, earlier: Job, move: Move) -> Bool {
-  @moves == earlier.moves + [move] and identical(@past, earlier.past + [Frozen.of(earlier.site)])
+pub spec fn Job.follows(self, earlier: Job, move: Move, maker: Maker) -> Bool {
+  @moves == earlier.moves + [move]
+    and identical(@past, earlier.past + [Frozen.of(earlier.site)])
+    and if maker is :foreman {
+      @by_foreman == earlier.by_foreman + [earlier.moves.size]
+    } else {
+      @by_foreman == earlier.by_foreman
+    }
+}
+
+spec fn Job.maker_of(self, position: Int) -> Maker {
+  if any his in @by_foreman { his == position } { :foreman } else { :player }
 }
 
 // Whether `self` is all that `later` was, before some of its moves were made.
@@ -97,6 +130,8 @@ pub spec fn Job.leads_to(self, later: Job) -> Bool {
   @moves.is_prefix_of(later.moves)
     and @past.is_prefix_of(later.past)
     and @site == later.site_before(@moves.size)
+    and @by_foreman.is_prefix_of(later.by_foreman)
+    and every i in @by_foreman.size..later.by_foreman.size { later.by_foreman[i] >= @moves.size }
 }
 
 // Whether that move worked a day on which something fell.

@@ -35,3 +35,14 @@ test "a refused move leaves nothing to undo" {
   expect job.play(:hire(:giant)) fails :nobody_for_hire
   expect job == Job.new(gibbet())
 }
+
+test "a move of the foreman's that's undone no longer counts, and made by hand it's the player's" {
+  var job = Job.new(gibbet())
+  job.play(:hire(:carpenter), :foreman)
+  job.play(:order(2, :carpenter))
+  job.play(:cancel(2), :foreman)
+  expect job.by_foreman == [0, 2] and job == Job.replayed(gibbet(), job.moves, [0, 2])
+  expect job.undo() == :cancel(2) and job.by_foreman == [0]
+  job.play(:cancel(2))
+  expect job.undo() == :cancel(2) and job.by_foreman == [0]
+}

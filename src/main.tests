@@ -135,6 +135,10 @@ test "a damaged campaign is refused and left alone" with scenarios {
     "shopping list",
     `{"best":[["dovecote",{"stars":4,"profit":0}]]}`,
     `{"unfinished":[["dovecote",[{"order":[99,"mason"]}]]]}`,
+    `{"by_foreman":[["dovecote",[0]]]}`,
+    `{"unfinished":[["dovecote",["end_day","end_day"]]],"by_foreman":[["dovecote",[2]]]}`,
+    `{"unfinished":[["dovecote",["end_day","end_day"]]],"by_foreman":[["dovecote",[1,1]]]}`,
+    `{"unfinished":[["dovecote",["end_day","end_day"]]],"by_foreman":[["dovecote",[-1]]]}`,
     `{"from_a_later_version":1}`,
   )
   scenarios.run(main, autostart: false, () => {

@@ -40,10 +40,10 @@ pub fn careless_job(id: Id, seed: u64) -> Job {
 }
 
 // Returns a campaign that has won every earlier contract, and made these moves in this one.
-pub fn campaign_at(id: Id, moves: [Move]) -> Campaign {
+pub fn campaign_at(id: Id, moves: [Move], by_foreman: [Size] = []) -> Campaign {
   var progress = Campaign.new()
   for earlier in Id.all[..Int(id)] { progress.record(earlier, Outcome { stars: 1, profit: 0 }) }
-  progress.keep_place(id, moves)
+  progress.keep_place(id, moves, by_foreman)
   progress
 }
 

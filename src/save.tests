@@ -1,6 +1,7 @@
 import system { FakeDisk }
 import ./app { App }
 import ./campaign { Outcome }
+import ./job { Maker }
 import ./sample_jobs { campaign_at, careless_job }
 import ./site { Site }
 import ./strain
@@ -8,9 +9,14 @@ import ./towers { Id }
 
 with Fs, Disk, FileInfo, FileControl = FakeDisk.new()
 
-test "any job comes back from the file as it was, with its history" (id: Id, seed: u64) {
-  job = careless_job(id, seed)
-  progress = campaign_at(id, job.moves)
+test "any job comes back from the file as it was, with its history and whose moves were whose" (
+  id: Id,
+  seed: u64,
+  makers: List<Maker>,
+) {
+  var job = Job.new(id.contract().terms)
+  for i, move in careless_job(id, seed).moves { job.play(move, makers.get(i) else :player) }
+  progress = campaign_at(id, job.moves, job.by_foreman)
   store(".", progress)
   loaded = load(".")
   var game = App.new(loaded)
@@ -102,4 +108,8 @@ test "a kept save gives the same results" {
   best = load_kept_save().best
   expect Id.all.filter_map(id => best.get(id)?.stars) == [1, 2, 3, 1, 2, 3, 1]
   expect best.get(:twins) == Outcome { stars: 1, profit: 16 } and not best.has(:turret)
+}
+
+test "the moves in a kept save are all the player's" {
+  expect load_kept_save().help_in(each(Id.all)).is_empty()
 }
