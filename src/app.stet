@@ -43,7 +43,7 @@ pub fn App.new(take progress: Campaign) -> App {
     invariant every earlier in Id.all[..done] { has_counted_job(progress, earlier) }
 
     job = job_in(progress, id)
-    progress.count_if_finished(id, id.contract(), job.site)
+    progress.count_if_finished(id, id.contract(), job)
     if job.is_under_way() { under_way.push(id) }
   }
 
@@ -58,7 +58,7 @@ spec fn has_counted_job(progress: Campaign, id: Id) -> Bool {
     if played.terms() == id.contract().terms
         and progress.holds(id, played)
         and played.site.is_finished() {
-      progress.has_matched(id, campaign.outcome(id.contract(), played.site))
+      progress.has_matched(id, campaign.outcome(id.contract(), played))
     }
   }
 }
@@ -82,16 +82,15 @@ pub fn App.close_job(edit self) {
   }
 
   closed = @desk.take() else return
-  @campaign.count_if_finished(@chosen, closed.contract, closed.job.site)
-  if closed.job.site.is_finished()
-      and campaign.outcome(closed.contract, closed.job.site).stars > 0 {
+  @campaign.count_if_finished(@chosen, closed.contract, closed.job)
+  if closed.job.site.is_finished() and campaign.outcome(closed.contract, closed.job).stars > 0 {
     @choose(1)
   }
 }
 
 pub fn App.restart_job(edit self) {
   closed = @desk.take() else return
-  @campaign.count_if_finished(@chosen, closed.contract, closed.job.site)
+  @campaign.count_if_finished(@chosen, closed.contract, closed.job)
   @campaign.keep_place(@chosen, [], [])
   @open_job()
 }
@@ -100,7 +99,7 @@ pub fn App.restart_job(edit self) {
 pub fn App.change_desk(edit self, change: fn(edit Desk)) {
   // A job in which nothing fell counts as soon as it's finished.
   claim if @desk is some(open) and open.job.site.is_finished_safely() {
-    @campaign.has_matched(@chosen, campaign.outcome(open.contract, open.job.site))
+    @campaign.has_matched(@chosen, campaign.outcome(open.contract, open.job))
   }
 
   // Any other earns nothing while it's open, since it may yet be undone.
@@ -111,7 +110,7 @@ pub fn App.change_desk(edit self, change: fn(edit Desk)) {
   edit open = @desk else return
   change(edit open)
   if open.job.site.is_finished_safely() {
-    @campaign.record(@chosen, campaign.outcome(open.contract, open.job.site))
+    @campaign.record(@chosen, campaign.outcome(open.contract, open.job))
   }
 
   @campaign.keep_place(@chosen, open.job.moves, open.job.by_foreman)

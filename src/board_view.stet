@@ -79,17 +79,19 @@ fn draw_list(edit side: Frame, app: App) {
   }
 }
 
-table verdict(stars: Stars) -> Str {
-  0 => "The tower is down, but you've lost money, and nobody will offer you more work for that. Undo, or try again."
-  1 => "The tower is down, and you're not out of pocket. Let nothing fall, and you'll earn a second star."
-  2 => "Not a splinter dropped. Match the foreman's profit for a third star."
-  3 => "Not a splinter dropped, and not a crown wasted. The foreman takes off his hat."
+table verdict(stars: Stars, had_help: Bool) -> Str {
+  0 | _     => "The tower is down, but you've lost money, and nobody will offer you more work for that. Undo, or try again."
+  1 | _     => "The tower is down, and you're not out of pocket. Let nothing fall, and you'll earn a second star."
+  2 | false => "Not a splinter dropped. Match the foreman's profit for a third star."
+  2 | true  => "Not a splinter dropped. With the foreman's help a job earns two stars at most. Match his profit by yourself for a third."
+  3 | _     => "Not a splinter dropped, and not a crown wasted. The foreman takes off his hat."
 }
 
 pub fn draw_account(edit frame: Frame, desk: Desk) {
   finished = desk.job.site
   ledger = finished.ledger
-  outcome = campaign.outcome(desk.contract, finished)
+  outcome = campaign.outcome(desk.contract, desk.job)
+  helped = desk.job.by_foreman.size
   entries = [
     ("Budget", ledger.budget),
     ("Salvage", ledger.salvage),
@@ -111,6 +113,18 @@ pub fn draw_account(edit frame: Frame, desk: Desk) {
       style = if name == "Profit" { palette.heading } else { palette.plain }
       side.put(0, 3 + row * 2, name.pad_end(23) + "{amount}".pad_start(7), style)
     }
+
+    if helped > 0 {
+      cost = if outcome.stars < campaign.unaided_stars(desk.contract, finished) {
+        "a"
+      } else {
+        "no"
+      }
+
+      row = 4 + entries.size * 2
+      side.put(0, row, "The foreman made {helped.with_noun("move", "moves")}.", palette.plain)
+      side.put(0, row + 1, "His help cost {cost} star.", palette.plain)
+    }
   })
 
   layout.title(
@@ -119,7 +133,7 @@ pub fn draw_account(edit frame: Frame, desk: Desk) {
     "Done in {(finished.day - 1).with_noun("day", "days")}",
   )
   if desk.mode is :confirming_restart { return desk_view.draw_restart_question(edit frame) }
-  layout.message(edit frame, verdict(outcome.stars), palette.plain)
+  layout.message(edit frame, verdict(outcome.stars, helped > 0), palette.plain)
   layout.keys(edit frame, [
     ("Enter", "contracts"),
     ("u", "undo"),

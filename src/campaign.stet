@@ -8,13 +8,27 @@ import ./towers { Id }
 pub type Stars = Int where 0 <= it <= 3
 pub data Outcome { stars: Stars, profit: Int }
 
-// One star is for not losing money, two if nothing fell, and three for also matching the foreman.
-pub fn outcome(contract: Contract, finished: Site) -> Outcome {
-  profit = finished.ledger.profit()
+pub fn outcome(contract: Contract, finished: Job) -> Outcome {
+  // A job with a move of the foreman's in it never earns three stars.
+  claim finished.by_foreman.is_empty() or result.stars < 3
+
+  // That's all that his help can cost.
+  claim result.profit == finished.site.ledger.profit()
+  claim result.stars == unaided_stars(contract, finished.site)
+    or (not finished.by_foreman.is_empty() and result.stars == 2)
+  claim result.stars <= unaided_stars(contract, finished.site)
+
+  unaided = unaided_stars(contract, finished.site)
   Outcome {
-    stars: stars(profit >= 0, finished.falls.is_empty(), profit >= contract.foremans_profit()),
-    profit,
+    stars: if finished.by_foreman.is_empty() { unaided } else { min(unaided, 2) },
+    profit: finished.site.ledger.profit(),
   }
+}
+
+// One star is for not losing money, two if nothing fell, and three for also matching the foreman.
+pub fn unaided_stars(contract: Contract, finished: Site) -> Stars {
+  profit = finished.ledger.profit()
+  stars(profit >= 0, finished.falls.is_empty(), profit >= contract.foremans_profit())
 }
 
 table stars(is_solvent: Bool, is_safe: Bool, matches_foreman: Bool) -> Stars {
@@ -59,8 +73,8 @@ pub fn Campaign.record(edit self, id: Id, latest: Outcome) {
   @best[id] = latest
 }
 
-pub fn Campaign.count_if_finished(edit self, id: Id, contract: Contract, left: Site) {
-  if left.is_finished() { @record(id, outcome(contract, left)) }
+pub fn Campaign.count_if_finished(edit self, id: Id, contract: Contract, left: Job) {
+  if left.site.is_finished() { @record(id, outcome(contract, left)) }
 }
 
 // Whether each of `earlier`'s best results is still there, or has been bettered.

@@ -188,8 +188,15 @@ pub fn Desk.ask_foreman(edit self) {
 
   next = plan.get(agreed) else return
   if next is :order(index, _) { @selected = index }
+  var report = "The foreman {description(next, @pieces())}."
+  is_first = @job.by_foreman.is_empty()
   @play(next, :foreman)
-  if next is not :end_day { @say("The foreman {description(next, @pieces())}.") }
+  if next is :end_day and @notice is some(day) { report += " {day.text}" }
+  if is_first {
+    report += " With his help, this job earns two stars at most."
+  }
+
+  @say(report)
 }
 
 // Replays the last collapse.

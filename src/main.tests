@@ -50,7 +50,24 @@ test "a win survives a kill" with scenarios {
     _ = tasks.sleep(save_delay * 2)
     first.signal(:kill)
     _ = first.wait_for_exit(2s)
-    press(start(), "", "The Dovecote             ★★★")
+    press(start(), "", "The Dovecote             ★★☆")
+  })
+}
+
+test "the foreman's moves are still his after a quit" with scenarios {
+  scenarios.run(main, autostart: false, () => {
+    first = start()
+    press(first, "\r" + "f".repeat(15), "The foreman made 15 moves.")
+    account = screen(first)
+    expect account.contains("Profit                      49") and account.contains("clear   ★★☆")
+    expect account.contains("His help cost a star.")
+    first.type_text("q")
+    expect first.wait_for_exit(2s) == 0
+
+    second = start()
+    expect screen(second).contains(" 2 of 24 stars")
+    press(second, "k\r", "The foreman made 15 moves.")
+    expect screen(second) == account
   })
 }
 
@@ -208,7 +225,7 @@ test "whatever fails during a save, the campaign is the old one or the new one" 
     after = before.replace(`[{"hire":"carpenter"}]`, `[{"hire":"carpenter"},"end_day"]`)
     expect after != before
     expect read_file(save_file) == after or (code != 0 and read_file(save_file) == before)
-    press(start(), "", "The Dovecote             ★★★")
+    press(start(), "", "The Dovecote             ★★☆")
   })
 }
 
@@ -229,5 +246,25 @@ test "a kept save opens on its job, whose collapse can be replayed and undone" w
     press(game, "r", "#2 cracked stone post tears apart")
     press(game, "l", "is no longer held down. It is lost to the sky.")
     press(game, "u", "Day 1, 14 left")
+  })
+}
+
+// The game wrote this while the foreman's help was free, after f was pressed 15 times in the
+// Dovecote and 7 times in the Watchpost.
+const free_help_save: [u8] = embed "kept_saves/2027-01-free-help.json"
+
+test "moves that were saved while the foreman's help was free are the player's" with scenarios {
+  scenarios.run(main, autostart: false, () => {
+    write_file(save_file, free_help_save)
+    game = start()
+    expect screen(game).contains(" 3 of 24 stars")
+    press(game, "k\r", "The site is clear   ★★★")
+    press(game, "\r\r", "#6 timber beam")
+
+    // Six pieces are standing, and a prop, so six Tabs go back by one.
+    back = "\t".repeat(6)
+    press(game, "x{back}x{back}x{back}x\r", "Day 3, 2 left")
+    press(game, "Cx\tx\t\r", "The site is clear   ★★★")
+    expect screen(game).contains("Profit                      52")
   })
 }

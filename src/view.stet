@@ -59,7 +59,7 @@ fn press(edit app: App, key: Key) {
   // A job that's left, for the board or a new start, counts if it's finished, and only then.
   claim if (old app).desk is some(left) and (app.desk is none or confirms_restart(old app, key)) {
     if left.job.site.is_finished() {
-      app.campaign.has_matched((old app).chosen, campaign.outcome(left.contract, left.job.site))
+      app.campaign.has_matched((old app).chosen, campaign.outcome(left.contract, left.job))
     } else {
       identical(app.campaign.best, (old app).campaign.best)
     }

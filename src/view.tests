@@ -292,14 +292,24 @@ fn collapse_days(played: Job) -> List<Size> {
 
 fn foremans_keys(id: Id) -> Text { "f".repeat(id.contract().foremans_moves().size) }
 
+// Makes the moves of the foreman's plan, as the player's own.
+fn Player.copies_plan(edit self) -> Text {
+  for move in @desk().contract.foremans_moves() { @app.change_desk((edit it) => it.play(move)) }
+  @types("")
+}
+
 test "the campaign can be played from the first contract to the last" {
+  has_help = each(false, true)
   var player = Player { app: App.new(Campaign.new()), session: ui.Session.new((80, 24)) }
   expect not player.types(down).contains("Watchpost")
   for id in Id.all {
     board = player.types("")
     expect board.contains("▶ {id.contract().title}")
     expect id.contract().story.words().all(word => board.contains(word))
-    expect player.types("\r{foremans_keys(id)}").contains("The site is clear   ★★★")
+    _ = player.types("\r")
+    account = if has_help { player.types(foremans_keys(id)) } else { player.copies_plan() }
+    expect account.contains("The site is clear   {if has_help { "★★☆" } else { "★★★" }}")
+    expect account.contains("The foreman made") == has_help
     _ = player.types("\r")
   }
 
@@ -329,6 +339,53 @@ test "a wasted day costs the third star, and a dropped piece the second" {
   expect careless.works([[8, 7], [6, 5, 4, 3], [2, 1]]).contains("clear   ★☆☆")
 }
 
+const price = "two stars at most"
+
+// Returns the screen as one line, so that a phrase can be found wherever it wraps.
+fn unwrapped(screen: Str) -> Text { screen.words().list().join(" ") }
+
+test "the foreman names his price with his first move, whatever it is, and again if that's undone" {
+  plan = Id.dovecote.contract().foremans_moves()
+  var player = Player(:dovecote, moves: plan[..each(0..plan.size)])
+  expect unwrapped(player.types("f")).contains(price)
+  expect unwrapped(player.types("uf")).contains(price)
+  if player.desk().job.moves.size < plan.size - 1 {
+    expect not unwrapped(player.types("f")).contains(price)
+  }
+}
+
+test "the foreman says that he worked the day, and what it brought in" {
+  expect screen_after(:dovecote, "f".repeat(7))
+    .contains("The foreman ended the day. Day 1: salvage")
+}
+
+test "one move of the foreman's costs the third star, wherever it comes" {
+  plan = Id.dovecote.contract().foremans_moves()
+  his = each(0..plan.size)
+  var player = Player(:dovecote, moves: plan[..his])
+  _ = player.types("f")
+  for move in plan[his + 1..] { player.app.change_desk((edit it) => it.play(move)) }
+  account = player.types("")
+  expect account.contains("clear   ★★☆") and account.contains("The foreman made 1 move.")
+  expect account.contains("His help cost a star.")
+  expect player.relaunches().contains(" 2 of 24 stars")
+}
+
+test "a move of the foreman's that's undone costs nothing" {
+  var player = Player(:dovecote)
+  _ = player.types("Ffucc")
+  _ = player.works([[9, 8, 7, 6], [5, 4, 3, 2]])
+  _ = player.types("C")
+  account = player.works([[1]])
+  expect account.contains("Profit                      49") and account.contains("clear   ★★★")
+}
+
+test "starting again forgets the foreman's moves" {
+  var player = Player(:dovecote)
+  _ = player.types("fffRy")
+  expect player.copies_plan().contains("clear   ★★★")
+}
+
 test "a job that's left is taken up where it was, with its undo" {
   var player = Player(:dovecote)
   expect player.types("cx\r{escape}").contains("carry on")
@@ -344,7 +401,8 @@ test "knocking a tower over loses money, and opens no contract" {
 
 test "a worse try leaves the best result, however the job is left" {
   var player = Player(:dovecote)
-  _ = player.types("{foremans_keys(:dovecote)}\r")
+  _ = player.copies_plan()
+  _ = player.types("\r")
   best = copy player.app.campaign.best
   expect player.types("{up}\rRyc\tx\tx\r\r").contains("you've lost money")
   _ = player.types(each("\r", "u", "uRy{escape}", "ru{escape}"))
@@ -558,7 +616,7 @@ test "R on an account asks first, and any answer but y returns to the account" {
 
 test "a safe job's result outlasts its undo, and a wreck that takes its place" {
   var player = Player(:dovecote)
-  expect player.types("f".repeat(15)).contains("Profit                      49")
+  expect player.copies_plan().contains("Profit                      49")
   undone = player.types("u")
   expect undone.contains("Day 3, 1 left") and undone.contains("Purse     54")
   for keys in ["{escape}", "\rRy{quick_wreck}\r\r"] {
@@ -589,7 +647,7 @@ test "a wreck that's undone in its replay earns no star, and opens no contract" 
 // Returns the result of the open job, if it's finished.
 fn result_in(app: App) -> Outcome? {
   open = try app.desk
-  if open.job.site.is_finished() { campaign.outcome(open.contract, open.job.site) } else { none }
+  if open.job.site.is_finished() { campaign.outcome(open.contract, open.job) } else { none }
 }
 
 test "the record is the best of the safe jobs, and of the wrecks that were left finished" (

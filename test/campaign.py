@@ -43,7 +43,7 @@ with tempfile.TemporaryDirectory() as home:
         play(home, b"\r" + b"f" * 80 + b"\r")
         with open(f"{home}/.local/state/take-down-the-tower/campaign.json") as file:
             campaign = json.load(file)
-        assert [best["stars"] for _, best in campaign["best"]] == [3] * won, campaign
+        assert [best["stars"] for _, best in campaign["best"]] == [2] * won, campaign
         assert len(campaign["unfinished"]) == won, campaign  # Finished jobs keep their moves too.
 
     board = play(home, b"")
