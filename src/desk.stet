@@ -2,6 +2,7 @@
 import ./arrows { Direction, Spot }
 import ./contract { Contract }
 import ./crew { Trade }
+import ./foreman { Morning }
 import ./job { Job, Maker }
 import ./piece { Piece, name_of }
 import ./props { Place }
@@ -21,6 +22,8 @@ pub type Mode =
   // `move` is the position, among the job's moves, of the day that's being replayed.
   | replaying(move: Size, Replay)
   | confirming_restart
+  // The foreman sees no way to finish, and offers to go back.
+  | offering(Morning)
 
 pub type Desk {
   pub readonly contract: Frozen<Contract>,
@@ -33,6 +36,7 @@ pub type Desk {
   pub shows_tonight: Bool = false,
 }
   claim if @mode is :replaying(move, _) { @job.has_collapse_at(move) }
+  claim if @mode is :offering(morning) { @job.has_morning_at(morning.moves_made) }
 
 pub fn Desk.new(take contract: Contract, take job: Job) -> Desk {
   var desk = Desk { contract: Frozen.of(contract), job }
@@ -176,18 +180,19 @@ pub fn Desk.try_another_place(edit self, step: Int) {
 pub fn Propping.place(self) -> Place { @places[@choice] }
 pub fn Desk.return_to_orders(edit self) { @mode = :ordering }
 
-// Makes the next move of the foreman's plan, if the player has kept to it so far.
+// Says what profit the foreman would make from here, and makes no move.
 pub fn Desk.ask_foreman(edit self) {
-  plan = @contract.foremans_moves()
-  var agreed = 0
-  while @job.moves.get(agreed) is some(move) and plan.get(agreed) == move { agreed += 1 }
-  if agreed < @job.moves.size {
-    strayed = (@job.moves.size - agreed).with_noun("move", "moves")
-    return @warn("The foreman's plan goes another way. Undo {strayed} with u, and he'll take over.")
-  }
+  way = foreman.way_for(@contract, @job) else return @offer_morning()
+  @say("The foreman can finish from here, for a profit of {way.profit}. Press f for his next move.")
+}
 
-  next = plan.get(agreed) else return
-  if next is :order(index, _) { @selected = index }
+fn Desk.offer_morning(edit self) { @mode = :offering(foreman.latest_morning(@contract, @job)) }
+
+// Makes the next move of the foreman's way.
+pub fn Desk.hand_over(edit self) {
+  way = foreman.way_for(@contract, @job) else return @offer_morning()
+  next = way.moves.first() else return
+  if next is :order(index, _) | :cancel(index) { @selected = index }
   var report = "The foreman {description(next, @pieces())}."
   is_first = @job.by_foreman.is_empty()
   @play(next, :foreman)
@@ -228,18 +233,36 @@ pub fn Desk.undo_collapse(edit self) {
   claim if old @mode is :replaying(move, _) { @job.is_before_collapse_in(old @job, move) }
 
   :replaying(move, _) = copy @mode else return
-  while @job.moves.size > move {
-    // Each undo leaves the job just as it was at some earlier move.
-    invariant @job.leads_to(old @job) and @job.moves.size >= move
-    decreases @job.moves.size
-
-    @undo()
-  }
-
+  @undo_until(move)
   day = @job.site.day
   @say(
     "The collapse is undone. It's the morning of day {day} again, with your orders as they were."
   )
+}
+
+// Goes back to the morning that the foreman has offered.
+pub fn Desk.go_back(edit self) {
+  claim if old @mode is :offering(morning) {
+    @job.leads_to(old @job) and @job.moves.size == morning.moves_made
+  }
+
+  :offering(morning) = copy @mode else return
+  @undo_until(morning.moves_made)
+  @say("It's the morning of day {morning.day} again. Press F for the foreman's quote.")
+}
+
+fn Desk.undo_until(edit self, moves_left: Size) {
+  require moves_left <= @job.moves.size
+  claim terminates
+  claim @job.leads_to(old @job) and @job.moves.size == moves_left
+
+  while @job.moves.size > moves_left {
+    // Each undo leaves the job just as it was at some earlier move.
+    invariant @job.leads_to(old @job) and @job.moves.size >= moves_left
+    decreases @job.moves.size
+
+    @undo()
+  }
 }
 
 pub fn Desk.ask_to_restart(edit self) { @mode = :confirming_restart }

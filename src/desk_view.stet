@@ -2,6 +2,7 @@
 import extra/tui { Frame, Key }
 import ./arrows { Direction }
 import ./desk { Desk, Propping }
+import ./foreman { Morning }
 import ./layout
 import ./palette
 import ./panel
@@ -29,17 +30,34 @@ pub fn press(edit desk: Desk, key: Key) {
     }
   }
 
-  // Only u takes any move back.
-  claim key == :char('u') or (old desk).job.moves.is_prefix_of(desk.job.moves)
+  // When the foreman offers a morning, y goes back to it, and any other key only closes the offer.
+  claim if (old desk).mode is :offering(morning) {
+    if key == :char('y') {
+      desk.job.leads_to((old desk).job) and desk.job.moves.size == morning.moves_made
+    } else {
+      desk.job == (old desk).job and desk.mode is :ordering
+    }
+  }
 
-  if key == :char('i') { desk.shows_numbers = not desk.shows_numbers }
+  // Only that and u take any move back.
+  claim takes_back(old desk, key) or (old desk).job.moves.is_prefix_of(desk.job.moves)
+
+  if key == :char('i') and desk.mode is not :offering(_) {
+    desk.shows_numbers = not desk.shows_numbers
+  }
+
   match desk.mode {
     :ordering => press_for_orders(edit desk, key)
     :propping(propping) => press_for_prop(edit desk, propping.place(), key)
     :replaying(_, _) => press_for_replay(edit desk, key)
     // A yes never gets here, since it may change the campaign's results.
     :confirming_restart => desk.return_to_orders()
+    :offering(_) => if key == :char('y') { desk.go_back() } else { desk.return_to_orders() }
   }
+}
+
+pub spec fn takes_back(desk: Desk, key: Key) -> Bool {
+  key == :char('u') or (key == :char('y') and desk.mode is :offering(_))
 }
 
 fn press_for_replay(edit desk: Desk, key: Key) {
@@ -87,7 +105,8 @@ fn press_for_orders(edit desk: Desk, key: Key) {
     :char('R') => desk.ask_to_restart()
     :char('r') => desk.start_replay()
     :char('p') => desk.start_propping()
-    :char('f') => desk.ask_foreman()
+    :char('f') => desk.hand_over()
+    :char('F') => desk.ask_foreman()
     :char('v') => desk.shows_tonight = not desk.shows_tonight
     else => {}
   }
@@ -95,7 +114,7 @@ fn press_for_orders(edit desk: Desk, key: Key) {
 
 pub fn draw(edit frame: Frame, desk: Desk) {
   match desk.mode {
-    :ordering | :confirming_restart => draw_orders(edit frame, desk)
+    :ordering | :confirming_restart | :offering(_) => draw_orders(edit frame, desk)
     :propping(propping) => draw_propping(edit frame, desk, propping)
     :replaying(move, shown) => draw_replay(edit frame, desk, move, shown)
   }
@@ -117,6 +136,7 @@ fn draw_orders(edit frame: Frame, desk: Desk) {
     "{lens}Day {current.day}, {current.pieces_left()} left",
   )
   if desk.mode is :confirming_restart { return draw_restart_question(edit frame) }
+  if desk.mode is :offering(morning) { return draw_offer(edit frame, desk, morning) }
 
   match desk.notice {
     some(notice) => layout.message(
@@ -142,6 +162,17 @@ fn draw_orders(edit frame: Frame, desk: Desk) {
 pub fn draw_restart_question(edit frame: Frame) {
   layout.message(edit frame, "Start this job again? That can't be undone.", palette.warning)
   layout.keys(edit frame, [("y", "start again"), ("n", "carry on")])
+}
+
+fn draw_offer(edit frame: Frame, desk: Desk, morning: Morning) {
+  back = (desk.job.moves.size - morning.moves_made).with_noun("move", "moves")
+  offer = "He has one from the morning of day {morning.day}, which is {back} back. Go back there?"
+  layout.message(
+    edit frame,
+    "The foreman sees no way to finish from here, though there may be one. {offer}",
+    palette.warning,
+  )
+  layout.keys(edit frame, [("y", "go back"), ("n", "stay here")])
 }
 
 // Shows the tower with the prop in place, so that the player sees what it would do.

@@ -134,6 +134,11 @@ pub spec fn Job.leads_to(self, later: Job) -> Bool {
     and every i in @by_foreman.size..later.by_foreman.size { later.by_foreman[i] >= @moves.size }
 }
 
+// Whether a day began once that many moves had been made.
+pub spec fn Job.has_morning_at(self, moves_made: Int) -> Bool {
+  moves_made == 0 or @moves.get(moves_made - 1) == :end_day
+}
+
 // Whether that move worked a day on which something fell.
 pub spec fn Job.has_collapse_at(self, position: Int) -> Bool {
   @moves.get(position) == :end_day

@@ -42,6 +42,7 @@ pub table Refusal  | message: Str {
   no_footing       | "A prop can't stand there."
   cannot_afford    | "There isn't enough in the purse."
   cannot_pay_wages | "The purse can't meet today's wages and toll. Send someone home, or undo."
+  cannot_pay_toll  | "This job can't be paid for: the purse can't meet even the toll. Press F to ask the foreman."
 }
 
 // `collapse` has the steps of the most recent one, which was on `collapse_day`.
@@ -245,6 +246,7 @@ fn Site.end_day(edit self) {
     }
   }
 
+  if @ledger.purse() < @terms.toll { fail Refusal.cannot_pay_toll }
   if not @ledger.pay(@daily_cost()) { fail Refusal.cannot_pay_wages }
   var steps = collapse.settle(edit @pieces, @terms.neighbors)
   for piece in @pieces { @ledger.sell(salvage_from(piece)) }

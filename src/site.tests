@@ -68,6 +68,13 @@ test "hiring is limited by the town and the purse" {
   expect played([:hire(:giant), :end_day], terms(48)).ledger.purse() == 0
 }
 
+test "a purse that can't meet even the toll isn't blamed on the crews" {
+  expect played([:end_day], terms(2)) fails :cannot_pay_toll
+  expect played([:hire(:carpenter), :end_day], terms(6)) fails :cannot_pay_toll
+  expect played([:hire(:carpenter), :end_day], terms(7)) fails :cannot_pay_wages
+  expect played([:end_day], terms(3)).ledger.purse() == 0
+}
+
 test "a crew can't be sent home with work to do" {
   expect played([:dismiss(:mason)]) fails :not_hired
   expect played([:hire(:mason), :order(0, :mason), :dismiss(:mason)]) fails :crew_is_working

@@ -43,8 +43,8 @@ fn press(edit app: App, key: Key) {
     open_id((old app).chosen, (old app).desk),
   )
 
-  // Only undoing and starting again take any move from any job, whether it's finished or not.
-  claim key == :char('u') or confirms_restart(old app, key) or every id: Id {
+  // Only undoing, going back and starting again take any move from any job, finished or not.
+  claim undoes(old app, key) or confirms_restart(old app, key) or every id: Id {
     (old app).campaign.place_in(id).is_prefix_of(app.campaign.place_in(id))
   }
 
@@ -83,6 +83,10 @@ fn press(edit app: App, key: Key) {
   }
 
   app.change_desk((edit it) => desk_view.press(edit it, key))
+}
+
+spec fn undoes(app: App, key: Key) -> Bool {
+  app.help is none and app.desk is some(open) and desk_view.takes_back(open, key)
 }
 
 spec fn confirms_restart(app: App, key: Key) -> Bool {

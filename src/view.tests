@@ -155,10 +155,40 @@ test "the foreman finishes any job, one move at a time" {
   expect player.desk().job.site.is_finished() and player.desk().job.site.falls.is_empty()
 }
 
-test "the foreman says how far back his plan was left" {
+test "F quotes a profit, and makes no move" {
   var player = Player(:dovecote)
-  expect player.types("fC\rf").contains("Undo 2 moves")
-  expect player.types("uuf").contains("The foreman hired a carpenter")
+  screen = player.types("F")
+  expect screen.contains("for a profit of 49.") and screen.contains("Day 1, 9 left")
+  expect screen.contains("Purse     40") and player.types("u").contains("nothing to undo")
+}
+
+// Leaves the Dovecote standing, but with no safe finish.
+fn lost_dovecote() -> Player {
+  var player = Player(:dovecote)
+  _ = player.types("cc")
+  expect player.works([[4, 7, 8, 9]]).contains("Purse     43")
+  expect player.desk().job.site.falls.is_empty()
+  player
+}
+
+test "when the foreman sees no way, f and F offer to go back to a morning" {
+  var player = lost_dovecote()
+  offer = player.types("F")
+  expect offer.contains("sees no way to finish from here, though there may be one.")
+  expect offer.contains("the morning of day 1, which is 7 moves back.")
+  expect player.types("n").contains("Day 2, 5 left") and player.types("f") == offer
+
+  morning = player.types("y")
+  expect morning.contains("Day 1, 9 left") and morning.contains("Purse     40")
+  expect player.desk().job == Job.new(Id.dovecote.contract().terms)
+  expect player.types("F").contains("for a profit of 49.")
+}
+
+test "any answer but y to the foreman's offer changes nothing" {
+  var player = lost_dovecote()
+  before = copy player.app
+  _ = player.types("F{each("n", "\r", escape, "u", "f", "F", "i", "v", "x", "R", "Y", down)}")
+  expect player.app == before
 }
 
 test "a collapse can be stepped through, from the gauge that failed first" {
@@ -411,7 +441,7 @@ test "a worse try leaves the best result, however the job is left" {
 
 // Returns any of the game's keys but q.
 fn any_key(edit rng: random.Rng) -> Text {
-  keys = "x X c m g C M G p f u r R y ? i v \t \r \r h j k l {escape}".split(' ').list() + [" "]
+  keys = "x X c m g C M G p f F u r R y ? i v \t \r \r h j k l {escape}".split(' ').list() + [" "]
   keys[rng.below(keys.size)]
 }
 
