@@ -41,6 +41,15 @@ pub fn settle(edit pieces: List<Piece>, neighbors: [Neighbor]) -> List<Step> {
   steps
 }
 
+// Whether `settle` would leave the tower as it is.
+pub fn stands(pieces: [Piece]) -> Bool {
+  claim result == is_sound(pieces)
+
+  is_grounded = strain.grounded(pieces)
+  every i, piece in pieces { is_grounded[i] or not piece.is_standing() }
+    and strain.first_to_buckle(strain.survey(pieces)) is none
+}
+
 // Whether the steps lead from `start` to `end`, each from just what the one before it left.
 pub spec fn is_collapse(start: [Piece], steps: [Step], end: [Piece]) -> Bool {
   tower_at(steps, 0, end) == start and every i, step in steps {

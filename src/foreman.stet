@@ -2,6 +2,7 @@
 // job always gets the same answer.
 import ./contract { Contract }
 import ./job { Job }
+import ./search { Search }
 import ./site { Move, Site }
 
 // `profit` is what the account will show once the moves are made.
@@ -12,7 +13,8 @@ pub data Morning { day: Int, moves_made: Size }
 
 // Returns his way to finish the job, if he sees one.
 pub fn way_for(contract: Contract, job: Job) -> Way? uses nothing {
-  moves = try rest_of_plan(contract, job.moves)
+  var search = Search.new(contract)
+  moves = try (rest_of_plan(contract, job.moves) else search.finish(job.site))
   profit = profit_after(job.site, moves) else panic("the foreman's way finishes the job safely")
   Way { moves, profit }
 }
@@ -36,9 +38,12 @@ fn profit_after(start: Site, moves: [Move]) -> Int? {
 
 // Returns the latest morning from which he has a way. He always has his plan for the first.
 pub fn latest_morning(contract: Contract, job: Job) -> Morning uses nothing {
+  var search = Search.new(contract)
   for position, move in reverse job.moves {
-    if move is :end_day and rest_of_plan(contract, job.moves[..position + 1]) is not none {
-      return Morning { day: job.left_by(position).day, moves_made: position + 1 }
+    if move is not :end_day { continue }
+    (morning, moves_made) = (job.left_by(position), position + 1)
+    if (rest_of_plan(contract, job.moves[..moves_made]) else search.finish(morning)) is not none {
+      return Morning { day: morning.day, moves_made }
     }
   }
 

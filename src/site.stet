@@ -52,7 +52,7 @@ pub type Site {
   pub readonly ledger: Ledger,
   pub readonly crews: List<Trade> = [],
   pub readonly day: Int = 1,
-  props_set_today: Int = 0,
+  pub readonly props_set_today: Int = 0,
   pub readonly falls: List<Fall> = [],
   pub readonly collapse: List<Step> = [],
   pub readonly collapse_day: Int? = none,

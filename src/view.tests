@@ -162,6 +162,74 @@ test "F quotes a profit, and makes no move" {
   expect screen.contains("Purse     40") and player.types("u").contains("nothing to undo")
 }
 
+// Presses f until the account shows, and returns it.
+fn Player.hands_over(edit self) -> Text {
+  for _ in 0..200 {
+    if @desk().shows_account() { break }
+    _ = @types("f")
+  }
+
+  @types("")
+}
+
+test "the foreman takes over from a job that has left his plan, and goes on after a quit" {
+  var player = Player(:dovecote)
+  _ = player.types("c")
+  screen = player.works([[9, 3], [7, 8]])
+  expect screen.contains("Day 3, 5 left") and screen.contains("Purse     46")
+  expect player.types("F").contains("for a profit of 44.")
+  _ = player.types("f")
+  _ = player.relaunches()
+  expect player.types("\rF").contains("for a profit of 44.")
+  account = player.hands_over()
+  expect account.contains("Profit                      44") and account.contains("clear   ★★☆")
+  expect player.desk().job.site.falls.is_empty() and account.contains("His help cost no star.")
+}
+
+test "a job that can't be paid for points to F, which offers the last morning that could" {
+  var player = Player(:dovecote)
+  screen = player.types("{"f".repeat(7)}CC{"\r".repeat(9)}")
+  expect screen.contains("Day 11, 5 left") and screen.contains("Purse      2")
+  refusal = player.types("\r")
+  expect refusal.contains("This job can't be paid for") and unwrapped(refusal).contains("Press F")
+  expect not refusal.contains("Send someone home")
+  expect player.types("F").contains("the morning of day 8, which is 3 moves back.")
+  expect player.types("y").contains("Purse     17")
+  expect player.types("F").contains("for a profit of 10.")
+  expect player.hands_over().contains("Profit                      10")
+}
+
+test "the morning on offer may be today's" {
+  var player = Player(:dovecote)
+  _ = player.types("{"f".repeat(7)}CC{"\r".repeat(6)}cCcC")
+  expect player.types("f").contains("the morning of day 8, which is 4 moves back.")
+}
+
+test "the foreman finishes a wreck, which counts only if it's left finished" {
+  var player = Player(:dovecote)
+  _ = player.types("c")
+  screen = player.works([[5]])
+  expect screen.contains("3 left") and screen.contains("Purse     31")
+  expect player.types("F").contains("for a profit of 16.")
+  account = player.hands_over()
+  expect account.contains("Damages                    -14")
+  expect account.contains("Profit                      16") and account.contains("clear   ★☆☆")
+  expect account.contains("His help cost no star.")
+  expect player.types("u{escape}").contains(" 0 of 24 stars")
+}
+
+test "the foreman calls off orders that are no good, and keeps any that do as well as his own" {
+  first_day = copy Id.dovecote.contract().foremans_moves()[..7]
+  (ordered, first_move) = each(
+    ([0, 1, 3, 4], "called off the work on #"),
+    ([0, 2, 3, 4], "ended the day"),
+    ([1, 2, 3, 4], "ended the day"),
+  )
+  var player = Player(:dovecote, moves: first_day + ordered.map(i => Move.order(i, :carpenter)))
+  expect player.types("f").contains("The foreman {first_move}")
+  expect player.hands_over().contains("Profit                      49")
+}
+
 // Leaves the Dovecote standing, but with no safe finish.
 fn lost_dovecote() -> Player {
   var player = Player(:dovecote)

@@ -1,0 +1,174 @@
+// Finds the richest finish that the foreman's choices allow, and the crews to hire for it.
+//
+// It's never cut short, by a clock or by a count, or a job's answer could change with the machine
+// or in the middle of a way. What keeps it quick is that he has few choices.
+import ./choices { Day }
+import ./contract { Contract }
+import ./crew { Trade }
+import ./piece { Piece }
+import ./site { Move, Site }
+
+// A number for each trade, in the order of `Trade.all`.
+type ByTrade = [Int; 3]
+
+fn by_trade(count: fn(Trade) -> Int) -> ByTrade {
+  [count(:carpenter), count(:mason), count(:giant)]
+}
+
+// One of a tower's choices, and the number of the tower that it leaves.
+data Link { day: Day, next: Size }
+
+// All that the rest of a job depends on, apart from the purse.
+data Stage { tower: Size, crews: ByTrade, props_set_today: Int = 0 }
+
+// A way to reach a stage, by one `link` more than the `previous` route. `kept` counts the player's
+// orders that it carries out today, which settles a tie.
+data Route { stage: Stage, purse: Int, kept: Int = 0, previous: Size? = none, link: Size = 0 }
+
+fn Route.beats(self, other: Route) -> Bool { (@purse, @kept) > (other.purse, other.kept) }
+
+// The towers that have been met, and their choices. Working those out is the slow part, so several
+// searches of one contract can share them. That changes no answer.
+pub type Search {
+  contract: read Contract,
+  towers: List<List<Piece>> = [],
+  numbers: Map<List<Piece>, Size> = Map(),
+  links: Map<Size, List<Link>> = Map(),
+}
+
+pub fn Search.new(contract: Contract) -> Search { Search { contract } }
+
+// Returns the moves of the richest finish, if there's any.
+pub fn Search.finish(edit self, start: Site) -> List<Move>? {
+  first = Stage {
+    tower: @number_of(start.pieces),
+    crews: by_trade(trade => start.hired(trade)),
+    props_set_today: start.props_set_today,
+  }
+
+  var routes: List<Route> = [Route { stage: first, purse: start.ledger.purse() }]
+  var best = Map.of_pairs([(first, Size(0))]), richest: Size? = none, pending = Deque<Size>()
+  pending.push_back(0)
+  while pending.pop_front() is some(at) {
+    // More money never closes a choice, so only the best route to each stage is followed.
+    route = routes[at]
+    if best[route.stage] != at { continue }
+    if @towers[route.stage.tower].all(it => it.is_prop()) {
+      if richest is some(rival) and not route.beats(routes[rival]) { continue }
+      richest = at
+      continue
+    }
+
+    @explore(route.stage.tower)
+    for next in @routes_from(route, at, start) {
+      if best.get(next.stage) is some(rival) and not next.beats(routes[rival]) { continue }
+      best[next.stage] = routes.size
+      pending.push_back(routes.size)
+      routes.push(next)
+    }
+  }
+
+  @moves_to(try richest, routes, start)
+}
+
+fn Search.number_of(edit self, pieces: [Piece]) -> Size {
+  tower = pieces.filter(it => it.is_standing()).map(it => Piece { ..it, worker: none })
+  number = @numbers.get_or_insert(tower, @towers.size)
+  if number == @towers.size { @towers.push(tower) }
+  number
+}
+
+fn Search.explore(edit self, tower: Size) {
+  if @links.has(tower) { return }
+  var links = List<Link>()
+  for day in choices.days(@contract, @towers[tower]) {
+    links.push(Link { day, next: @number_of(site.tonight(day)) })
+  }
+
+  @links[tower] = links
+}
+
+// Returns each route that's one link longer than the one `at` that position, and can be paid for.
+fn Search.routes_from(self, route: Route, at: Size, start: Site) -> List<Route> {
+  var routes = List<Route>()
+  for position, link in @links[route.stage.tower] {
+    kept = if at == 0 { orders_kept(link.day, start) } else { route.kept }
+    for crews in crews_for(link.day, route.stage, start) {
+      cost = start.terms.toll + Trade.all.sum(trade => {
+        (now, before) = (crews[Int(trade)], route.stage.crews[Int(trade)])
+        max(now - before, 0) * trade.fee + now * trade.wage
+      })
+
+      if cost > route.purse { continue }
+      purse = route.purse - cost + link.day.sum(piece => site.salvage_from(piece))
+      stage = Stage { tower: link.next, crews }
+      routes.push(Route { stage, purse, kept, previous: at, link: position })
+    }
+  }
+
+  routes
+}
+
+fn orders_kept(day: Day, start: Site) -> Int {
+  day.count(piece => piece.worker is not none and start.pieces.has(piece))
+}
+
+// Returns the crews that are worth trying for a day: the fewest that can do it, and those along
+// with any idle ones that cost less to keep than to hire again.
+fn crews_for(day: Day, stage: Stage, start: Site) -> List<ByTrade> {
+  fewest = by_trade(trade => {
+    propping = if trade is :carpenter { stage.props_set_today } else { 0 }
+    (day.count(it => it.worker == trade) + propping).ceil_div(trade.jobs)
+  })
+
+  if Trade.all.any(trade => fewest[Int(trade)] > start.in_town(trade)) { return [] }
+  var options: List<ByTrade> = [fewest]
+  for i, trade in Trade.all {
+    if trade.wage >= trade.fee { continue }
+    for option in copy options {
+      for count in fewest[i] + 1..=stage.crews[i] {
+        options.push(by_trade(it => if it == trade { count } else { option[Int(it)] }))
+      }
+    }
+  }
+
+  options
+}
+
+// Returns the moves that follow the route at `end`, from the start.
+fn Search.moves_to(self, end: Size, routes: [Route], start: Site) -> List<Move> {
+  var steps = List<(Link, ByTrade)>(), route = routes[end]
+  while route.previous is some(at) {
+    steps.push((@links[routes[at].stage.tower][route.link], route.stage.crews))
+    route = routes[at]
+  }
+
+  var moves = List<Move>(), current = copy start
+  for (link, crews) in steps.reversed() {
+    for move in moves_for(link.day, crews, current) {
+      current = current.after(move) catch e { panic("the foreman's way is refused: {e.message}") }
+      moves.push(move)
+    }
+  }
+
+  moves
+}
+
+// Returns the moves that change a site's orders and crews to those of the day, and then work it.
+fn moves_for(day: Day, crews: ByTrade, current: Site) -> List<Move> {
+  var cancels = List<Move>(), orders = List<Move>()
+  for i, piece in reverse current.pieces {
+    wanted = day.first_where(it => piece.is_standing() and it.shape == piece.shape)?.worker
+    if wanted == piece.worker { continue }
+    if piece.worker is not none { cancels.push(:cancel(i)) }
+    if wanted is some(trade) { orders.push(:order(i, trade)) }
+  }
+
+  var staffing = List<Move>()
+  for i, trade in Trade.all {
+    for _ in crews[i]..current.hired(trade) { staffing.push(:dismiss(trade)) }
+    for _ in current.hired(trade)..crews[i] { staffing.push(:hire(trade)) }
+  }
+
+  cancels + staffing + orders + [:end_day]
+}
