@@ -7,6 +7,7 @@ import ./collapse
 import ./contract { Contract }
 import ./crew { Trade }
 import ./piece { Piece }
+import ./props { Place }
 import ./site { Terms }
 
 // With this many pieces standing or fewer, props included, he thinks of every day's work.
@@ -14,12 +15,17 @@ const few_pieces = 6
 
 // A day is the tower with that day's orders on it.
 pub type Day = List<Piece>
+pub type Choice = set(Place) | work(Day)
 
-// Returns the days that he'd consider. Each drops nothing, and needs no more crews than the town
-// has.
-pub fn days(contract: Contract, tower: [Piece]) -> List<Day> {
-  if tower.size > few_pieces { return [] }
-  every_day(contract.terms, tower).filter(day => is_safe(day))
+// `piece` is a position in the tower.
+data Order { piece: Size, trade: Trade }
+
+// No day among them drops anything, or has more orders than the town's crews could carry out.
+pub fn for_tower(contract: Contract, tower: [Piece]) -> List<Choice> {
+  terms = contract.terms
+  days = if tower.size <= few_pieces { every_day(terms, tower) } else { plan_days(contract, tower) }
+  days.filter(day => is_safe(day)).map(day => Choice.work(day))
+    + plan_props(contract, tower).map(place => Choice.set(place))
 }
 
 fn is_safe(day: Day) -> Bool { collapse.stands(site.tonight(day)) and collapse.stands(day) }
@@ -27,19 +33,72 @@ fn is_safe(day: Day) -> Bool { collapse.stands(site.tonight(day)) and collapse.s
 // Includes the day with no orders, on which a bare prop goes back to the yard.
 fn every_day(terms: Terms, tower: [Piece]) -> List<Day> {
   var all: List<Day> = [tower]
-  for i in 0..tower.size {
-    all += all.flat_map(day => Trade.all.filter_map(trade => with_order(terms, day, i, trade)))
+  for piece in 0..tower.size {
+    all += all.flat_map(day => Trade.all.filter_map(trade => with_order(terms, day, Order {
+      piece,
+      trade,
+    })))
   }
 
   all
 }
 
+// Returns the days that take the next few pieces of his plan. One of them is the plan's own day.
+// Each is tried again with orders for any props that aren't his plan's, which may be in its way.
+fn plan_days(contract: Contract, tower: [Piece]) -> List<Day> {
+  planned = contract.plan.flat_map(day => day.props).map(place => place.prop().shape)
+  strays = positions_in(tower)
+    .filter(i => tower[i].is_prop() and not planned.has(tower[i].shape))
+    .map(piece => Order { piece, trade: :carpenter })
+  orders = plan_orders(contract, tower)
+  days = first_few(contract.terms, tower, orders)
+  if strays.is_empty() { days } else { days + first_few(contract.terms, tower, strays + orders) }
+}
+
+fn positions_in(tower: [Piece]) -> List<Size> { List.filled_by(tower.size, i => Size(i)) }
+
+// Returns the orders of his plan, in turn, without those whose pieces have gone.
+fn plan_orders(contract: Contract, tower: [Piece]) -> List<Order> {
+  contract.foremans_moves().filter_map(move => {
+    :order(index, trade) = move else return none
+    Order {
+      piece: try tower.find_where(it => it.shape == contract.terms.tower[index].shape),
+      trade,
+    }
+  })
+}
+
+// Returns a day with the first order, one with the first two, and so on while there are hands.
+fn first_few(terms: Terms, tower: [Piece], orders: [Order]) -> List<Day> {
+  var days = List<Day>()
+  for order in orders {
+    days.push(with_order(terms, days.last() else tower, order) else break)
+  }
+
+  days
+}
+
 // Returns none if that trade can't take the piece, or all of its crews in town would be busy.
-fn with_order(terms: Terms, day: Day, index: Size, trade: Trade) -> Day? {
+fn with_order(terms: Terms, day: [Piece], order: Order) -> Day? {
+  trade = order.trade
   hands = terms.for_hire.count(it => it == trade) * trade.jobs
-  if site.unsuited(trade, day[index]) is not none { return none }
+  if site.unsuited(trade, day[order.piece]) is not none { return none }
   if day.count(it => it.worker == trade) == hands { return none }
   var ordered = copy day
-  ordered[index].worker = trade
+  ordered[order.piece].worker = trade
   ordered
+}
+
+// Returns the next prop of each day of his plan, among those that could be set now.
+fn plan_props(contract: Contract, tower: [Piece]) -> List<Place> {
+  places = open_places(contract.terms, tower)
+  contract.plan.filter_map(day => day.props.first_where(place => places.has(place)))
+}
+
+fn open_places(terms: Terms, tower: [Piece]) -> List<Place> {
+  if tower.count(it => it.is_prop()) < terms.props {
+    props.places(tower, terms.neighbors)
+  } else {
+    []
+  }
 }

@@ -2,10 +2,11 @@
 //
 // It's never cut short, by a clock or by a count, or a job's answer could change with the machine
 // or in the middle of a way. What keeps it quick is that he has few choices.
-import ./choices { Day }
+import ./choices { Choice, Day }
 import ./contract { Contract }
 import ./crew { Trade }
 import ./piece { Piece }
+import ./props { Place }
 import ./site { Move, Site }
 
 // A number for each trade, in the order of `Trade.all`.
@@ -16,16 +17,18 @@ fn by_trade(count: fn(Trade) -> Int) -> ByTrade {
 }
 
 // One of a tower's choices, and the number of the tower that it leaves.
-data Link { day: Day, next: Size }
+data Link { choice: Choice, next: Size }
 
 // All that the rest of a job depends on, apart from the purse.
 data Stage { tower: Size, crews: ByTrade, props_set_today: Int = 0 }
 
 // A way to reach a stage, by one `link` more than the `previous` route. `kept` counts the player's
-// orders that it carries out today, which settles a tie.
-data Route { stage: Stage, purse: Int, kept: Int = 0, previous: Size? = none, link: Size = 0 }
+// orders that its first day carries out, which settles a tie.
+data Route { stage: Stage, purse: Int, kept: Int? = none, previous: Size? = none, link: Size = 0 }
 
-fn Route.beats(self, other: Route) -> Bool { (@purse, @kept) > (other.purse, other.kept) }
+fn Route.beats(self, other: Route) -> Bool {
+  (@purse, @kept else 0) > (other.purse, other.kept else 0)
+}
 
 // The towers that have been met, and their choices. Working those out is the slow part, so several
 // searches of one contract can share them. That changes no answer.
@@ -81,8 +84,13 @@ fn Search.number_of(edit self, pieces: [Piece]) -> Size {
 fn Search.explore(edit self, tower: Size) {
   if @links.has(tower) { return }
   var links = List<Link>()
-  for day in choices.days(@contract, @towers[tower]) {
-    links.push(Link { day, next: @number_of(site.tonight(day)) })
+  for choice in choices.for_tower(@contract, @towers[tower]) {
+    left = match choice {
+      :set(place) => @towers[tower] + [place.prop()]
+      :work(day) => site.tonight(day)
+    }
+
+    links.push(Link { choice, next: @number_of(left) })
   }
 
   @links[tower] = links
@@ -92,21 +100,36 @@ fn Search.explore(edit self, tower: Size) {
 fn Search.routes_from(self, route: Route, at: Size, start: Site) -> List<Route> {
   var routes = List<Route>()
   for position, link in @links[route.stage.tower] {
-    kept = if at == 0 { orders_kept(link.day, start) } else { route.kept }
-    for crews in crews_for(link.day, route.stage, start) {
-      cost = start.terms.toll + Trade.all.sum(trade => {
-        (now, before) = (crews[Int(trade)], route.stage.crews[Int(trade)])
-        max(now - before, 0) * trade.fee + now * trade.wage
-      })
-
-      if cost > route.purse { continue }
-      purse = route.purse - cost + link.day.sum(piece => site.salvage_from(piece))
-      stage = Stage { tower: link.next, crews }
-      routes.push(Route { stage, purse, kept, previous: at, link: position })
+    longer = Route { ..route, previous: at, link: position }
+    match link.choice {
+      // The carpenter for a prop is counted with the rest of that day's crews.
+      :set(_) => if props.price <= route.purse {
+        props_set_today = route.stage.props_set_today + 1
+        stage = Stage { ..route.stage, tower: link.next, props_set_today }
+        routes.push(Route { ..longer, stage, purse: route.purse - props.price })
+      }
+      :work(day) => for crews in crews_for(day, route.stage, start) {
+        cost = start.terms.toll + pay_for(crews, route.stage.crews)
+        if cost > route.purse { continue }
+        routes.push(Route {
+          ..longer,
+          stage: Stage { tower: link.next, crews },
+          purse: route.purse - cost + day.sum(piece => site.salvage_from(piece)),
+          kept: route.kept else orders_kept(day, start),
+        })
+      }
     }
   }
 
   routes
+}
+
+// Returns a day's wages, with the fees of the crews that weren't there before.
+fn pay_for(crews: ByTrade, before: ByTrade) -> Int {
+  Trade.all.sum(trade => {
+    count = crews[Int(trade)]
+    count * trade.wage + max(count - before[Int(trade)], 0) * trade.fee
+  })
 }
 
 fn orders_kept(day: Day, start: Site) -> Int {
@@ -143,21 +166,24 @@ fn Search.moves_to(self, end: Size, routes: [Route], start: Site) -> List<Move> 
     route = routes[at]
   }
 
-  var moves = List<Move>(), current = copy start
+  var moves = List<Move>(), current = copy start, places = List<Place>()
   for (link, crews) in steps.reversed() {
-    for move in moves_for(link.day, crews, current) {
-      current = current.after(move) catch e { panic("the foreman's way is refused: {e.message}") }
-      moves.push(move)
+    match link.choice {
+      :set(place) => places.push(place)
+      :work(day) => for move in moves_for(day, crews, replace(edit places, []), current) {
+        current = current.after(move) catch e { panic("the foreman's way is refused: {e.message}") }
+        moves.push(move)
+      }
     }
   }
 
   moves
 }
 
-// Returns the moves that change a site's orders and crews to those of the day, and then work it.
-fn moves_for(day: Day, crews: ByTrade, current: Site) -> List<Move> {
+// Returns the moves that give a site the day's crews, props and orders, and then work it.
+fn moves_for(day: Day, crews: ByTrade, places: [Place], current: Site) -> List<Move> {
   var cancels = List<Move>(), orders = List<Move>()
-  for i, piece in reverse current.pieces {
+  for i, piece in reverse current.pieces + places.map(place => place.prop()) {
     wanted = day.first_where(it => piece.is_standing() and it.shape == piece.shape)?.worker
     if wanted == piece.worker { continue }
     if piece.worker is not none { cancels.push(:cancel(i)) }
@@ -170,5 +196,5 @@ fn moves_for(day: Day, crews: ByTrade, current: Site) -> List<Move> {
     for _ in current.hired(trade)..crews[i] { staffing.push(:hire(trade)) }
   }
 
-  cancels + staffing + orders + [:end_day]
+  cancels + staffing + places.map(place => Move.prop(place)) + orders + [:end_day]
 }

@@ -1,4 +1,5 @@
-import ./sample_jobs { careless_job }
+import random
+import ./sample_jobs { careless_job, move_for }
 import ./towers { Id }
 
 // Returns the profit of the search's finish, once it has been played with nothing more falling.
@@ -66,4 +67,75 @@ test "with six pieces or fewer, he does as well as any finish that sets no new p
   }
 
   expect finishes >= 5
+}
+
+// A slow model of going on with the plan from one of its days. Each day, it calls off any orders,
+// gets the crews that the plan has, sets those of its props that are missing and gives its orders.
+// Returns none if a move is refused or anything falls.
+fn profit_by_plan(contract: Contract, first_day: Size, start: Site) -> Int? {
+  var current = copy start, planned = Site.new(contract.terms), today = List<Move>()
+  for move in contract.foremans_moves() {
+    planned = planned.after(move)
+    if move is :order(_, _) or (move is :prop(place) and not current.pieces.has(place.prop())) {
+      today.push(move)
+    }
+
+    if move is not :end_day { continue }
+    var moves = List<Move>()
+    for i, piece in current.pieces {
+      if piece.worker is not none { moves.push(:cancel(i)) }
+    }
+
+    for trade in Trade.all {
+      for _ in planned.hired(trade)..current.hired(trade) { moves.push(:dismiss(trade)) }
+      for _ in current.hired(trade)..planned.hired(trade) { moves.push(:hire(trade)) }
+    }
+
+    moves += replace(edit today, []) + [:end_day]
+    if planned.day - 2 < first_day { continue }
+    for next in moves {
+      current = current.after(next) catch _ { return none }
+    }
+  }
+
+  if current.falls == start.falls { current.ledger.profit() } else { none }
+}
+
+// Keeps to the plan until some time on that day, or idles first, and then makes a few stray moves.
+fn strayed_site(contract: Contract, day: Size, seed: u64) -> Site {
+  var current = Site.new(contract.terms), rng = random.new(seed)
+  for move in contract.foremans_moves() {
+    if current.day > day and (move is :end_day or rng.below(3) == 0) { break }
+    current = current.after(move)
+  }
+
+  if seed % 4 == 0 and current.pieces.all(it => it.worker is none) {
+    current = current.after(:end_day) catch _ { current }
+  }
+
+  for _ in 0..rng.below(12) {
+    move = move_for(u16(rng.below(65536)), current)
+    if move is not :end_day {
+      current = current.after(move) catch _ { current }
+    }
+  }
+
+  current
+}
+
+test "he does as well as going on with his plan, from any time on any of its days" {
+  set_time_limit(120s)
+  id = each(Id.all)
+  contract = id.contract()
+  var possible = 0
+  for day in 0..contract.plan.size {
+    for seed in 0..8 {
+      start = strayed_site(contract, day, u64(seed + 8 * day))
+      least = profit_by_plan(contract, day, start) else continue
+      expect profit_found(id, start) is some(profit) and profit >= least
+      possible += 1
+    }
+  }
+
+  expect possible >= 3 * contract.plan.size
 }

@@ -186,6 +186,22 @@ test "the foreman takes over from a job that has left his plan, and goes on afte
   expect player.desk().job.site.falls.is_empty() and account.contains("His help cost no star.")
 }
 
+test "the foreman goes on with his plan, after changing today's crews and orders" {
+  (id, hires, number, least) = each((Id.wizard, "cm", 1, 99), (Id.twins, "mmc", 20, 64))
+  var player = Player(id)
+  _ = player.types(hires)
+  player.orders([number])
+  profit = quote_in(player.types("F"))
+  expect profit >= least
+  expect player.hands_over().contains("Profit{"{profit}".pad_start(24)}")
+  expect player.desk().job.site.falls.is_empty()
+}
+
+fn quote_in(screen: Str) -> Int {
+  (_, some(rest)) = screen.cut_text("for a profit of ") else panic("there's a quote")
+  rest.cut('.').0.to_int() else panic("it's a number")
+}
+
 test "a job that can't be paid for points to F, which offers the last morning that could" {
   var player = Player(:dovecote)
   screen = player.types("{"f".repeat(7)}CC{"\r".repeat(9)}")
@@ -414,14 +430,18 @@ test "the campaign can be played from the first contract to the last" {
   expect player.types("").contains("Every tower is down")
 }
 
-// Orders these pieces down on each day. They're numbered from 1.
+// Orders these pieces down. They're numbered from 1.
+fn Player.orders(edit self, numbers: [Int]) {
+  for number in numbers {
+    while @desk().selected != number - 1 { _ = @types("\t") }
+    _ = @types("x")
+  }
+}
+
+// Orders these pieces down on each day, and works it.
 fn Player.works(edit self, days: [List<Int>]) -> Text {
   for day in days {
-    for number in day {
-      while @desk().selected != number - 1 { _ = @types("\t") }
-      _ = @types("x")
-    }
-
+    @orders(day)
     _ = @types("\r")
     if @desk().is_animating() { _ = @types("\r") }
   }
