@@ -9,6 +9,7 @@ import ./crew { Trade }
 import ./piece { Piece }
 import ./props { Place }
 import ./site { Terms }
+import ./strain
 
 // With this many pieces standing or fewer, props included, he thinks of every day's work.
 const few_pieces = 6
@@ -23,9 +24,17 @@ data Order { piece: Size, trade: Trade }
 // No day among them drops anything, or has more orders than the town's crews could carry out.
 pub fn for_tower(contract: Contract, tower: [Piece]) -> List<Choice> {
   terms = contract.terms
-  days = if tower.size <= few_pieces { every_day(terms, tower) } else { plan_days(contract, tower) }
-  days.filter(day => is_safe(day)).map(day => Choice.work(day))
-    + plan_props(contract, tower).map(place => Choice.set(place))
+  tried = if tower.size <= few_pieces {
+    every_day(terms, tower)
+  } else {
+    plan_days(contract, tower)
+  }
+
+  days = tried.filter(day => is_safe(day))
+  var places = plan_props(contract, tower)
+  is_stuck = not days.any(day => day.any(it => it.worker is not none and not it.is_prop()))
+  if is_stuck and best_prop(contract, tower) is some(place) { places.push_unique(place) }
+  days.map(day => Choice.work(day)) + places.map(place => Choice.set(place))
 }
 
 fn is_safe(day: Day) -> Bool { collapse.stands(site.tonight(day)) and collapse.stands(day) }
@@ -93,6 +102,25 @@ fn with_order(terms: Terms, day: [Piece], order: Order) -> Day? {
 fn plan_props(contract: Contract, tower: [Piece]) -> List<Place> {
   places = open_places(contract.terms, tower)
   contract.plan.filter_map(day => day.props.first_where(place => places.has(place)))
+}
+
+// Returns the prop that most eases the shortest day of his plan that leaves nothing loose.
+fn best_prop(contract: Contract, tower: [Piece]) -> Place? {
+  days = first_few(contract.terms, tower, plan_orders(contract, tower))
+  day = try days.first_where(it => strain.is_all_grounded(site.tonight(it)))
+  var best: Place? = none, least = worst_strain(day)
+  for place in open_places(contract.terms, tower) {
+    eased = worst_strain(copy day + [place.prop()])
+    if eased < least { (best, least) = (place, eased) }
+  }
+
+  best
+}
+
+// Returns the highest percentage, with the crews on the tower or tonight.
+fn worst_strain(day: Day) -> Int {
+  readings = strain.survey(day) + strain.survey(site.tonight(day))
+  readings.map(it => strain.percent(it)).max() else 0
 }
 
 fn open_places(terms: Terms, tower: [Piece]) -> List<Place> {

@@ -45,9 +45,7 @@ pub fn settle(edit pieces: List<Piece>, neighbors: [Neighbor]) -> List<Step> {
 pub fn stands(pieces: [Piece]) -> Bool {
   claim result == is_sound(pieces)
 
-  is_grounded = strain.grounded(pieces)
-  every i, piece in pieces { is_grounded[i] or not piece.is_standing() }
-    and strain.first_to_buckle(strain.survey(pieces)) is none
+  strain.is_all_grounded(pieces) and strain.first_to_buckle(strain.survey(pieces)) is none
 }
 
 // Whether the steps lead from `start` to `end`, each from just what the one before it left.

@@ -1,4 +1,5 @@
 import random
+import ./job { Job }
 import ./sample_jobs { careless_job, move_for }
 import ./towers { Id }
 
@@ -138,4 +139,13 @@ test "he does as well as going on with his plan, from any time on any of its day
   }
 
   expect possible >= 3 * contract.plan.size
+}
+
+test "when no day is safe, he finds a prop that isn't in his plan" {
+  given = each(Id.watchpost, Id.tollgate).contract()
+  bare = Contract { ..given, plan: given.plan.map(day => contract.Day { ..day, props: [] }) }
+  var search = Search.new(bare)
+  moves = search.finish(Site.new(bare.terms)) else []
+  expect moves.any(move => move is :prop(_))
+  expect Job.replayed(bare.terms, moves).site.is_finished_safely()
 }

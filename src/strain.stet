@@ -128,6 +128,11 @@ pub fn grounded(pieces: [Piece]) -> List<Bool> {
   connected(pieces, footings)
 }
 
+pub fn is_all_grounded(pieces: [Piece]) -> Bool {
+  is_grounded = grounded(pieces)
+  every i, piece in pieces { is_grounded[i] or not piece.is_standing() }
+}
+
 // Marks every standing piece that's joined, directly or not, to one that's marked already.
 pub fn connected(pieces: [Piece], take marked: List<Bool>) -> List<Bool> {
   require marked.size == pieces.size
