@@ -2,7 +2,7 @@
 import ./arrows { Direction, Spot }
 import ./contract { Contract }
 import ./crew { Trade }
-import ./foreman { Morning }
+import ./foreman { Morning, Way }
 import ./job { Job, Maker }
 import ./piece { Piece, name_of }
 import ./props { Place }
@@ -34,7 +34,10 @@ pub type Desk {
   pub readonly notice: Notice? = none,
   pub shows_numbers: Bool = false,
   pub shows_tonight: Bool = false,
+  // The foreman's way, if it's been worked out, so that holding f doesn't search at each move.
+  way: Way? = none,
 }
+  claim if @way is some(way) { foreman.is_his_way(@contract, @job, way) }
   claim if @mode is :replaying(move, _) { @job.has_collapse_at(move) }
   claim if @mode is :offering(morning) { @job.has_morning_at(morning.moves_made) }
 
@@ -89,7 +92,7 @@ fn Desk.say(edit self, text: Str) { @notice = Notice { text } }
 fn Desk.warn(edit self, text: Str) { @notice = Notice { text, is_warning: true } }
 
 pub fn Desk.play(edit self, move: Move, maker: Maker = :player) {
-  @mode = :ordering
+  (@mode, @way) = (:ordering, none)
   before = copy @job.site
   @job.play(move, maker) catch refusal { return @warn(refusal.message) }
   if move is :end_day {
@@ -148,7 +151,7 @@ fn Desk.ask_to_hire(edit self, trade: Trade) {
 }
 
 pub fn Desk.undo(edit self) {
-  @mode = :ordering
+  (@mode, @way) = (:ordering, none)
   move = @job.undo() else return @warn("There's nothing to undo.")
   @say("Undone: you had {description(move, @pieces())}.")
   if not (@pieces().get(@selected)?.is_standing() else false) { @select_highest() }
@@ -182,20 +185,38 @@ pub fn Desk.return_to_orders(edit self) { @mode = :ordering }
 
 // Says what profit the foreman would make from here, and makes no move.
 pub fn Desk.ask_foreman(edit self) {
-  way = foreman.way_for(@contract, @job) else return @offer_morning()
+  way = @find_way() else return @offer_morning()
   @say("The foreman can finish from here, for a profit of {way.profit}. Press f for his next move.")
+}
+
+fn Desk.find_way(edit self) -> Way? {
+  if @way is none { @way = foreman.way_for(@contract, @job) }
+  @way
 }
 
 fn Desk.offer_morning(edit self) { @mode = :offering(foreman.latest_morning(@contract, @job)) }
 
 // Makes the next move of the foreman's way.
 pub fn Desk.hand_over(edit self) {
-  way = foreman.way_for(@contract, @job) else return @offer_morning()
+  // The move is allowed and drops nothing, and then his way is the rest, for the same profit.
+  claim every way: Way {
+    if foreman.is_his_way(@contract, old @job, way) and way.moves.first() is some(first) {
+      @job.follows(old @job, first, :foreman)
+        and @job.site.falls == (old @job).site.falls
+        and foreman.is_his_way(@contract, @job, way.rest())
+    }
+  }
+
+  way = @find_way() else return @offer_morning()
   next = way.moves.first() else return
   if next is :order(index, _) | :cancel(index) { @selected = index }
   var report = "The foreman {description(next, @pieces())}."
   is_first = @job.by_foreman.is_empty()
+  spec before = @job
+  proof foreman.way_is_safe(@contract, before, way)
   @play(next, :foreman)
+  proof foreman.way_goes_on(@contract, before, @job, way)
+  @way = way.rest()
   if next is :end_day and @notice is some(day) { report += " {day.text}" }
   if is_first {
     report += " With his help, this job earns two stars at most."

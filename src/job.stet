@@ -32,7 +32,7 @@ pub spec fn Job.site_before(self, position: Int) -> Site {
 
 pub spec fn Job.terms(self) -> Terms { @site_before(0).terms.value }
 
-fn site_after(before: Site, move: Move) -> Site? {
+pub fn site_after(before: Site, move: Move) -> Site? {
   before.after(move) catch _ { none }
 }
 
@@ -121,7 +121,7 @@ pub spec fn Job.follows(self, earlier: Job, move: Move, maker: Maker) -> Bool {
     }
 }
 
-spec fn Job.maker_of(self, position: Int) -> Maker {
+pub spec fn Job.maker_of(self, position: Int) -> Maker {
   if any his in @by_foreman { his == position } { :foreman } else { :player }
 }
 
@@ -150,12 +150,20 @@ pub spec fn Job.is_before_collapse_in(self, later: Job, position: Int) -> Bool {
   later.has_collapse_at(position) and @leads_to(later) and @moves.size == position
 }
 
+// Returns the site as it was once that many moves had been made.
+pub fn Job.site_at(self, made: Size) -> read Site {
+  require made <= @moves.size
+  claim result == @site_before(made)
+
+  if made < @past.size { @past[made].value } else { @site }
+}
+
 // Returns the site as that move left it.
 pub fn Job.left_by(self, position: Size) -> read Site {
   require position < @moves.size
   claim result == @site_before(position + 1)
 
-  if position + 1 < @past.size { @past[position + 1].value } else { @site }
+  @site_at(position + 1)
 }
 
 // Returns the position of the last move before `end` that brought on a collapse.

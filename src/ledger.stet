@@ -15,6 +15,9 @@ pub fn Ledger.new(budget: u16) -> Ledger { Ledger { budget } }
 pub fn Ledger.purse(self) -> Int { @budget + @salvage - @costs }
 pub fn Ledger.profit(self) -> Int { @purse() - @damages }
 
+// The same, in a proof's arithmetic, which can't overflow.
+pub spec fn Ledger.balance(self) -> Int { @budget + @salvage - @costs - @damages }
+
 // Returns false if the purse is too light.
 pub fn Ledger.pay(edit self, amount: Int) -> Bool {
   claim result == (amount <= (old self).purse())

@@ -129,6 +129,8 @@ pub fn grounded(pieces: [Piece]) -> List<Bool> {
 }
 
 pub fn is_all_grounded(pieces: [Piece]) -> Bool {
+  claim result == every i in 0..pieces.size { not is_loose(pieces, i) }
+
   is_grounded = grounded(pieces)
   every i, piece in pieces { is_grounded[i] or not piece.is_standing() }
 }

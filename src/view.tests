@@ -202,6 +202,31 @@ fn quote_in(screen: Str) -> Int {
   rest.cut('.').0.to_int() else panic("it's a number")
 }
 
+test "whatever I do in between, the foreman's last quote is what f alone earns" (seed: u64) {
+  id = Id.all[Int(seed % 4)]
+  var player = Player(id), rng = random.new(seed)
+  keys = "f f f f f F u x c C m p \t \t \r y".split(' ').list()
+  for _ in 0..rng.below(40) {
+    player.session.send_keys(keys[rng.below(keys.size)], uses_alt: false)
+  }
+
+  _ = player.types("n")
+  while player.app.desk is none or player.desk().mode is not :ordering { _ = player.types("\r") }
+  if player.desk().shows_account() { return }
+  if player.types("F").contains("sees no way") { _ = player.types("yF") }
+
+  (profit, falls) = (quote_in(player.types("")), player.desk().job.site.falls)
+  _ = player.types("f")
+  if rng.below(2) == 0 and not player.desk().shows_account() {
+    _ = player.relaunches()
+    expect quote_in(player.types("\rF")) == profit
+  }
+
+  account = player.hands_over()
+  expect account.contains("Profit{"{profit}".pad_start(24)}") and not account.contains("★★★")
+  expect player.desk().job.site.falls == falls
+}
+
 test "a job that can't be paid for points to F, which offers the last morning that could" {
   var player = Player(:dovecote)
   screen = player.types("{"f".repeat(7)}CC{"\r".repeat(9)}")
