@@ -36,10 +36,19 @@ fn job_in(progress: Campaign, id: Id) -> Job {
 pub fn App.new(take progress: Campaign) -> App {
   claim result.campaign.keeps_progress_of(old progress, none)
   claim every id in Id.all { has_counted_job(result.campaign, id) }
+  claim every id: Id {
+    if result.campaign.gained_third_star(old progress, id) { (old progress).help_in(id).is_empty() }
+  }
 
   var under_way = List<Id>()
   for done, id in Id.all {
     invariant progress.keeps_progress_of(old progress, none)
+    invariant every other: Id {
+      if progress.gained_third_star(old progress, other) {
+        (old progress).help_in(other).is_empty()
+      }
+    }
+
     invariant every earlier in Id.all[..done] { has_counted_job(progress, earlier) }
 
     job = job_in(progress, id)

@@ -98,6 +98,11 @@ pub spec fn Campaign.holds(self, id: Id, job: Job) -> Bool {
   @place_in(id) == job.moves and @help_in(id) == job.by_foreman
 }
 
+// Whether that contract has a three-star result that it didn't have in `earlier`.
+pub spec fn Campaign.gained_third_star(self, earlier: Campaign, id: Id) -> Bool {
+  @best.get(id) is some(kept) and kept.stars == 3 and earlier.best.get(id) != kept
+}
+
 pub spec fn Campaign.has_matched(self, id: Id, other: Outcome) -> Bool {
   @best.get(id) is some(kept) and is_at_least(kept, other)
 }

@@ -39,7 +39,18 @@ pub fn press(edit desk: Desk, key: Key) {
     }
   }
 
-  // Only that and u take any move back.
+  // A move that f makes is the foreman's, and no other is. One stays his until it's taken back.
+  claim takes_back(old desk, key)
+    or if key == :char('f') and desk.job.moves != (old desk).job.moves {
+      desk.job.moves.last() is some(move) and desk.job.follows((old desk).job, move, :foreman)
+    } else {
+      desk.job.by_foreman == (old desk).job.by_foreman
+    }
+
+  // Asking is free.
+  claim key != :char('F') or desk.job == (old desk).job
+
+  // Only u, and y to an offer, take any move back.
   claim takes_back(old desk, key) or (old desk).job.moves.is_prefix_of(desk.job.moves)
 
   if key == :char('i') and desk.mode is not :offering(_) {

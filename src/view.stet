@@ -65,6 +65,17 @@ fn press(edit app: App, key: Key) {
     }
   }
 
+  // Three stars are only ever recorded for a job that has no move of the foreman's in it.
+  claim every id: Id {
+    if app.campaign.gained_third_star((old app).campaign, id) {
+      if confirms_restart(old app, key) {
+        (old app).campaign.help_in(id).is_empty()
+      } else {
+        app.campaign.help_in(id).is_empty()
+      }
+    }
+  }
+
   if app.help is some(page) {
     app.help = if key is :escape { none } else { page.next() }
     return
