@@ -166,6 +166,7 @@ fn draw_orders(edit frame: Frame, desk: Desk) {
     ("u", "undo"),
     ("i", "loads"),
     ("v", "tonight"),
+    ("f/F", "foreman"),
     ("?", "help"),
   ])
 }

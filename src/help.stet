@@ -25,7 +25,14 @@ fn entries(page: Page) -> List<(Text, Text)> {
       ("v", "View the tower as it will be tonight, without the pieces on order."),
       ("r", "Replay the last collapse, and then each one before it."),
       ("u", "Undo a move, as far back as you like. R starts the job again."),
-      ("f", "Let the foreman make the next move of his plan."),
+      (
+        "F",
+        "Ask the foreman what profit he'd make from here. If he sees no way to finish, he offers to go back to a morning. Both are free.",
+      ),
+      (
+        "f",
+        "Let him make the next move of his way. A job with any move of his in it earns two stars at most, unless you undo that move.",
+      ),
       ("Esc", "Go back to the contracts. q quits."),
     ]
     :rules => [

@@ -606,6 +606,15 @@ test "both pages of help fit on the screen, and the keys don't reach the job" {
   expect player.types("c").contains("The Dovecote") and player.desk().job.moves.is_empty()
 }
 
+test "the key row has f and F at the smallest size, and the help explains both and the price" {
+  var player = Player(:dovecote)
+  row = player.types("").lines()[23].trim()
+  expect row == "←↑↓→ pick x remove p prop Enter work u undo i loads v tonight f/F foreman ? help"
+  page = unwrapped(player.types("?"))
+  expect page.contains("F Ask the foreman") and page.contains("f Let him make the next move")
+  expect page.contains(price)
+}
+
 test "a job starts again only after y" {
   var player = Player(:dovecote)
   expect player.types("cx\rRn").contains("Day 2")
