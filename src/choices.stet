@@ -52,15 +52,16 @@ fn every_day(terms: Terms, tower: [Piece]) -> List<Day> {
   all
 }
 
-// Returns the days that take the next few pieces of his plan. One of them is the plan's own day.
-// Each is tried again with orders for any props that aren't his plan's, which may be in its way.
+// Returns the days that take the next few pieces of his plan. One of them is the plan's own day,
+// and one takes nothing, for when props have used up the carpenters' time. The rest are tried again
+// with orders for any props that aren't his plan's, which may be in its way.
 fn plan_days(contract: Contract, tower: [Piece]) -> List<Day> {
   planned = contract.plan.flat_map(day => day.props).map(place => place.prop().shape)
   strays = positions_in(tower)
     .filter(i => tower[i].is_prop() and not planned.has(tower[i].shape))
     .map(piece => Order { piece, trade: :carpenter })
   orders = plan_orders(contract, tower)
-  days = first_few(contract.terms, tower, orders)
+  days = [copy tower] + first_few(contract.terms, tower, orders)
   if strays.is_empty() { days } else { days + first_few(contract.terms, tower, strays + orders) }
 }
 

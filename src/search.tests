@@ -149,3 +149,13 @@ test "when no day is safe, he finds a prop that isn't in his plan" {
   expect moves.any(move => move is :prop(_))
   expect Job.replayed(bare.terms, moves).site.is_finished_safely()
 }
+
+test "he waits a day if props have used up the carpenters' time" {
+  given = Id.watchpost.contract()
+  alongside = given.plan[0].props + [props.place((14, 0), (14, 1))]
+  short_handed = Contract { ..given, terms: site.Terms { ..given.terms, for_hire: [:carpenter] } }
+  moves = [Move.hire(:carpenter)] + alongside.map(place => Move.prop(place))
+  var search = Search.new(short_handed)
+  found = search.finish(Job.replayed(short_handed.terms, moves).site)
+  expect found is some(way) and way[0] == :end_day
+}
