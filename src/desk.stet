@@ -152,8 +152,10 @@ fn Desk.ask_to_hire(edit self, trade: Trade) {
 
 pub fn Desk.undo(edit self) {
   (@mode, @way) = (:ordering, none)
+  helped = @job.by_foreman.size
   move = @job.undo() else return @warn("There's nothing to undo.")
-  @say("Undone: you had {description(move, @pieces())}.")
+  maker = if @job.by_foreman.size < helped { "the foreman" } else { "you" }
+  @say("Undone: {maker} had {description(move, @pieces())}.")
   if not (@pieces().get(@selected)?.is_standing() else false) { @select_highest() }
 }
 
@@ -186,7 +188,7 @@ pub fn Desk.return_to_orders(edit self) { @mode = :ordering }
 // Says what profit the foreman would make from here, and makes no move.
 pub fn Desk.ask_foreman(edit self) {
   way = @find_way() else return @offer_morning()
-  @say("The foreman can finish from here, for a profit of {way.profit}. Press f for his next move.")
+  @say("The foreman can finish from here, for a profit of {way.profit}. Press f to let him.")
 }
 
 fn Desk.find_way(edit self) -> Way? {

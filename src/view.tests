@@ -523,6 +523,12 @@ test "a move of the foreman's that's undone costs nothing" {
   expect account.contains("Profit                      49") and account.contains("clear   ★★★")
 }
 
+test "undo says whose move it was" {
+  var player = Player(:dovecote)
+  expect player.types("fcu").contains("Undone: you had hired a carpenter")
+  expect player.types("u").contains("Undone: the foreman had hired a carpenter")
+}
+
 test "starting again forgets the foreman's moves" {
   var player = Player(:dovecote)
   _ = player.types("fffRy")
