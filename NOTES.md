@@ -37,6 +37,7 @@ The game's help pages give the crews' talents and the rules of a collapse.
   move in a campaign that was saved before his help had a price.
 - His quote is the profit that the account would show, with any damages so far, so it may be a loss.
   He answers within two seconds, and the same job always gets the same answer.
+- Between finishes that are as rich, he prefers the one that keeps more of today's orders.
 - When he sees no way, he never says that there's none. He offers the latest morning from which he
   has one, which is the start of a day, before any move. y undoes the moves since then, as u would,
   and any other answer only closes the offer.

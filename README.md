@@ -29,8 +29,29 @@ but takes away no star and no contract.
 | i, v | Show every load as a percentage, or the tower as it will be tonight |
 | r | Replay the last collapse, and then each one before it. The arrows step, and u undoes it |
 | u, R | Undo a move, or start the job again |
-| f | Let the foreman make the next move of his safe plan |
+| F | Ask the foreman what profit he'd make from here. It's free |
+| f | Let him make the next move. The job then earns two stars at most |
 | ?, Esc, q | Read the rules, go back, or quit |
+
+## The foreman
+The foreman takes over from wherever you stand, if he sees a way to take the rest of the tower down
+with nothing more falling, paying as he goes. F quotes the profit that the account would show, and f
+makes his next move. You can move in between, and he goes on from there. If he sees no way, he offers
+to go back to the latest morning from which he has one.
+
+A job with any move of his in it earns two stars at most. Undo that move and it no longer counts.
+Asking and going back are free, and moves that were saved before his help had a price count as yours.
+
+While you've kept to his plan exactly, he plays it. Otherwise he calls off orders, hires and sends
+crews home as it pays him to, and takes the richest finish that he can make from these:
+- With six pieces or fewer standing, props included: any day's work at all.
+- With more: a day that takes the next few standing pieces of his plan, by the trades that the plan
+  gives them, or takes none. It may also take all the props that aren't his plan's.
+- His plan's props, and, when none of those days is safe, the one prop that most eases the next.
+
+Those are his limits. Until six pieces are left he doesn't change his plan's order or give the giant
+other work, and he tries few props, so he can miss a way that you'd find, or a richer one. He's most
+likely to on the later towers, once their pieces have been taken in another order.
 
 ## How the towers work
 A tower is an elastic frame with rigid joints, solved as an engineer would. Each member is pushed,
@@ -68,8 +89,9 @@ the screen shows them, is only tested.
 - Undo restores the whole job as it was before the move, and a refused move changes nothing in it.
 - In a replay, u restores the whole job as it was just before the day of that collapse was worked,
   however many moves ago that was. That the key reaches the replay is only tested.
-- Replaying a job's moves is never refused, and gives that same job, with its history. That a file
-  gives back the moves, and that the next version plays them the same way, is only tested.
+- Replaying a job's moves is never refused, and gives that same job, with its history and whose each
+  move was. That a file gives those back, and that the next version plays them the same way, is only
+  tested.
 - Each fee, prop and day is paid for in full, from what was in the purse before it. What's been
   spent never exceeds the budget plus the salvage, and only working a day earns salvage. How much it
   earns is only tested.
@@ -82,17 +104,30 @@ the screen shows them, is only tested.
   key that goes to the board, or starts a job again, counts it if it's finished, and otherwise
   changes no result. How many stars a job earns, and that nothing else is ever added to the record,
   are only tested.
-- The campaign always holds the open job's moves. No key changes another job's, and only u, or y
-  when asked about starting again, takes any move from a job, finished or not. That the campaign
-  reaches the disk, and that the next game starts from it, is only tested.
+- The campaign always holds the open job's moves, and whose they were. No key changes another job's,
+  and only u, or y when asked about starting again or going back, takes any move from a job, finished
+  or not. That the campaign reaches the disk, and that the next game starts from it, is only tested.
+
+**The foreman**
+- He keeps his word. Each time that he's handed the job, the next move of his way is allowed and drops
+  nothing, and his way is then the rest of it, for the same profit. When no move is left, the job is
+  finished with that profit. His way depends only on the contract and the job, so a quit can't change
+  it. That a way is safe and paid for is checked on every call, by playing it before he quotes it.
+  That the keys reach him, and that the screen shows that profit, is only tested.
+- A move that f makes is his, no other key's is, and it stays his until it's undone. No key, and no
+  start of the game, records three stars for a job with a move of his in it. His help never costs more
+  than that third star.
+- F changes no job. When he offers a morning, y restores the whole job as it was at the start of a
+  day, and any other answer leaves the job alone. That it's the day he names, and the latest from which
+  he has a way, is only tested.
 
 **The arrows**
 - An arrow never moves the opposite way, going by the spots that the game gives the pieces. That the
   screen has them there, and that the arrows reach them all, is only tested.
 
 These cover the calls that return: that the game never panics or hangs is only tested. The compiler
-also checks that a move can't read a clock, a file or a random number, and that only one function
-saves a file.
+also checks that neither a move nor the foreman can read a clock, a file or a random number, and that
+only one function saves a file.
 
 ## What's only tested
 - That the loads are right. They're compared with textbook cases, random frames are checked for
@@ -101,8 +136,13 @@ saves a file.
   the panel, the labels and the colors, say from the screen alone what will fail first, and work the
   day.
 - That every contract has a safe solution within its budget, by playing the foreman's plan for each.
-- Saving. Generated jobs go through the file, and a save meets kills, power cuts and bad disks. A
-  kept save, in src/kept_saves, has to go on giving the same towers, money and collapses.
+- That the foreman finds a way, and how rich it is. He's compared with a search of every move for the
+  last six pieces, and with going on with his plan from each of its days. His quote also has to hold
+  when his moves are made by hand.
+- That he answers within two seconds, on the slowest jobs known, which take about a third of a second.
+  Nothing cuts his search short.
+- Saving. Generated jobs go through the file, and a save meets kills, power cuts and bad disks. The
+  saves in src/kept_saves have to go on giving the same towers, money, collapses and stars.
 - That the arrows lead from any standing piece or prop to any other, and go to something near. That's
   tried at every stage of generated jobs, and the first also on heaps, rows and clusters of spots.
 - The keys, that they do nothing while the terminal is too small, and that an allowed move is
@@ -117,7 +157,8 @@ As the game starts, it checks that each saved job's moves are allowed.
 | piece, crew, props, street, ledger | Materials, trades, props, neighbors and money |
 | site, job | The rules of a day, and undo |
 | contract, towers, campaign, save | The contracts with their plans, and the player's progress |
+| foreman, search, choices | The foreman's answers, his search for a finish, and what he thinks of trying |
 | app, desk, replay, arrows | The state of the interface, and where the arrows lead |
 | view, board_view, desk_view, help | The screens and their keys |
 | scene, panel, layout, palette | Drawing |
-| proofs/ | Lemmas about paths to the ground, and about replayed moves |
+| proofs/ | Lemmas about paths to the ground, replayed moves and the foreman's word |

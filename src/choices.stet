@@ -43,10 +43,8 @@ fn is_safe(day: Day) -> Bool { collapse.stands(site.tonight(day)) and collapse.s
 fn every_day(terms: Terms, tower: [Piece]) -> List<Day> {
   var all: List<Day> = [tower]
   for piece in 0..tower.size {
-    all += all.flat_map(day => Trade.all.filter_map(trade => with_order(terms, day, Order {
-      piece,
-      trade,
-    })))
+    orders = Trade.all.map(trade => Order { piece, trade })
+    all += all.flat_map(day => orders.filter_map(order => with_order(terms, day, order)))
   }
 
   all
