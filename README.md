@@ -118,8 +118,8 @@ the screen shows them, is only tested.
   start of the game, records three stars for a job with a move of his in it. His help never costs more
   than that third star.
 - F changes no job. When he offers a morning, y restores the whole job as it was at the start of a
-  day, and any other answer leaves the job alone. That it's the day he names, and the latest from which
-  he has a way, is only tested.
+  day, and any other answer leaves the job alone. That it's the day he names, and the latest from
+  which he has a way, is only tested.
 
 **The arrows**
 - An arrow never moves the opposite way, going by the spots that the game gives the pieces. That the

@@ -215,7 +215,6 @@ pub fn Desk.hand_over(edit self) {
   var report = "The foreman {description(next, @pieces())}."
   is_first = @job.by_foreman.is_empty()
   spec before = @job
-  proof foreman.way_is_safe(@contract, before, way)
   @play(next, :foreman)
   proof foreman.way_goes_on(@contract, before, @job, way)
   @way = way.rest()

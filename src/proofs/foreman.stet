@@ -17,6 +17,7 @@ pub proof fn way_goes_on(contract: Contract, before: Job, after: Job, way: Way) 
   require way.moves.first() is some(first) and after.follows(before, first, :foreman)
   claim is_his_way(contract, after, way.rest())
 
+  // What he has in mind is defined from the move before, and a new move changes nothing earlier.
   past_is_unchanged(contract, before, after, before.moves.size)
 }
 
