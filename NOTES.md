@@ -21,6 +21,8 @@ None.
 10. The foreman keeps his word. Once he has quoted a profit, pressing only f finishes the job with
     exactly that profit, with no move refused and nothing more falling, even if I quit on the way.
 11. A job with a move of the foreman's in it never earns three stars.
+12. Undoing some moves and then redoing as many gives back the same tower, crews, money and neighbors.
+13. A move that's waiting to be redone is never refused.
 
 ## Other rules
 The game's help pages give the crews' talents and the rules of a collapse.
@@ -35,6 +37,9 @@ The game's help pages give the crews' talents and the rules of a collapse.
   account counts them, and says that they cost a star if the same moves by hand would earn three.
 - A move of his that's undone no longer counts, and the same move made by hand is mine. So is every
   move in a campaign that was saved before his help had a price.
+- A move of his that's redone is his again, so undo and redo can't win the third star. The message
+  says whose it is, and names his price if it's his first in the job. A move by f is a new move, and
+  forgets what could be redone.
 - His quote is the profit that the account would show, with any damages so far, so it may be a loss.
   He answers within two seconds, and the same job always gets the same answer.
 - Between finishes that are as rich, he prefers the one that keeps more of today's orders.
@@ -69,7 +74,9 @@ The game's help pages give the crews' talents and the rules of a collapse.
 - An arrow goes to the nearest piece that way, which may pass over one. If that would leave a piece out
   of reach, the closest arrow that can be spared goes to it instead.
 - Undoing a collapse goes back to that day's orders, however many days ago it was. The moves since
-  then go too, and there's no redo.
+  then go too, and can be redone.
+- A redone day ends the view of tonight's tower, and reports its takings, as any day does. If it's the
+  last and something fell, its replay comes before the account.
 - While the terminal is smaller than 80 by 24, the game waits, and takes no key but q.
 - A change is saved within about a fifth of a second, and on the way out. If a save fails, play goes
   on under a warning, and the save is tried again until it works, even if the change is undone.
