@@ -109,6 +109,26 @@ pub fn Job.undo(edit self) -> Move? {
   @moves.pop()
 }
 
+// Puts back the next of `later`'s moves, as whoever made it, and returns it. `later` has the site
+// that the move left, so there's nothing to refuse.
+pub fn Job.redo(edit self, later: Job) -> Move? {
+  proved require @leads_to(later)
+  claim result == later.moves.get((old @moves).size) and @leads_to(later)
+  claim if result is some(move) {
+    @follows(old self, move, later.maker_of((old @moves).size))
+  } else {
+    identical(self, old self)
+  }
+
+  position = @moves.size
+  move = try later.moves.get(position)
+  @past.push(later.past[position])
+  @site = later.left_by(position)
+  if later.by_foreman.get(@by_foreman.size) == position { @by_foreman.push(position) }
+  @moves.push(move)
+  move
+}
+
 // Whether `self` is `earlier` with one more move. Only one `earlier` can fit, so the claims of
 // `play` and `undo` together say that an undo restores the whole job, with its own history.
 pub spec fn Job.follows(self, earlier: Job, move: Move, maker: Maker) -> Bool {

@@ -46,3 +46,13 @@ test "a move of the foreman's that's undone no longer counts, and made by hand i
   job.play(:cancel(2))
   expect job.undo() == :cancel(2) and job.by_foreman == [0]
 }
+
+test "redo puts back each move as whoever made it, and then no more" {
+  moves: List<Move> = [:hire(:carpenter), :order(2, :carpenter), :end_day]
+  later = Job.replayed(gibbet(), moves, [1])
+  var job = Job.new(gibbet())
+  expect job.redo(later) == moves[0] and job == Job.replayed(gibbet(), moves[..1])
+  expect job.redo(later) == moves[1] and job == Job.replayed(gibbet(), moves[..2], [1])
+  expect job.redo(later) == moves[2] and job == later and job.site.ledger.damages > 0
+  expect job.redo(later) is none and job == later
+}
