@@ -36,7 +36,10 @@ pub type Desk {
   pub shows_tonight: Bool = false,
   // The foreman's way, if it's been worked out, so that holding f doesn't search at each move.
   way: Way? = none,
+  // The job as it was before any undoing. Its moves beyond `job`'s are the ones to redo.
+  before_undoing: Job? = none,
 }
+  claim if @before_undoing is some(later) { @job.leads_to(later) }
   claim if @way is some(way) { foreman.is_his_way(@contract, @job, way) }
   claim if @mode is :replaying(move, _) { @job.has_collapse_at(move) }
   claim if @mode is :offering(morning) { @job.has_morning_at(morning.moves_made) }
@@ -95,6 +98,11 @@ pub fn Desk.play(edit self, move: Move, maker: Maker = :player) {
   (@mode, @way) = (:ordering, none)
   before = copy @job.site
   @job.play(move, maker) catch refusal { return @warn(refusal.message) }
+  @before_undoing = none
+  @show_move(move, before)
+}
+
+fn Desk.show_move(edit self, move: Move, before: site.Site) {
   if move is :end_day {
     @shows_tonight = false
     @report_day(before)
@@ -118,6 +126,22 @@ fn Desk.report_day(edit self, before: site.Site) {
   @warn(
     "{summary} You lost {lost.with_noun("piece", "pieces")}, and owe {damages} in damages. Press r to replay it."
   )
+}
+
+// For a move that's just been made by f or U, where the key doesn't say which move it would be.
+fn Desk.point_out(edit self, subject: Str, move: Move) {
+  if move is :order(index, _) | :cancel(index) { @selected = index }
+  var report = Notice { text: "{subject} {description(move, @pieces())}." }
+  if move is :end_day and @notice is some(day) {
+    report = Notice { ..day, text: "{report.text} {day.text}" }
+  }
+
+  is_foremans_first = @job.by_foreman.first() == @job.moves.size - 1
+  if is_foremans_first {
+    report.text += " With his help, this job earns two stars at most."
+  }
+
+  @notice = report
 }
 
 fn description(move: Move, pieces: [Piece]) -> Text {
@@ -152,11 +176,22 @@ fn Desk.ask_to_hire(edit self, trade: Trade) {
 
 pub fn Desk.undo(edit self) {
   (@mode, @way) = (:ordering, none)
+  if @before_undoing is none { @before_undoing = @job }
   helped = @job.by_foreman.size
   move = @job.undo() else return @warn("There's nothing to undo.")
   maker = if @job.by_foreman.size < helped { "the foreman" } else { "you" }
   @say("Undone: {maker} had {description(move, @pieces())}.")
   if not (@pieces().get(@selected)?.is_standing() else false) { @select_highest() }
+}
+
+pub fn Desk.redo(edit self) {
+  (before, helped) = (copy @job.site, @job.by_foreman.size)
+  redone = if @before_undoing is some(later) { @job.redo(later) } else { none }
+  move = redone else return @warn("There's nothing to redo.")
+  (@mode, @way) = (:ordering, none)
+  maker = if @job.by_foreman.size > helped { "the foreman" } else { "you" }
+  @show_move(move, before)
+  @point_out("Redone: {maker}", move)
 }
 
 // Offers the places under the selected piece, beginning with those that are nearest to it.
@@ -211,19 +246,11 @@ pub fn Desk.hand_over(edit self) {
 
   way = @find_way() else return @offer_morning()
   next = way.moves.first() else return
-  if next is :order(index, _) | :cancel(index) { @selected = index }
-  var report = "The foreman {description(next, @pieces())}."
-  is_first = @job.by_foreman.is_empty()
   spec before = @job
   @play(next, :foreman)
   proof foreman.way_goes_on(@contract, before, @job, way)
   @way = way.rest()
-  if next is :end_day and @notice is some(day) { report += " {day.text}" }
-  if is_first {
-    report += " With his help, this job earns two stars at most."
-  }
-
-  @say(report)
+  @point_out("The foreman", next)
 }
 
 // Replays the last collapse.

@@ -113,6 +113,7 @@ fn press_for_orders(edit desk: Desk, key: Key) {
     :char('G') => desk.play(:dismiss(:giant))
     :enter => desk.play(:end_day)
     :char('u') => desk.undo()
+    :char('U') => desk.redo()
     :char('R') => desk.ask_to_restart()
     :char('r') => desk.start_replay()
     :char('p') => desk.start_propping()

@@ -71,6 +71,20 @@ test "the foreman's moves are still his after a quit" with scenarios {
   })
 }
 
+test "quitting forgets what could be redone" with scenarios {
+  scenarios.run(main, autostart: false, () => {
+    first = start()
+    press(first, "\rccx{"\t".repeat(8)}x{"\t".repeat(8)}x{"\t".repeat(8)}x\r", "Day 2, 5 left")
+    first.type_text("uq")
+    expect first.wait_for_exit(2s) == 0
+
+    second = start()
+    press(second, "\rU", "There's nothing to redo.")
+    expect screen(second).contains("Day 1, 9 left") and screen(second).contains("Purse     32")
+    press(second, "\r", "Day 2, 5 left")
+  })
+}
+
 test "a collapse that levels the tower can be undone after a quit" with scenarios {
   scenarios.run(main, autostart: false, () => {
     first = start()

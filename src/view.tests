@@ -205,7 +205,7 @@ fn quote_in(screen: Str) -> Int {
 test "whatever I do in between, the foreman's last quote is what f alone earns" (seed: u64) {
   id = Id.all[Int(seed % 4)]
   var player = Player(id), rng = random.new(seed)
-  keys = "f f f f f F u x c C m p \t \t \r y".split(' ').list()
+  keys = "f f f f f F u U x c C m p \t \t \r y".split(' ').list()
   for _ in 0..rng.below(40) {
     player.session.send_keys(keys[rng.below(keys.size)], uses_alt: false)
   }
@@ -560,7 +560,7 @@ test "a worse try leaves the best result, however the job is left" {
 
 // Returns any of the game's keys but q.
 fn any_key(edit rng: random.Rng) -> Text {
-  keys = "x X c m g C M G p f F u r R y ? i v \t \r \r h j k l {escape}".split(' ').list() + [" "]
+  keys = "x X c m g C M G p f F u U r R y ? i v \t \r \r h j k l {escape}".split(' ').list() + [" "]
   keys[rng.below(keys.size)]
 }
 
@@ -686,7 +686,7 @@ fn endings(id: Id) -> List<List<Move>> {
 // game before each act, the act, and the game after it.
 fn wander(seed: u64, check: fn(App, Act, App)) {
   keys: List<Key> =
-    [:enter, :enter, :escape, :up, :up, :down] + "urRRyyn?c".char_list().map(it => Key.char(it))
+    [:enter, :enter, :escape, :up, :up, :down] + "uUrRRyyn?c".char_list().map(it => Key.char(it))
   acts = keys.map(key => Act.key(key)) + [:finish, :finish, :finish, :finish, :relaunch]
   var app = App.new(Campaign.new()), rng = random.new(seed)
   for _ in 0..100 {
@@ -837,4 +837,171 @@ test "neither the help nor a no to starting again leaves a wreck" {
   expect player.types("{slow_wreck}\r").contains("The site is clear   ★☆☆")
   for key in each(["?", escape], ["R", "n"], ["R", escape], ["r", escape]) { _ = player.types(key) }
   expect player.types("u{escape}").contains(" 0 of 24 stars")
+}
+
+const nothing_to_redo = "There's nothing to redo."
+
+// Leaves the Dovecote on day 2, after seven moves.
+fn after_first_day() -> Player {
+  var player = Player(:dovecote)
+  _ = player.types("cc")
+  expect shows(player.works([[9, 8, 7, 6]]), ["Day 2, 5 left", "Purse 47"])
+  player
+}
+
+fn shows(screen: Str, phrases: [Str]) -> Bool {
+  phrases.all(phrase => unwrapped(screen).contains(phrase))
+}
+
+test "U puts back the moves that were undone, one at a time" {
+  expect screen_after(:dovecote, "U").contains(nothing_to_redo)
+  var player = after_first_day()
+  expect shows(player.types("u".repeat(each(7, 8))), ["Day 1, 9 left", "Purse 40"])
+  expect shows(player.types("U"), ["Redone: you hired a carpenter", "Purse 36"])
+  expect player.types("UUU").contains("Redone: you ordered a carpenter to take down #8")
+  expect player.desk().pieces()[6..].map(it => it.worker is not none) == [false, true, true]
+  expect player.desk().selected == 7
+  day = "Redone: you ended the day. Day 1: salvage"
+  expect shows(player.types("UUU"), [day, "Day 2, 5 left", "Purse 47"])
+  expect shows(player.types("U"), [nothing_to_redo, "Day 2, 5 left", "Purse 47"])
+}
+
+test "redoing an order, or its calling off, picks its piece" {
+  var player = Player(:dovecote)
+  expect player.types("cxxuu\tU").contains("carpenter on it") and player.desk().selected == 8
+  expect player.types("\tU").contains("Redone: you called off the work on #9 weathercock.")
+  expect player.desk().selected == 8
+}
+
+test "a redo outlasts a refusal and looking around, but not the same move made by hand" {
+  var player = after_first_day()
+  expect player.types("uc").contains("no more of that trade")
+  expect player.types("{down}iv?  F").contains("for a profit of")
+  redone = player.types("RnU")
+  expect shows(redone, ["Day 2, 5 left", "Purse 47"]) and not redone.contains("TONIGHT")
+  _ = player.types("uu")
+  player.orders([6])
+  expect shows(player.types("U"), [nothing_to_redo, "Day 1, 9 left", "Purse 32"])
+}
+
+test "every kind of new move forgets what could be redone" {
+  var player = Player(:watchpost)
+  _ = player.types("ccu\t\t{each("c", "C", "x", "p\r", "\r", "f")}")
+  expect player.types("U").contains(nothing_to_redo) and player.desk().job.moves.size == 2
+}
+
+test "redoing the last day leads to the account, where U does nothing" {
+  var player = after_first_day()
+  _ = player.works([[5, 4, 3, 2]])
+  _ = player.types("C")
+  account = player.works([[1]])
+  expect shows(account, ["Profit 49", "★★★"])
+  expect shows(player.types("u".repeat(15)), ["Day 1, 9 left", "Purse 40"])
+  expect player.types("U".repeat(15)) == account
+  finished = copy player.app
+  expect player.types("U".repeat(5)) == account and player.app == finished
+}
+
+test "holding U stops at the replay of a collapse, and the work since can still be redone" {
+  var player = Player(:dovecote)
+  _ = player.types("c")
+  _ = player.works([[5], [3, 2]])
+  expect shows(player.types("ru"), ["Day 1, 9 left", "Purse 36", "Damages 0"])
+  expect player.types("UUUUU").contains("Day 1   WHAT FAILED FIRST")
+  report = "Redone: you ended the day."
+  expect shows(player.types("\r"), [report, "owe 14", "Day 2, 3 left", "Purse 31", "Damages 14"])
+  expect shows(player.types("UUU"), ["Day 3, 1 left", "Purse 34", "Damages 14"])
+}
+
+test "a wreck that's redone is replayed before its account, and counts only if it's left" {
+  var player = Player(:dovecote)
+  account = player.types("{slow_wreck}\r")
+  expect player.types("uU").contains("Day 2   WHAT FAILED FIRST") and player.types("\r") == account
+  (keys, stars) = each(("u", 0), ("", 1))
+  expect player.types("{keys}{escape}").contains(" {stars} of 24 stars")
+}
+
+test "going back to a morning can be redone" {
+  var player = lost_dovecote()
+  expect player.types("Fy").contains("Day 1, 9 left")
+  expect shows(player.types("U".repeat(7)), ["Day 2, 5 left", "Purse 43"])
+}
+
+test "U does nothing while a prop is tried, and afterwards sets the undone one where it was" {
+  var player = Player(:watchpost)
+  expect shows(player.types("cc\t\tp\r"), ["Purse 29", "1 in the yard"])
+  propped = player.desk().job
+  expect shows(player.types("u"), ["Purse 32", "2 in the yard"])
+  expect player.types("pp").contains("Place 2 of 2")
+  trying = copy player.app
+  _ = player.types("U")
+  expect player.app == trying
+  _ = player.types(each(escape, "u"))
+  expect shows(player.types("U"), ["Redone: you set a prop.", "Purse 29", "1 in the yard"])
+  expect player.desk().job == propped
+}
+
+test "at a question U counts as no" {
+  var player = lost_dovecote()
+  _ = player.types("Cu")
+  before = copy player.app
+  (key, question) = each(("R", "Start this job again?"), ("F", "Go back there?"))
+  expect shows(player.types(key), [question])
+  _ = player.types("U")
+  expect player.app == before and player.types("U").contains("Redone: you sent a carpenter home.")
+}
+
+test "going to the board forgets what could be redone" {
+  var player = after_first_day()
+  _ = player.types("u{escape}")
+  expect shows(player.types("\rU"), [nothing_to_redo, "Day 1, 9 left", "Purse 32"])
+  expect player.desk().pieces().count(it => it.worker is not none) == 4
+}
+
+test "starting again forgets what could be redone" {
+  var player = after_first_day()
+  expect shows(player.types("uRyU"), [nothing_to_redo, "Day 1, 9 left", "Purse 40"])
+}
+
+test "a move of the foreman's that's redone is his again, at his price" {
+  var player = Player(:dovecote)
+  account = player.types(foremans_keys(:dovecote))
+  expect shows(player.types("{"u".repeat(15)}U"), ["Redone: the foreman hired a carpenter", price])
+  expect not shows(player.types("U"), [price])
+  expect player.types("U".repeat(13)) == account and account.contains("The foreman made 15 moves.")
+  expect player.relaunches().contains(" 2 of 24 stars")
+}
+
+test "after a redo, the foreman quotes for the job as it now stands" {
+  var player = lost_dovecote()
+  expect player.types("FyF").contains("for a profit of 49.")
+  expect player.types("{"U".repeat(7)}F").contains("sees no way")
+}
+
+test "undo and redo, in any mix, go through just the jobs that were played" (id: Id, seed: u64) {
+  moves = careless_job(id, seed).moves
+  var player = Player(id), rng = random.new(seed)
+  var jobs: List<Job> = [player.desk().job]
+  for move in moves {
+    maker: job.Maker = if rng.below(3) == 0 { :foreman } else { :player }
+    player.app.change_desk((edit it) => it.play(move, maker))
+    jobs.push(player.desk().job)
+  }
+
+  var made = moves.size
+  for round in 0..5 {
+    goal = if round == 4 { moves.size } else { rng.below(moves.size + 1) }
+    while made != goal {
+      if player.desk().mode is :replaying(_, _) { press(edit player.app, :enter) }
+      is_redo = made < goal
+      press(edit player.app, :char(if is_redo { 'U' } else { 'u' }))
+      made += if is_redo { 1 } else { -1 }
+      expect player.desk().job == jobs[made]
+      expect player.app.campaign.place_in(id) == jobs[made].moves
+      expect player.app.campaign.help_in(id) == jobs[made].by_foreman
+
+      has_dropped = is_redo and jobs[made].site.falls != jobs[made - 1].site.falls
+      expect (player.desk().mode is :replaying(_, _)) == has_dropped
+    }
+  }
 }
