@@ -165,8 +165,7 @@ fn draw_orders(edit frame: Frame, desk: Desk) {
     ("p", "prop"),
     ("Enter", "work"),
     ("u", "undo"),
-    ("i", "loads"),
-    ("v", "tonight"),
+    ("U", "redo"),
     ("f/F", "foreman"),
     ("?", "help"),
   ])

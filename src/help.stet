@@ -25,6 +25,7 @@ fn entries(page: Page) -> List<(Text, Text)> {
       ("v", "View the tower as it will be tonight, without the pieces on order."),
       ("r", "Replay the last collapse, and then each one before it."),
       ("u", "Undo a move, as far back as you like. R starts the job again."),
+      ("U", "Redo an undone move, until you make a new one or leave the job."),
       (
         "F",
         "Ask the foreman what profit he'd make from here. If he sees no way to finish, he offers to go back to a morning. Both are free.",

@@ -52,14 +52,12 @@ pub fn message(edit frame: Frame, text: Str, style: Style) {
   frame.put_frame(0, frame.rows - 1 - rows, area)
 }
 
-// Each pair is a key and what it does. They're set closer together if they wouldn't fit.
+// Each pair is a key and what it does.
 pub fn keys(edit frame: Frame, pairs: [(Str, Str)]) {
-  width = pairs.sum(((key, action)) => "{key} {action}  ".char_count()) - 2
-  gap = if width <= frame.columns { "  " } else { " " }
   var runs = List<Run>()
   for (key, action) in pairs {
     runs.push(Run { text: key, style: palette.key })
-    runs.push(Run { text: " {action}{gap}", style: palette.faint })
+    runs.push(Run { text: " {action}  ", style: palette.faint })
   }
 
   frame.put_row(0, frame.rows - 1, runs)

@@ -612,13 +612,13 @@ test "both pages of help fit on the screen, and the keys don't reach the job" {
   expect player.types("c").contains("The Dovecote") and player.desk().job.moves.is_empty()
 }
 
-test "the key row has f and F at the smallest size, and the help explains both and the price" {
+test "the key row has U, f and F at the smallest size, and the help has them, the price, i and v" {
   var player = Player(:dovecote)
   row = player.types("").lines()[23].trim()
-  expect row == "←↑↓→ pick x remove p prop Enter work u undo i loads v tonight f/F foreman ? help"
+  expect row == "←↑↓→ pick  x remove  p prop  Enter work  u undo  U redo  f/F foreman  ? help"
   page = unwrapped(player.types("?"))
   expect page.contains("F Ask the foreman") and page.contains("f Let him make the next move")
-  expect page.contains(price)
+  expect shows(page, [price, "U Redo an undone move", "i Show each member's", "v View the tower"])
 }
 
 test "a job starts again only after y" {
