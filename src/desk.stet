@@ -50,6 +50,16 @@ pub fn Desk.new(take contract: Contract, take job: Job) -> Desk {
   desk
 }
 
+// The job as it would be with every undone move redone.
+pub spec fn Desk.all_redone(self) -> Job { @before_undoing else @job }
+
+// Undoing some moves and redoing as many gives back the whole job, since neither key changes
+// `all_redone`, as desk_view's `press` claims.
+pub proof fn redo_restores_job(before: Desk, after: Desk) {
+  require after.all_redone() == before.all_redone(), after.job.moves.size == before.job.moves.size
+  claim after.job == before.job
+}
+
 // Returns the pieces that can be selected.
 pub fn Desk.pieces(self) -> [Piece] { @job.site.pieces }
 

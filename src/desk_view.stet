@@ -39,8 +39,28 @@ pub fn press(edit desk: Desk, key: Key) {
     }
   }
 
-  // A move that f makes is the foreman's, and no other is. One stays his until it's taken back.
+  // While orders are being given, U puts back the move that's waiting, as whoever made it. That's
+  // never refused. At any other time it leaves the job alone.
+  claim if redone_by(old desk, key) is some(move) {
+    desk.job.follows(
+      (old desk).job,
+      move,
+      (old desk).all_redone().maker_of((old desk).job.moves.size),
+    )
+  } else {
+    key != :char('U') or desk.job == (old desk).job
+  }
+
+  // A new move forgets what could be redone, and nothing else does. So no undo loses a move.
+  claim if key != :char('U') and desk.job.moves.size > (old desk).job.moves.size {
+    desk.all_redone() == desk.job
+  } else {
+    desk.all_redone() == (old desk).all_redone()
+  }
+
+  // A move that f makes is the foreman's, and no other new one is. It's his until it's taken back.
   claim takes_back(old desk, key)
+    or redone_by(old desk, key) is not none
     or if key == :char('f') and desk.job.moves != (old desk).job.moves {
       desk.job.moves.last() is some(move) and desk.job.follows((old desk).job, move, :foreman)
     } else {
@@ -69,6 +89,11 @@ pub fn press(edit desk: Desk, key: Key) {
 
 pub spec fn takes_back(desk: Desk, key: Key) -> Bool {
   key == :char('u') or (key == :char('y') and desk.mode is :offering(_))
+}
+
+spec fn redone_by(desk: Desk, key: Key) -> site.Move? {
+  if key != :char('U') or desk.mode is not :ordering { return none }
+  desk.all_redone().moves.get(desk.job.moves.size)
 }
 
 fn press_for_replay(edit desk: Desk, key: Key) {
