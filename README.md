@@ -28,10 +28,21 @@ but takes away no star and no contract.
 | Enter | Work the day |
 | i, v | Show every load as a percentage, or the tower as it will be tonight |
 | r | Replay the last collapse, and then each one before it. The arrows step, and u undoes it |
-| u, R | Undo a move, or start the job again |
+| u, U | Undo a move, or redo one |
+| R | Start the job again |
 | F | Ask the foreman what profit he'd make from here. It's free |
 | f | Let him make the next move. The job then earns two stars at most |
 | ?, Esc, q | Read the rules, go back, or quit |
+
+## Redo
+While you're giving orders, U puts back the move that was last undone, and then the next, until the
+job is where it was before you began undoing. It goes one move at a time, whether they were taken back
+by u, by undoing a collapse or by going back to a morning. A day on which something fell opens its
+replay, where U does nothing, so holding it stops at each collapse. It does nothing on an account or
+while you're trying a prop either, and at a question it counts as no.
+
+Any new move forgets what could be redone, even the very move that was waiting. So do starting again,
+going to the board and quitting, and nothing else does.
 
 ## The foreman
 The foreman takes over from wherever you stand, if he sees a way to take the rest of the tower down
@@ -39,8 +50,9 @@ with nothing more falling, paying as he goes. F quotes the profit that the accou
 makes his next move. You can move in between, and he goes on from there. If he sees no way, he offers
 to go back to the latest morning from which he has one.
 
-A job with any move of his in it earns two stars at most. Undo that move and it no longer counts.
-Asking and going back are free, and moves that were saved before his help had a price count as yours.
+A job with any move of his in it earns two stars at most. Undo that move and it no longer counts,
+unless you redo it. Asking and going back are free, and moves that were saved before his help had a
+price count as yours.
 
 While you've kept to his plan exactly, he plays it. Otherwise he calls off orders, hires and sends
 crews home as it pays him to, and takes the richest finish that he can make from these:
@@ -85,10 +97,16 @@ the screen shows them, is only tested.
   changes. No other move drops anything. Which beam catches a piece, whether it flies away, and what
   it costs are only tested.
 
-**Undo and money**
+**Undo, redo and money**
 - Undo restores the whole job as it was before the move, and a refused move changes nothing in it.
 - In a replay, u restores the whole job as it was just before the day of that collapse was worked,
   however many moves ago that was. That the key reaches the replay is only tested.
+- While you're giving orders, U puts back the one move that's waiting, and is never refused. At any
+  other time it leaves the job alone. Undoing some moves, in any of the three ways, and redoing as
+  many restores the whole job, with whose each move was.
+- Within a job, a new move forgets what could be redone, and no other key does. That the keys reach
+  the job, that the help and a playing replay forget nothing, that leaving or starting again forgets
+  it all, and what a redo says, picks and replays, are only tested.
 - Replaying a job's moves is never refused, and gives that same job, with its history and whose each
   move was. That a file gives those back, and that the next version plays them the same way, is only
   tested.
@@ -114,9 +132,9 @@ the screen shows them, is only tested.
   finished with that profit. His way depends only on the contract and the job, so a quit can't change
   it. That a way is safe and paid for is checked on every call, by playing it before he quotes it.
   That the keys reach him, and that the screen shows that profit, is only tested.
-- A move that f makes is his, no other key's is, and it stays his until it's undone. No key, and no
-  start of the game, records three stars for a job with a move of his in it. His help never costs more
-  than that third star.
+- A move that f makes is his, and no other new move is. It stays his until it's undone, and is his
+  again if it's redone. No key, and no start of the game, records three stars for a job with a move of
+  his in it. His help never costs more than that third star.
 - F changes no job. When he offers a morning, y restores the whole job as it was at the start of a
   day, and any other answer leaves the job alone. That it's the day he names, and the latest from
   which he has a way, is only tested.
@@ -155,7 +173,7 @@ As the game starts, it checks that each saved job's moves are allowed.
 |-|-|
 | statics, strain, collapse | The forces, the gauges that decide what buckles, and the steps of a collapse |
 | piece, crew, props, street, ledger | Materials, trades, props, neighbors and money |
-| site, job | The rules of a day, and undo |
+| site, job | The rules of a day, undo and redo |
 | contract, towers, campaign, save | The contracts with their plans, and the player's progress |
 | foreman, search, choices | The foreman's answers, his search for a finish, and what he thinks of trying |
 | app, desk, replay, arrows | The state of the interface, and where the arrows lead |
