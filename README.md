@@ -72,6 +72,9 @@ and then without what they took. The most overloaded member buckles and lands on
 the loads are worked out again, and so on until what's left is at rest.
 
 ## What's proved
+Where a rule names a key in a job, what's proved is what the job does with that key. That the key gets
+there from the keyboard is only tested.
+
 **What falls**
 - A piece falls for one of two reasons. It buckles, because one of its loads is over its limit, and
   it has the highest percentage, or in a tie the lowest number. Or no chain of standing pieces joins
@@ -98,17 +101,19 @@ the screen shows them, is only tested.
   it costs are only tested.
 
 **Undo, redo and money**
-- Undo restores the whole job as it was before the move, and a refused move changes nothing in it.
+- Undoing a move restores the whole job as it was before it, and a refused move changes nothing.
+  That u takes back exactly one move while you're giving orders is only tested.
 - In a replay, u restores the whole job as it was just before the day of that collapse was worked,
-  however many moves ago that was. That the key reaches the replay is only tested.
-- While you're giving orders, U puts back the one move that's waiting, and is never refused. At any
-  other time it leaves the job alone. Undoing some moves, in any of the three ways, and redoing as
-  many restores the whole job, with whose each move was.
-- Within a job, a new move forgets what could be redone, and no other key does. That the keys reach
-  the job, that the help and a playing replay forget nothing, that leaving or starting again forgets
-  it all, and what a redo says, picks and replays, are only tested.
-- Replaying a job's moves is never refused, and gives that same job, with its history and whose each
-  move was. That a file gives those back, and that the next version plays them the same way, is only
+  however many moves ago that was.
+- While you're giving orders, U puts back the next undone move, if there is one, and that move is
+  never refused. In a replay, at a question or while you're trying a prop, U leaves the job alone.
+  What a redo says, picks and replays is only tested.
+- Undoing some moves and redoing as many restores the whole job, whether you went back by u, by
+  undoing a collapse or by going back to a morning.
+- A new move forgets what could be redone, and no other key in the job does. That reading the help or
+  watching a replay forgets nothing, and that leaving or starting again forgets it all, is only tested.
+- A job can always be rebuilt from its list of moves, with its undo history and who made each move.
+  That the saved file gives that list back, and that the next version plays it the same way, is only
   tested.
 - Each fee, prop and day is paid for in full, from what was in the purse before it. What's been
   spent never exceeds the budget plus the salvage, and only working a day earns salvage. How much it
@@ -126,12 +131,16 @@ the screen shows them, is only tested.
   and only u, or y when asked about starting again or going back, takes any move from a job, finished
   or not. That the campaign reaches the disk, and that the next game starts from it, is only tested.
 
+These are about one running game. That a second game is kept out of the same campaign is only tested.
+It isn't kept out if the saves folder is replaced while the first is running, and results can then be
+lost, so quit before you restore a backup.
+
 **The foreman**
-- He keeps his word. Each time that he's handed the job, the next move of his way is allowed and drops
-  nothing, and his way is then the rest of it, for the same profit. When no move is left, the job is
-  finished with that profit. His way depends only on the contract and the job, so a quit can't change
-  it. That a way is safe and paid for is checked on every call, by playing it before he quotes it.
-  That the keys reach him, and that the screen shows that profit, is only tested.
+- When he has a way to finish, he keeps his word. Each of its moves is allowed and drops nothing, and
+  the last finishes the job with the profit that he worked out. A quit can't change his way, since it
+  depends only on the contract and the job. That it's safe and paid for is checked on every call, by
+  playing it before he quotes it. That F shows that profit, and that f makes that way's next move, is
+  only tested.
 - A move that f makes is his, and no other new move is. It stays his until it's undone, and is his
   again if it's redone. No key, and no start of the game, records three stars for a job with a move of
   his in it. His help never costs more than that third star.
@@ -157,8 +166,8 @@ only one function saves a file.
 - That the foreman finds a way, and how rich it is. He's compared with a search of every move for the
   last six pieces, and with going on with his plan from each of its days. His quote also has to hold
   when his moves are made by hand.
-- That he answers within two seconds, on the slowest jobs known, which take about a third of a second.
-  Nothing cuts his search short.
+- That he answers within two seconds, on four slow jobs. The slowest job known, which is in
+  REVIEWS.md, takes about 0.7 s. Nothing cuts his search short.
 - Saving. Generated jobs go through the file, and a save meets kills, power cuts and bad disks. The
   saves in src/kept_saves have to go on giving the same towers, money, collapses and stars.
 - That the arrows lead from any standing piece or prop to any other, and go to something near. That's
