@@ -49,3 +49,62 @@ stars". It's the same if the folder is removed and made again. Without step 2, B
 - Saves that are empty, cut short, doubled or out of range, all of which were refused and left alone.
   A second game through a link, a folder that goes missing, a hangup, Ctrl-C, and saving under a held
   key.
+
+## 2027-01-07, at 28f0bbb
+This one looked where the last didn't: held keys, what the screens say, paths and signals. It found
+two bugs, and neither harms a result. The code hasn't changed, so the bug above is still open.
+
+### Bug: holding f when the foreman has no way locks the game for half a minute or more
+Input, in the Twins. From a new campaign, get there with Enter, f held and Enter, six times over.
+1. Hire a carpenter, order #6 and #3 down, and work the day. Order #15 down, and work the day.
+   Nothing has fallen, and one F offers the morning of day 1 in 0.3 s.
+2. Hold f for 10 seconds, at 30 repeats a second. Let go, and press q.
+
+Right answer: the offer shows and the game takes q within two seconds, which is how long NOTES.md
+gives the foreman to answer. Holding f is the natural way to have him finish, and where he has a way
+the game keeps up with it.
+
+What it did: it quit 30 s after the q, and drew nothing for 18 s of that. With two props as well, it
+took 49 s. They were the first place offered under #1 on day 2, and under #13 on a third day. There a
+hold of 5 s took 24 s, and Ctrl-C waited just as long.
+
+A save can wait too, where NOTES.md says a fifth of a second. After step 1, send m and 100 f's at once,
+as a stalled link would, and close the terminal 3 s later: the mason's hiring is lost. At a keyboard's
+own pace it was saved.
+
+### Bug: the replay counts more hurt workers than there are
+Input: in the Rotten Watchpost, hire one carpenter, order #9 and #8 down, and work the day. Step to
+the third step of the replay.
+
+Right answer: one worker is hurt, since only one was hired. He's paid for two pieces, as the help says.
+
+What it did: "2 workers are hurt!" With both of the town's carpenters on #9, #8, #7 and #6, it says
+"4 workers are hurt!" The money follows the help.
+
+### For the owner to decide
+- **Alt with a letter or Enter leaves the job,** as Esc would, and so forgets what could be redone.
+  Play the Dovecote's first day, and press u, Alt-Enter and U: there's nothing to redo. Some terminals
+  send Alt-Left that way too. The ticket lets only a new move, starting again, going to the board and
+  quitting forget it, and after Alt-Enter the board is gone again at once.
+- **A prop that snaps is back in the yard the next morning,** though it was charged as debris. In the
+  Toll Gate, hire a carpenter and two masons, set the first prop offered under #8, order #7 and #5
+  down, and work the day. The yard goes from 1 to 2. NOTES.md says that a contract has only so many
+  props, and that one goes back when an end is bare.
+- **"They have work today. Call it off first." can't be followed** when the work was setting a prop.
+  In the Watchpost, hire a carpenter, set a prop and press C. Only u calls that off.
+
+### What was tried
+- Holding f with and without a way, and a hangup, SIGTERM or Ctrl-C behind the held keys.
+- A new search for the foreman's slowest single answer, on the last five contracts, including jobs
+  with many mornings that have no way. The slowest that it found take under 0.5 s in the built game,
+  and are all in the Twins. He never panicked.
+- Every contract's opening screen and both pages of help, read at 80 by 24, and the words and sums of
+  several collapses. The ticket's seventh case by way of quitting.
+- Saves folders with spaces, braces, a newline or bytes that aren't UTF-8 in their names, one inside
+  another, and ones reached through a linked home. XDG_STATE_HOME empty, relative or not yet made, and
+  no HOME. A path with `..` after a folder that doesn't exist is refused, and nothing is lost.
+- A campaign.json that's another program's, a newer version's, a folder, a link within its folder, or
+  starts with a byte-order mark. A limit on file size, and 40 kills around the moment of a save. Each
+  was loaded, or refused or warned of and left whole.
+- SIGINT, SIGQUIT and SIGTERM just after a move, a terminal that has stopped taking output, other
+  terminals' keys, control keys, and piping the game into itself.
