@@ -160,6 +160,67 @@ test "a second game can't open the same campaign" with scenarios {
   })
 }
 
+const changed = "the campaign has changed on disk"
+const one_hired = `[{"hire":"carpenter"}]`
+const two_hired = `[{"hire":"carpenter"},{"hire":"carpenter"}]`
+const three_stars = `{"best":[["dovecote",{"stars":3,"profit":49}]]}`
+
+fn saved_text() -> Text { read_file(save_file) else "" }
+
+fn delete_save() {
+  scenarios.main_host().run_function(() => io.remove(save_file))
+}
+
+// Returns a game that has hired a carpenter in the Dovecote, and saved that.
+fn start_and_hire() -> HostProcess {
+  game = start()
+  press(game, "\rc", "You hired a carpenter")
+  expect becomes_true(1s, () => saved_text().contains(one_hired))
+  _ = tasks.sleep(1s)
+  game
+}
+
+test "the stars that a second game earns in a copy of the saves folder are kept" with scenarios {
+  scenarios.run(main, autostart: false, () => {
+    first = start_and_hire()
+    copied = saved_text()
+    scenarios.main_host().run_function(() => io.rename("saves", "aside"))
+    write_file(save_file, copied)
+
+    second = start()
+    press(second, "\r" + "f".repeat(20), "The site is clear")
+    second.type_text("q")
+    expect second.wait_for_exit(2s) == 0
+
+    press(first, "c", "NOT SAVED: {changed}")
+    first.type_text("q")
+    expect first.wait_for_exit(2s) == 1
+    expect (first.terminal_output() + first.stderr()).contains("weren't saved: {changed}")
+    expect screen(start()).contains(" 2 of 24 stars")
+  })
+}
+
+test "a restored backup is left alone, and saving goes on once it's gone" with scenarios {
+  scenarios.run(main, autostart: false, () => {
+    game = start_and_hire()
+    copied = saved_text()
+    write_file(save_file, three_stars)
+    press(game, "c", "NOT SAVED: {changed}")
+    press(game, "\t", "#1 timber post")
+    _ = tasks.sleep(2s)
+    expect saved_text() == three_stars and screen(game).contains("NOT SAVED")
+
+    write_file(save_file, copied)
+    expect becomes_true(2s, () => not screen(game).contains("NOT SAVED"))
+    expect saved_text().contains(two_hired)
+
+    delete_save()
+    press(game, "C", "You sent a carpenter home")
+    _ = tasks.sleep(save_delay * 2)
+    expect saved_text().contains("dismiss") and not screen(game).contains("NOT SAVED")
+  })
+}
+
 test "a damaged campaign is refused and left alone" with scenarios {
   damaged = each(
     "",
