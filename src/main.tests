@@ -1,5 +1,8 @@
 // These tests run the real main on a simulated machine. Time is simulated, so waiting takes no
 // time.
+import json
+import random
+import sim
 import tasks
 import extra/tui
 import server/scenarios {
@@ -218,6 +221,110 @@ test "a restored backup is left alone, and saving goes on once it's gone" with s
     press(game, "C", "You sent a carpenter home")
     _ = tasks.sleep(save_delay * 2)
     expect saved_text().contains("dismiss") and not screen(game).contains("NOT SAVED")
+  })
+}
+
+// What can happen while a game is open. `restore` puts back one of the game's own saves, which may
+// be its last, and `bad_disk` makes two moves while the disk is failing.
+type Mishap = move | restore | replace | delete | bad_disk
+
+table Stranger  | contents: Str {
+  better        | three_stars
+  new           | "\{}"
+  empty         | ""
+  damaged       | "shopping list"
+  later_version | `{"from_a_later_version":1}`
+}
+
+fn saved_moves() -> Size {
+  json.decode_saved<Campaign>(saved_text()).place_in(:dovecote).size
+}
+
+test "whatever is done to its file, a game saves over its own last save and nothing else"
+    with scenarios {
+  var rng = random.new(u64(each(0..4)))
+  (last_key, usual_code) = each(("q", 0), ("\x03", 130))
+  scenarios.run(main, autostart: false, () => {
+    game = start_and_hire()
+    var saves: List<Text> = [saved_text()], other: Text? = none
+    var moves = 1, moves_saved = 1
+    for _ in 0..40 {
+      match Mishap.all[rng.below(Mishap.all.size)] {
+        :move => {
+          game.type_text("x")
+          moves += 1
+        }
+        :restore => {
+          backup = saves[saves.size - 1 - rng.below(min(saves.size, 3))]
+          write_file(save_file, backup)
+          other = if backup == saves.last() { none } else { backup }
+        }
+        :replace => {
+          stranger = Stranger.all[rng.below(Stranger.all.size)]
+          write_file(save_file, stranger.contents)
+          other = stranger.contents
+        }
+        :delete => {
+          delete_save()
+          other = none
+        }
+        :bad_disk => {
+          scenarios.set_disk_fault(:error_after(rng.below(4)), optional: true)
+          for _ in 0..2 {
+            game.type_text("x")
+            moves += 1
+            _ = tasks.sleep(save_delay * 2)
+          }
+
+          scenarios.set_disk_fault(:ok)
+        }
+      }
+
+      _ = tasks.sleep(save_delay * 2)
+      if other is some(contents) {
+        expect read_file(save_file) == contents
+      } else if moves > moves_saved {
+        expect saved_moves() == moves
+        saves.push(saved_text())
+        moves_saved = moves
+      }
+
+      title = screen(game).lines()[0]
+      expect if moves > moves_saved { title.contains(changed) } else { not title.contains("SAVED") }
+    }
+
+    game.type_text(last_key)
+    expect game.wait_for_exit(2s) == if moves > moves_saved { 1 } else { usual_code }
+    if other is some(contents) { expect read_file(save_file) == contents }
+  })
+}
+
+test "a backup that's restored during a save is kept, unless it comes at the last instant"
+    with scenarios {
+  scenarios.run(main, autostart: false, () => {
+    var losses = 0
+    for operation in 1..=60 {
+      game = start_and_hire()
+      (_, restore) = sim.pause_at_file_operation(
+        operation,
+        1m,
+        () => {
+          game.type_text("cq")
+          game.wait_for_exit(1m)
+        },
+        _ => write_file(save_file, three_stars),
+      )
+
+      if restore is none {
+        expect operation > 1 and losses <= 1
+        return
+      }
+
+      if saved_text() != three_stars { losses += 1 }
+      delete_save()
+    }
+
+    panic("a save has fewer operations than that")
   })
 }
 
