@@ -23,6 +23,7 @@ None.
 11. A job with a move of the foreman's in it never earns three stars.
 12. Undoing some moves and then redoing as many gives back the same tower, crews, money and neighbors.
 13. A move that's waiting to be redone is never refused.
+14. A game never saves over a campaign other than the one that it last loaded or wrote.
 
 ## Other rules
 The game's help pages give the crews' talents and the rules of a collapse.
@@ -80,4 +81,8 @@ The game's help pages give the crews' talents and the rules of a collapse.
 - While the terminal is smaller than 80 by 24, the game waits, and takes no key but q.
 - A change is saved within about a fifth of a second, and on the way out. If a save fails, play goes
   on under a warning, and the save is tried again until it works, even if the change is undone.
+- A file that holds another campaign, or can't be read as one, makes a save fail. The warning, and the
+  message on quitting, say that the campaign has changed on disk. The same campaign is no change,
+  however it got there or is laid out, and a missing file is written anew. What a failed save left in
+  the file counts as the game's own.
 - The game won't start on a campaign that's damaged, or that's open in another game.

@@ -13,6 +13,13 @@ The campaign is saved as you play, in `take-down-the-tower` under `$XDG_STATE_HO
 `~/.local/state`. A finished job keeps its moves until you start it again, so you can open its account
 from the board, and replay or undo any of its collapses.
 
+A game never saves over a campaign other than the one that it last loaded or wrote. If you restore a
+backup while it's running, or a second game plays in a copy of the folder, it leaves that file as it
+is and warns NOT SAVED. Put its own campaign back, or delete the file, and it saves again. Quit, and
+the next game starts from the file. One limit is left: a save takes a last look at the file just before
+replacing it, and what another program puts there in the instant between is lost. So it's still best
+to quit before you restore a backup.
+
 A job in which nothing fell counts as soon as it's finished. One in which anything fell counts only
 when you leave it finished: by going to the board, by starting it again, or by the game ending in any
 way once its last day is saved. Undo it before that, and it leaves no trace. A result that has counted
@@ -132,8 +139,7 @@ the screen shows them, is only tested.
   or not. That the campaign reaches the disk, and that the next game starts from it, is only tested.
 
 These are about one running game. That a second game is kept out of the same campaign is only tested.
-It isn't kept out if the saves folder is replaced while the first is running, and results can then be
-lost, so quit before you restore a backup.
+So is the rule that a game saves over no campaign but its own.
 
 **The foreman**
 - When he has a way to finish, he keeps his word. Each of its moves is allowed and drops nothing, and
@@ -168,8 +174,9 @@ only one function saves a file.
   when his moves are made by hand.
 - That he answers within two seconds, on four slow jobs. The slowest job known, which is in
   REVIEWS.md, takes about 0.7 s. Nothing cuts his search short.
-- Saving. Generated jobs go through the file, and a save meets kills, power cuts and bad disks. The
-  saves in src/kept_saves have to go on giving the same towers, money, collapses and stars.
+- Saving. Generated jobs go through the file, and a save meets kills, power cuts, bad disks and
+  files that are swapped under it. The saves in src/kept_saves have to go on giving the same towers,
+  money, collapses and stars.
 - That the arrows lead from any standing piece or prop to any other, and go to something near. That's
   tried at every stage of generated jobs, and the first also on heaps, rows and clusters of spots.
 - The keys, that they do nothing while the terminal is too small, and that an allowed move is

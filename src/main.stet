@@ -9,8 +9,7 @@ import system
 import terminal
 import extra/term_ui as ui
 import ./app { App }
-import ./campaign { Campaign }
-import ./save
+import ./save { SaveFile }
 import ./view
 
 // Dismantle condemned towers, beam by beam. Press ? in the game for the keys and the rules.
@@ -29,9 +28,8 @@ const save_delay = 200ms
 
 type Failure { message: LogLine }
 
-// `saved` is the campaign that was last loaded or saved.
-type State { app: App, saved: Campaign }
-  claim @app.campaign.keeps_bests_of(@saved)
+type State { app: App, file: SaveFile }
+  claim @file.is_matched_by(@app.campaign)
 
 fn save_folder(options: Options) -> Path {
   if options.saves is some(folder) { return folder.path() }
@@ -41,23 +39,31 @@ fn save_folder(options: Options) -> Path {
 }
 
 // A save that failed may have replaced the file all the same, so it's owed even after an undo.
-fn State.needs_saving(self) -> Bool { @app.campaign != @saved or @app.save_problem is not none }
+fn State.needs_saving(self) -> Bool {
+  @app.campaign != @file.saved or @app.save_problem is not none
+}
 
 fn State.save(edit self, folder: Path) {
   // A save is of the campaign that's being played, and has no worse result than the one before it.
-  claim before save.store(_, progress) {
-    progress == (old @app).campaign and progress.keeps_bests_of(old @saved)
+  claim before SaveFile.store(_, _, progress) {
+    progress == (old @app).campaign and (old @file).is_matched_by(progress)
   }
 
-  save.store(folder, @app.campaign)
-  @saved = @app.campaign
+  @file.store(folder, @app.campaign)
 }
+
+const changed_on_disk: LogLine = "the campaign has changed on disk"
 
 // Play goes on after a failure, with a warning, and the save is tried again.
 fn autosave(folder: Path, edit state: State) {
   if state.needs_saving() and ui.every("save", save_delay) {
     state.app.save_problem = none
-    state.save(folder) catch e { state.app.save_problem = "{e.reason}" }
+    state.save(folder) catch e {
+      state.app.save_problem = match e {
+        io.Error(problem) => "{problem.reason}"
+        save.Changed(_) => "{changed_on_disk}"
+      }
+    }
   }
 }
 
@@ -100,14 +106,19 @@ fn play(options: Options) -> ui.Ending {
     }
   }
 
-  var state = State { app: App.new(saved), saved }
+  var state = State { app: App.new(saved), file: SaveFile.new(saved) }
   ending = run_on_screen(folder, edit state) catch e {
     fail Failure { message: "can't use the terminal: {e}" }
   }
 
   if state.needs_saving() {
     state.save(folder) catch e {
-      fail Failure { message: "your last moves weren't saved: {e}" }
+      reason: LogLine = match e {
+        io.Error(problem) => "{problem}"
+        save.Changed(_) => changed_on_disk
+      }
+
+      fail Failure { message: "your last moves weren't saved: {reason}" }
     }
   }
 

@@ -8,6 +8,7 @@ import extra/tui
 import server/scenarios {
   HostProcess, becomes_true, read_file, run_command, start_command, write_file,
 }
+import ./campaign { Campaign }
 
 const save_file = "saves/campaign.json"
 
@@ -299,6 +300,22 @@ test "whatever is done to its file, a game saves over its own last save and noth
   })
 }
 
+test "a backup that's restored while a save waits for a slow disk is kept" with scenarios {
+  tenths = each(0..12)
+  scenarios.run(main, autostart: false, () => {
+    game = start_and_hire()
+    scenarios.set_disk_fault(:slow(500ms), optional: true)
+    game.type_text("c")
+    _ = tasks.sleep(50ms + 100ms * tenths)
+    write_file(save_file, three_stars)
+    game.type_text("xq")
+    expect game.wait_for_exit(1m) == 1 and saved_text() == three_stars
+  })
+}
+
+// How many operations `io.update` makes after its last look at the file, ending with the rename.
+const last_instant = 5
+
 test "a backup that's restored during a save is kept, unless it comes at the last instant"
     with scenarios {
   scenarios.run(main, autostart: false, () => {
@@ -316,7 +333,7 @@ test "a backup that's restored during a save is kept, unless it comes at the las
       )
 
       if restore is none {
-        expect operation > 1 and losses <= 1
+        expect operation > 1 and losses <= last_instant
         return
       }
 
@@ -325,6 +342,26 @@ test "a backup that's restored during a save is kept, unless it comes at the las
     }
 
     panic("a save has fewer operations than that")
+  })
+}
+
+test "a save that a signal cuts short isn't taken for a change on disk" with scenarios {
+  operation = each(1..=20)
+  scenarios.run(main, autostart: false, () => {
+    game = start_and_hire()
+    (code, signaled) = sim.pause_at_file_operation(
+      operation,
+      1m,
+      () => {
+        game.type_text("c")
+        game.wait_for_exit(10s)
+      },
+      _ => game.signal(:term),
+    )
+
+    if operation == 20 { expect signaled is none }  // So no operation was left out.
+    expect code == signaled.map(_ => 143) and saved_text().contains(two_hired)
+    expect not (game.terminal_output() + game.stderr()).contains(changed)
   })
 }
 

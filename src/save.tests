@@ -17,7 +17,8 @@ test "any job comes back from the file as it was, with its history and whose mov
   var job = Job.new(id.contract().terms)
   for i, move in careless_job(id, seed).moves { job.play(move, makers.get(i) else :player) }
   progress = campaign_at(id, job.moves, job.by_foreman)
-  store(".", progress)
+  var file = SaveFile.new(Campaign.new())
+  file.store(".", progress)
   loaded = load(".")
   var game = App.new(loaded)
   game.choose(Int(id) - Int(game.chosen))
