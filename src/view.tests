@@ -293,6 +293,14 @@ test "when the foreman sees no way, f and F offer to go back to a morning" {
   expect player.types("F").contains("for a profit of 49.")
 }
 
+test "f and F leave the foreman's offer showing, and change nothing" {
+  var player = lost_dovecote()
+  offer = player.types(each("f", "F"))
+  before = copy player.app
+  for key in ["f", "F", "F", "f"] { expect player.types(key) == offer and player.app == before }
+  expect player.types("y").contains("Day 1, 9 left")
+}
+
 test "any answer but y to the foreman's offer changes nothing" {
   var player = lost_dovecote()
   before = copy player.app
