@@ -121,6 +121,53 @@ def check_hanging_up_behind(keys):
             next_game.press("\r", "mason 1/3", "Purse 40")
 
 
+# Holding x for a quarter of an hour makes a job this long.
+LONG = NO_WAY + [order(20), {"cancel": 19}] * 13_500
+WRECKED = [MASON, MASON, {"order": [0, "mason"]}, {"order": [1, "mason"]}, "end_day"]
+
+# Each has a job, the keys that lead from the board to that screen, and some words that it shows.
+SCREENS = [
+    (NO_WAY, "", "Contracts"),
+    (NO_WAY, "?", "How to take down a tower"),
+    ([CARPENTER], "\r", "Day 1"),
+    (NO_WAY, "\r", "Day 3"),
+    (NO_WAY, "\rF", OFFER),
+    (NO_WAY, "\r\tp", "Place 1"),
+    (NO_WAY, "\rR", "Start this job again?"),
+    (WRECKED, "\r", "The site is clear"),
+    (WRECKED, "\rr", "WHAT FAILED FIRST"),
+]
+LONG_SCREENS = [(LONG, "", "Contracts"), (LONG, "\r", "Day 3")]
+
+
+def check_keeping_up(screen, key):
+    """A game that takes keys faster than they repeat never falls behind, however long one is held."""
+    moves, lead, words = screen
+    with twins_after(moves) as game:
+        game.press(lead, words)
+        seconds = 4
+        game.press(key * seconds * REPEATS_PER_SECOND + "\x03")
+        try:
+            game.wait_until(lambda: game.process.poll() is not None, seconds)
+        except AssertionError:
+            return f"{key!r} at {words!r}, after {len(moves)} moves"
+        assert game.process.returncode == 130, game.screen()
+
+
+def check_saving_ahead_of_slow_keys():
+    """Each F asks about a job that he hasn't seen, so these take many seconds in all."""
+    with twins_after(NO_WAY) as game:
+        game.press("\r", "Day 3, 20 left")
+        game.press("m" + "Fnx" * 100)
+        game.wait_until(lambda: MASON in game.saved_moves(), 2.5)
+
+
+holds = [(screen, key) for screen in SCREENS for key in "jk\t\r xXpcCuUrRivfFyn?"]
+holds += [(screen, key) for screen in LONG_SCREENS for key in "jxF"]
+too_slow = [slow for hold in holds if (slow := check_keeping_up(*hold))]
+assert not too_slow, too_slow
+check_saving_ahead_of_slow_keys()
+
 for foremans_key in "fF":
     check_holding_the_foremans_key(foremans_key)
 for burst in ["f" * 100, "fn" * 50]:
