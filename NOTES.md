@@ -45,8 +45,8 @@ The game's help pages give the crews' talents and the rules of a collapse.
   He answers within two seconds, and the same job always gets the same answer.
 - Between finishes that are as rich, he prefers the one that keeps more of today's orders.
 - When he sees no way, he never says that there's none. He offers the latest morning from which he
-  has one, which is the start of a day, before any move. y undoes the moves since then, as u would,
-  and any other answer only closes the offer.
+  has one, which is the start of a day, before any move. y undoes the moves since then, as u would.
+  f and F leave the offer showing, and any other answer only closes it.
 - An account shows its stars and profit at once, even if they haven't counted yet. Reading the help,
   or saying no to starting again, isn't leaving the job.
 - If the game is killed, the save decides: a wreck counts if it's there finished, even if it was

@@ -55,7 +55,8 @@ going to the board and quitting, and nothing else does.
 The foreman takes over from wherever you stand, if he sees a way to take the rest of the tower down
 with nothing more falling, paying as he goes. F quotes the profit that the account would show, and f
 makes his next move. You can move in between, and he goes on from there. If he sees no way, he offers
-to go back to the latest morning from which he has one.
+to go back to the latest morning from which he has one. f and F leave that offer showing, so you can
+hold them.
 
 A job with any move of his in it earns two stars at most. Undo that move and it no longer counts,
 unless you redo it. Asking and going back are free, and moves that were saved before his help had a
@@ -151,8 +152,8 @@ So is the rule that a game saves over no campaign but its own.
   again if it's redone. No key, and no start of the game, records three stars for a job with a move of
   his in it. His help never costs more than that third star.
 - F changes no job. When he offers a morning, y restores the whole job as it was at the start of a
-  day, and any other answer leaves the job alone. That it's the day he names, and the latest from
-  which he has a way, is only tested.
+  day, f and F change nothing, and any other answer leaves the job alone. That it's the day he names,
+  and the latest from which he has a way, is only tested.
 
 **The arrows**
 - An arrow never moves the opposite way, going by the spots that the game gives the pieces. That the

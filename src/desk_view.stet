@@ -30,10 +30,13 @@ pub fn press(edit desk: Desk, key: Key) {
     }
   }
 
-  // When the foreman offers a morning, y goes back to it, and any other key only closes the offer.
+  // When the foreman offers a morning, y goes back to it, f and F change nothing, and any other key
+  // only closes the offer.
   claim if (old desk).mode is :offering(morning) {
     if key == :char('y') {
       desk.job.leads_to((old desk).job) and desk.job.moves.size == morning.moves_made
+    } else if key is :char('f' | 'F') {
+      identical(desk, old desk)
     } else {
       desk.job == (old desk).job and desk.mode is :ordering
     }
@@ -83,7 +86,7 @@ pub fn press(edit desk: Desk, key: Key) {
     :replaying(_, _) => press_for_replay(edit desk, key)
     // A yes never gets here, since it may change the campaign's results.
     :confirming_restart => desk.return_to_orders()
-    :offering(_) => if key == :char('y') { desk.go_back() } else { desk.return_to_orders() }
+    :offering(_) => press_for_offer(edit desk, key)
   }
 }
 
@@ -94,6 +97,15 @@ pub spec fn takes_back(desk: Desk, key: Key) -> Bool {
 spec fn redone_by(desk: Desk, key: Key) -> site.Move? {
   if key != :char('U') or desk.mode is not :ordering { return none }
   desk.all_redone().moves.get(desk.job.moves.size)
+}
+
+fn press_for_offer(edit desk: Desk, key: Key) {
+  match key {
+    :char('y') => desk.go_back()
+    // The key that brought the offer may still be held.
+    :char('f' | 'F') => {}
+    else => desk.return_to_orders()
+  }
 }
 
 fn press_for_replay(edit desk: Desk, key: Key) {

@@ -301,10 +301,10 @@ test "f and F leave the foreman's offer showing, and change nothing" {
   expect player.types("y").contains("Day 1, 9 left")
 }
 
-test "any answer but y to the foreman's offer changes nothing" {
+test "any answer but y closes the foreman's offer, and changes nothing" {
   var player = lost_dovecote()
   before = copy player.app
-  _ = player.types("F{each("n", "\r", escape, "u", "f", "F", "i", "v", "x", "R", "Y", down)}")
+  _ = player.types("F{each("n", "\r", escape, "u", "i", "v", "x", "R", "Y", down)}")
   expect player.app == before
 }
 
