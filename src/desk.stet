@@ -2,7 +2,7 @@
 import ./arrows { Direction, Spot }
 import ./contract { Contract }
 import ./crew { Trade }
-import ./foreman { Morning, Way }
+import ./foreman { Answer, Morning, Way }
 import ./job { Job, Maker }
 import ./piece { Piece, name_of }
 import ./props { Place }
@@ -34,13 +34,13 @@ pub type Desk {
   pub readonly notice: Notice? = none,
   pub shows_numbers: Bool = false,
   pub shows_tonight: Bool = false,
-  // The foreman's way, if it's been worked out, so that holding f doesn't search at each move.
-  way: Way? = none,
+  // The foreman's answer, if it's been worked out, so that holding f or F searches only once.
+  answer: Answer? = none,
   // The job as it was before any undoing. Its moves beyond `job`'s are the ones to redo.
   before_undoing: Job? = none,
 }
   claim if @before_undoing is some(later) { @job.leads_to(later) }
-  claim if @way is some(way) { foreman.is_his_way(@contract, @job, way) }
+  claim if @answer is some(answer) { foreman.is_his_answer(@contract, @job, answer) }
   claim if @mode is :replaying(move, _) { @job.has_collapse_at(move) }
   claim if @mode is :offering(morning) { @job.has_morning_at(morning.moves_made) }
 
@@ -105,7 +105,7 @@ fn Desk.say(edit self, text: Str) { @notice = Notice { text } }
 fn Desk.warn(edit self, text: Str) { @notice = Notice { text, is_warning: true } }
 
 pub fn Desk.play(edit self, move: Move, maker: Maker = :player) {
-  (@mode, @way) = (:ordering, none)
+  (@mode, @answer) = (:ordering, none)
   before = copy @job.site
   @job.play(move, maker) catch refusal { return @warn(refusal.message) }
   @before_undoing = none
@@ -185,7 +185,7 @@ fn Desk.ask_to_hire(edit self, trade: Trade) {
 }
 
 pub fn Desk.undo(edit self) {
-  (@mode, @way) = (:ordering, none)
+  (@mode, @answer) = (:ordering, none)
   if @before_undoing is none { @before_undoing = @job }
   helped = @job.by_foreman.size
   move = @job.undo() else return @warn("There's nothing to undo.")
@@ -198,7 +198,7 @@ pub fn Desk.redo(edit self) {
   (before, helped) = (copy @job.site, @job.by_foreman.size)
   redone = if @before_undoing is some(later) { @job.redo(later) } else { none }
   move = redone else return @warn("There's nothing to redo.")
-  (@mode, @way) = (:ordering, none)
+  (@mode, @answer) = (:ordering, none)
   maker = if @job.by_foreman.size > helped { "the foreman" } else { "you" }
   @show_move(move, before)
   @point_out("Redone: {maker}", move)
@@ -232,16 +232,22 @@ pub fn Desk.return_to_orders(edit self) { @mode = :ordering }
 
 // Says what profit the foreman would make from here, and makes no move.
 pub fn Desk.ask_foreman(edit self) {
-  way = @find_way() else return @offer_morning()
+  way = @way_or_offer() else return
   @say("The foreman can finish from here, for a profit of {way.profit}. Press f to let him.")
 }
 
-fn Desk.find_way(edit self) -> Way? {
-  if @way is none { @way = foreman.way_for(@contract, @job) }
-  @way
+// Returns the foreman's way. If he sees none, he offers a morning.
+fn Desk.way_or_offer(edit self) -> Way? {
+  answer = copy @answer else foreman.answer_for(@contract, @job)
+  @answer = answer
+  match answer {
+    :way(way) => way
+    :no_way(morning) => {
+      @mode = :offering(morning)
+      none
+    }
+  }
 }
-
-fn Desk.offer_morning(edit self) { @mode = :offering(foreman.latest_morning(@contract, @job)) }
 
 // Makes the next move of the foreman's way.
 pub fn Desk.hand_over(edit self) {
@@ -254,12 +260,12 @@ pub fn Desk.hand_over(edit self) {
     }
   }
 
-  way = @find_way() else return @offer_morning()
+  way = @way_or_offer() else return
   next = way.moves.first() else return
   spec before = @job
   @play(next, :foreman)
   proof foreman.way_goes_on(@contract, before, @job, way)
-  @way = way.rest()
+  @answer = :way(way.rest())
   @point_out("The foreman", next)
 }
 

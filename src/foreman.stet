@@ -13,10 +13,29 @@ pub data Way { moves: List<Move>, profit: Int }
 // The start of a day, before any of that day's moves.
 pub data Morning { day: Int, moves_made: Size }
 
+// What he says about a job: his way to finish it, or else the morning that he offers.
+pub type Answer = way(Way) | no_way(Morning)
+
 pub fn Way.rest(self) -> Way { Way { moves: @moves[1..], profit: @profit } }
 
+pub fn answer_for(contract: Contract, job: Job) -> Answer uses nothing {
+  claim is_his_answer(contract, job, result)
+
+  way = way_for(contract, job) else return :no_way(latest_morning(contract, job))
+  :way(way)
+}
+
+pub spec fn is_his_answer(contract: Contract, job: Job, answer: Answer) -> Bool {
+  match answer {
+    :way(way) => is_his_way(contract, job, way)
+    :no_way(morning) => morning == latest_morning(contract, job)
+      and job.has_morning_at(morning.moves_made)
+      and every way: Way { not is_his_way(contract, job, way) }
+  }
+}
+
 // Returns his way to finish the job, if he sees one.
-pub fn way_for(contract: Contract, job: Job) -> Way? uses nothing {
+fn way_for(contract: Contract, job: Job) -> Way? uses nothing {
   claim if result is some(way) {
     is_his_way(contract, job, way)
   } else {
@@ -112,7 +131,7 @@ fn profit_after(start: Site, moves: [Move]) -> Int? {
 }
 
 // Returns the latest morning from which he has a way. He always has his plan for the first.
-pub fn latest_morning(contract: Contract, job: Job) -> Morning uses nothing {
+fn latest_morning(contract: Contract, job: Job) -> Morning uses nothing {
   claim job.has_morning_at(result.moves_made)
 
   var search = Search.new(contract)

@@ -293,6 +293,14 @@ test "when the foreman sees no way, f and F offer to go back to a morning" {
   expect player.types("F").contains("for a profit of 49.")
 }
 
+test "an offer that was turned down is made afresh once the job has changed" {
+  var player = lost_dovecote()
+  _ = player.declines_offer()
+  expect player.types("uF").contains("for a profit of 49.")
+  expect player.types("UF").contains("which is 7 moves back.")
+  expect player.types("nCF").contains("which is 8 moves back.")
+}
+
 test "f and F leave the foreman's offer showing, and change nothing" {
   var player = lost_dovecote()
   offer = player.types(each("f", "F"))
@@ -301,9 +309,17 @@ test "f and F leave the foreman's offer showing, and change nothing" {
   expect player.types("y").contains("Day 1, 9 left")
 }
 
+// Turns down the foreman's offer, and returns the game, which now remembers it.
+fn Player.declines_offer(edit self) -> App {
+  (screen, before) = (@types(""), copy @app)
+  expect @types("Fn") == screen and @app.campaign == before.campaign
+  expect @desk().job == before.desk?.job
+  @app
+}
+
 test "any answer but y closes the foreman's offer, and changes nothing" {
   var player = lost_dovecote()
-  before = copy player.app
+  before = player.declines_offer()
   _ = player.types("F{each("n", "\r", escape, "u", "i", "v", "x", "R", "Y", down)}")
   expect player.app == before
 }
@@ -952,7 +968,7 @@ test "U does nothing while a prop is tried, and afterwards sets the undone one w
 test "at a question U counts as no" {
   var player = lost_dovecote()
   _ = player.types("Cu")
-  before = copy player.app
+  before = player.declines_offer()
   (key, question) = each(("R", "Start this job again?"), ("F", "Go back there?"))
   expect shows(player.types(key), [question])
   _ = player.types("U")
