@@ -9,6 +9,9 @@ import ./towers { Id }
 pub type App {
   pub readonly campaign: Campaign,
   pub readonly chosen: Id,
+  // That contract's job, while there's no desk. The board draws it at each key, and a long one is
+  // too slow to replay that often.
+  pub readonly chosen_job: Frozen<Job>,
   pub readonly desk: Desk? = none,
   pub help: help.Page? = none,
   // Why the last save failed.
@@ -16,6 +19,7 @@ pub type App {
 }
   // The campaign always has the open job's moves, so a save at any moment keeps the player's place.
   claim if @desk is some(open) { @campaign.holds(@chosen, open.job) }
+  claim if @desk is none { @campaign.holds(@chosen, @chosen_job.value) }
   claim every method {
     @campaign.keeps_progress_of(old @campaign, open_id(old @chosen, old @desk))
   }
@@ -58,7 +62,7 @@ pub fn App.new(take progress: Campaign) -> App {
 
   offers = progress.offers()
   chosen = offers.last_where(id => under_way.has(id)) else offers[offers.size - 1]
-  App { campaign: progress, chosen }
+  App { chosen_job: Frozen.of(job_in(progress, chosen)), campaign: progress, chosen }
 }
 
 // Whether the job that the campaign holds for that contract has counted, if it's finished.
@@ -76,11 +80,17 @@ pub fn App.choose(edit self, step: Int) {
   proved require @desk is none
 
   offers = @campaign.offers()
-  @chosen = offers[(Int(@chosen) + step).clamp(0, offers.size - 1)]
+  next = offers[(Int(@chosen) + step).clamp(0, offers.size - 1)]
+  if next != @chosen {
+    (@chosen, @chosen_job) = (next, Frozen.of(job_in(@campaign, next)))
+  }
 }
 
-pub fn App.chosen_job(self) -> Job { job_in(@campaign, @chosen) }
-pub fn App.open_job(edit self) { @desk = Desk.new(@chosen.contract(), @chosen_job()) }
+pub fn App.open_job(edit self) {
+  proved require @desk is none
+
+  @desk = Desk.new(@chosen.contract(), @chosen_job.value)
+}
 
 // After a job that earned a star, the board goes on to the next contract.
 pub fn App.close_job(edit self) {
@@ -92,6 +102,7 @@ pub fn App.close_job(edit self) {
 
   closed = @desk.take() else return
   @campaign.count_if_finished(@chosen, closed.contract, closed.job)
+  @chosen_job = Frozen.of(closed.job)
   if closed.job.site.is_finished() and campaign.outcome(closed.contract, closed.job).stars > 0 {
     @choose(1)
   }
@@ -101,6 +112,7 @@ pub fn App.restart_job(edit self) {
   closed = @desk.take() else return
   @campaign.count_if_finished(@chosen, closed.contract, closed.job)
   @campaign.keep_place(@chosen, [], [])
+  @chosen_job = Frozen.of(Job.new(closed.contract.terms))
   @open_job()
 }
 

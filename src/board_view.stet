@@ -25,7 +25,7 @@ pub fn press(edit app: App, key: Key) {
 fn star_row(stars: Stars) -> Text { "★".repeat(stars) + "☆".repeat(3 - stars) }
 
 pub fn draw(edit frame: Frame, app: App) {
-  job = app.chosen_job()
+  job = app.chosen_job.value
   is_finished = job.site.is_finished()
   layout.beside_panel(edit frame, (edit picture, edit side) => {
     current = if is_finished { Site.new(job.site.terms.value) } else { job.site }

@@ -22,7 +22,7 @@ test "any job comes back from the file as it was, with its history and whose mov
   loaded = load(".")
   var game = App.new(loaded)
   game.choose(Int(id) - Int(game.chosen))
-  expect loaded == progress and game.chosen_job() == job
+  expect loaded == progress and game.chosen_job.value == job
 }
 
 // A player's file, which later versions have to read the same way. Never write it again: if a test
