@@ -24,6 +24,7 @@ None.
 12. Undoing some moves and then redoing as many gives back the same tower, crews, money and neighbors.
 13. A move that's waiting to be redone is never refused.
 14. A game never saves over a campaign other than the one that it last loaded or wrote.
+15. However long I hold a key, the game takes my next one within two seconds of my letting go.
 
 ## Other rules
 The game's help pages give the crews' talents and the rules of a collapse.
@@ -79,8 +80,9 @@ The game's help pages give the crews' talents and the rules of a collapse.
 - A redone day ends the view of tonight's tower, and reports its takings, as any day does. If it's the
   last and something fell, its replay comes before the account.
 - While the terminal is smaller than 80 by 24, the game waits, and takes no key but q.
-- A change is saved within about a fifth of a second, and on the way out. If a save fails, play goes
-  on under a warning, and the save is tried again until it works, even if the change is undone.
+- A change is saved within about a fifth of a second, and on the way out. The save waits for an answer
+  that the foreman is working out, but not for the keys behind it. If a save fails, play goes on under
+  a warning, and the save is tried again until it works, even if the change is undone.
 - A file that holds another campaign, or can't be read as one, makes a save fail. The warning, and the
   message on quitting, say that the campaign has changed on disk. The same campaign is no change,
   however it got there or is laid out, and a missing file is written anew. What a failed save left in

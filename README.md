@@ -175,6 +175,9 @@ only one function saves a file.
   when his moves are made by hand.
 - That he answers within two seconds, on four slow jobs. The slowest job known, which is in
   REVIEWS.md, takes about 0.7 s. Nothing cuts his search short.
+- That the game keeps up with a held key, on every screen, and saves a move while slow keys wait
+  behind it. Each key takes longer as a job gains moves, so that has a limit. It's tried at 27,000
+  moves, and the game began to lag at about 80,000, which takes holding x for 45 minutes.
 - Saving. Generated jobs go through the file, and a save meets kills, power cuts, bad disks and
   files that are swapped under it. The saves in src/kept_saves have to go on giving the same towers,
   money, collapses and stars.

@@ -28,7 +28,8 @@ const save_delay = 200ms
 
 type Failure { message: LogLine }
 
-type State { app: App, file: SaveFile }
+// `save_due` is when the change that's waiting has to be saved.
+type State { app: App, file: SaveFile, save_due: MonotonicTime? = none }
   claim @file.is_matched_by(@app.campaign)
 
 fn save_folder(options: Options) -> Path {
@@ -56,8 +57,18 @@ const changed_on_disk: LogLine = "the campaign has changed on disk"
 
 // Play goes on after a failure, with a warning, and the save is tried again.
 fn autosave(folder: Path, edit state: State) {
-  if state.needs_saving() and ui.every("save", save_delay) {
-    state.app.save_problem = none
+  if not state.needs_saving() {
+    state.save_due = none
+    return
+  }
+
+  // The timer waits for all the keys that have arrived, however slow they are, so read the clock
+  // too.
+  now = Clock.monotonic()
+  due = state.save_due else (now + save_delay)
+  state.save_due = due
+  if ui.every("save", save_delay) or now >= due {
+    (state.save_due, state.app.save_problem) = (none, none)
     state.save(folder) catch e {
       state.app.save_problem = match e {
         io.Error(problem) => "{problem.reason}"

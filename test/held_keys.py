@@ -1,5 +1,6 @@
 #!/usr/bin/env python3
 """Holds keys down in the built program, $PROGRAM, which has to keep up and go on saving."""
+import concurrent.futures
 import contextlib
 import fcntl
 import json
@@ -140,8 +141,8 @@ SCREENS = [
 LONG_SCREENS = [(LONG, "", "Contracts"), (LONG, "\r", "Day 3")]
 
 
-def check_keeping_up(screen, key):
-    """A game that takes keys faster than they repeat never falls behind, however long one is held."""
+def lag_in(screen, key):
+    """Returns None if the key is taken faster than it repeats, so that no hold can leave the game behind."""
     moves, lead, words = screen
     with twins_after(moves) as game:
         game.press(lead, words)
@@ -163,9 +164,10 @@ def check_saving_ahead_of_slow_keys():
 
 
 holds = [(screen, key) for screen in SCREENS for key in "jk\t\r xXpcCuUrRivfFyn?"]
-holds += [(screen, key) for screen in LONG_SCREENS for key in "jxF"]
-too_slow = [slow for hold in holds if (slow := check_keeping_up(*hold))]
-assert not too_slow, too_slow
+with concurrent.futures.ThreadPoolExecutor(2) as pool:
+    lags = list(pool.map(lambda hold: lag_in(*hold), holds))
+lags += [lag_in(screen, key) for screen in LONG_SCREENS for key in "jxF"]
+assert not any(lags), [lag for lag in lags if lag]
 check_saving_ahead_of_slow_keys()
 
 for foremans_key in "fF":
