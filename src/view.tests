@@ -350,6 +350,19 @@ test "a long step of a replay is told to its end" {
   expect screen.contains("worker is hurt!")
 }
 
+test "a replay gives the cost of a step's injuries, and counts no workers" {
+  (hires, numbers, injuries, damages) =
+    each(("c", [9, 8], 80, 150), ("c", [9], 40, 110), ("cc", [9, 8, 7, 6], 160, 230))
+  var player = Player(:watchpost)
+  _ = player.types(hires)
+  player.orders(numbers)
+  _ = player.types("\r")
+  steps = player.watches(3).map(screen => unwrapped(screen))
+  expect steps[..2].all(step => not step.contains("Injuries") and not step.contains("hurt"))
+  expect steps[2].contains("Injuries cost {injuries}. ←→ step") and not steps[2].contains("hurt")
+  expect shows(player.types("\r"), ["Damages -{damages}"])
+}
+
 test "a collapse plays by itself, and comes to rest on what failed first" {
   var player = Player(:watchpost), screens = Set<Text>()
   screens.add(player.types("cx\r"))
