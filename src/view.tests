@@ -466,6 +466,42 @@ fn collapse_days(played: Job) -> List<Size> {
   positions
 }
 
+// Returns what a step of a replay says that its injuries cost. Those have to be its last words.
+fn injuries_in(screen: Str) -> Int? {
+  (_, rest) = unwrapped(screen).cut_text("Injuries cost ")
+  (cost, some(_)) = (try rest).cut_text(". ←→ step") else panic("the key row comes next")
+  cost.to_int() else panic("it's a number")
+}
+
+test "the injuries that a replay names add up to what's charged for them, in any job" {
+  var named = List<Int>()
+  for seed in 0..400 {
+    id = Id.all[seed % Id.all.size]
+    played = careless_job(id, u64(seed))
+    for position in collapse_days(played) {
+      (morning, night) = (played.site_at(position), played.left_by(position))
+      var player = Player(id, moves: played.moves[..position + 1])
+      _ = player.types("r")
+      costs = player.watches(night.collapse.size).map(screen => injuries_in(screen))
+
+      // The rest of the day's damages are for clearing up, and for the neighbors.
+      rest = night.falls[morning.falls.size..].sum(fall => {
+        morning.pieces[fall.piece].own_weight().abs() + (fall.damage()?.cost else 0)
+      })
+
+      expect costs.sum(cost => cost else 0) == night.ledger.damages - morning.ledger.damages - rest
+      for i, step in night.collapse {
+        crews = step.falls.filter_map(fall => step.before[fall.piece].worker)
+        expect (costs[i] is none) == crews.all(trade => trade is :giant)
+      }
+
+      named += costs.filter_map(cost => cost)
+    }
+  }
+
+  expect named.size >= 10 and Set.of(named).size >= 2
+}
+
 fn foremans_keys(id: Id) -> Text { "f".repeat(id.contract().foremans_moves().size) }
 
 // Makes the moves of the foreman's plan, as the player's own.
