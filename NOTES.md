@@ -25,6 +25,7 @@ None.
 13. A move that's waiting to be redone is never refused.
 14. A game never saves over a campaign other than the one that it last loaded or wrote.
 15. However long I hold a key, the game takes my next one within two seconds of my letting go.
+16. The injuries that a replay names add up to what I'm charged for them.
 
 ## Other rules
 The game's help pages give the crews' talents and the rules of a collapse.
@@ -73,6 +74,8 @@ The game's help pages give the crews' talents and the rules of a collapse.
 - Loose pieces fly away if a floating stone among them lifts more than they weigh. They cost as much
   as if they'd been cleared from the street.
 - The giant is never hurt.
+- A replay counts no hurt workers. A step's words end with what it adds to the damages for injuries, as
+  in "Injuries cost 80.", and say nothing of them if nobody is hurt.
 - An arrow goes to the nearest piece that way, which may pass over one. If that would leave a piece out
   of reach, the closest arrow that can be spared goes to it instead.
 - Undoing a collapse goes back to that day's orders, however many days ago it was. The moves since

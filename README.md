@@ -105,8 +105,8 @@ the screen shows them, is only tested.
 - A replay is always of a day on which something fell in this job. That r goes through them all, and
   that the screen shows that day, is only tested.
 - In a step, what falls is gone, a beam gains just the weight that lands on it, and nothing else
-  changes. No other move drops anything. Which beam catches a piece, whether it flies away, and what
-  it costs are only tested.
+  changes. No other move drops anything. Which beam catches a piece, whether it flies away, what it
+  costs, and that the injuries that a replay names add up to what's charged, are only tested.
 
 **Undo, redo and money**
 - Undoing a move restores the whole job as it was before it, and a refused move changes nothing.

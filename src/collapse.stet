@@ -23,6 +23,10 @@ pub fn Fall.damage(self) -> Damage? {
   if @landing is :street(damage) { damage } else { none }
 }
 
+pub fn Fall.injury_cost(self) -> Int {
+  if @hurt is none { 0 } else { crew.injury_pay }
+}
+
 // Applies steps until the tower is at rest, and returns them. Each one brings down a piece.
 pub fn settle(edit pieces: List<Piece>, neighbors: [Neighbor]) -> List<Step> {
   claim is_sound(pieces)

@@ -72,8 +72,9 @@ pub fn narration(step: Step, site: Site) -> Text {
     :floated_off => "{group} is no longer held down."
   }
 
-  hurt = step.falls.count(fall => fall.hurt is not none)
-  injuries = if hurt == 0 { "" } else { " {hurt.with_noun("worker is", "workers are")} hurt!" }
+  // A carpenter may be on two pieces, and nothing says which, so there's no count of people.
+  cost = step.falls.sum(fall => fall.injury_cost())
+  injuries = if cost == 0 { "" } else { " Injuries cost {cost}." }
   "{cause} It {landings(step, site).join(", and ")}.{injuries}"
 }
 

@@ -281,8 +281,7 @@ pub fn salvage_from(piece: Piece) -> Int {
 
 // Clearing a lost piece away, or fetching it back, costs a crown for each hundredweight.
 pub fn cost_of(fall: Fall, piece: Piece) -> Int {
-  injury = if fall.hurt is none { 0 } else { crew.injury_pay }
-  piece.own_weight().abs() + (fall.damage()?.cost else 0) + injury
+  piece.own_weight().abs() + (fall.damage()?.cost else 0) + fall.injury_cost()
 }
 
 // Returns the tower as it will be tonight, if nothing gives way first.

@@ -347,7 +347,7 @@ test "a long step of a replay is told to its end" {
   var player = Player(:turret, moves: [:hire(:mason), :order(11, :mason), :end_day])
   screen = player.types("r{right}")
   expect screen.contains("#2 cracked stone post, with 12 more")
-  expect screen.contains("worker is hurt!")
+  expect shows(screen, ["Injuries cost 40."])
 }
 
 test "a replay gives the cost of a step's injuries, and counts no workers" {
