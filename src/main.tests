@@ -75,10 +75,13 @@ test "the foreman's moves are still his after a quit" with scenarios {
   })
 }
 
+// From the board, this works the Dovecote's first day, with #9, #8, #7 and #6 on order.
+const first_day = "\rccx{"\t".repeat(8)}x{"\t".repeat(8)}x{"\t".repeat(8)}x\r"
+
 test "quitting forgets what could be redone" with scenarios {
   scenarios.run(main, autostart: false, () => {
     first = start()
-    press(first, "\rccx{"\t".repeat(8)}x{"\t".repeat(8)}x{"\t".repeat(8)}x\r", "Day 2, 5 left")
+    press(first, first_day, "Day 2, 5 left")
     first.type_text("uq")
     expect first.wait_for_exit(2s) == 0
 
@@ -86,6 +89,26 @@ test "quitting forgets what could be redone" with scenarios {
     press(second, "\rU", "There's nothing to redo.")
     expect screen(second).contains("Day 1, 9 left") and screen(second).contains("Purse     32")
     press(second, "\r", "Day 2, 5 left")
+  })
+}
+
+const escape = "\x1b"
+
+test "Alt with a key leaves the job open, with its redo, and Esc alone goes to the board"
+    with scenarios {
+  scenarios.run(main, autostart: false, () => {
+    game = start()
+    press(game, first_day + "u", "Undone")
+    undone = screen(game)
+    expect undone.contains("Day 1, 9 left") and undone.contains("Purse     32")
+    for key in ["\r", "b", "c", "q"] {
+      game.type_text(escape + key)
+      _ = tasks.sleep(100ms)
+      expect screen(game) == undone
+    }
+
+    press(game, "U", "Purse     47")
+    press(game, escape, "TAKE DOWN THE TOWER")
   })
 }
 
