@@ -128,6 +128,55 @@ test "a collapse that levels the tower can be undone after a quit" with scenario
 // From the board, this ends the Dovecote with two collapses and one star, and stays in the replay.
 const slow_wreck = "\rc\t\t\t\t\tx\r\r\t\tx\r"
 
+test "Alt with any letter or Enter does nothing on any screen, and the next key works"
+    with scenarios {
+  (keys, words) = each(
+    ("", "Contracts"),
+    ("?", "the keys"),
+    ("\rcx", "carpenter on it"),
+    ("\rcR", "Start this job again?"),
+    ("\r" + "\r".repeat(8) + "F", "Go back there?"),
+    ("\rc\tx\r ", "Space play"),
+    ("\r" + "f".repeat(15), "The site is clear"),
+    ("\r" + "f".repeat(15) + "\r\rc\t\tp", "Place 1 of 2"),
+  )
+  scenarios.run(main, autostart: false, () => {
+    game = start()
+    press(game, keys, words)
+    _ = tasks.sleep(1s)
+    (shown, saved) = (screen(game), saved_text())
+    letters = "abcdefghijklmnopqrstuvwxyz"
+    for key in "{letters}{letters.upper_ascii()}é\r".chars {
+      game.type_text("{escape}{key}")
+      _ = tasks.sleep(100ms)
+      expect screen(game) == shown
+      game.type_text("?")
+      expect becomes_true(100ms, () => screen(game) != shown)
+      game.type_text(if words == "the keys" { "??" } else { escape })
+      expect becomes_true(1s, () => screen(game) == shown)
+    }
+
+    expect saved_text() == saved
+  })
+}
+
+test "Esc goes back a screen each time, however soon it's pressed again" with scenarios {
+  gap = each(0ms, 33ms, 100ms)
+  scenarios.run(main, autostart: false, () => {
+    game = start()
+    press(game, "\rcx\rR?", "the keys")
+    for (presses, words) in [(2, "Day 2, 8 left"), (4, "TAKE DOWN THE TOWER")] {
+      for _ in 0..presses {
+        game.type_text(escape)
+        _ = tasks.sleep(gap)
+      }
+
+      _ = tasks.sleep(1s)
+      expect screen(game).contains(words) and not screen(game).contains("again?")
+    }
+  })
+}
+
 test "a wreck counts however the game ends, and its account can still be opened" with scenarios {
   (keys, code) = each(("q", 0), ("\x03", 130), ("\r", 137), ("", 143), ("\rR", 129))
   scenarios.run(main, autostart: false, () => {
