@@ -41,6 +41,9 @@ but takes away no star and no contract.
 | f | Let him make the next move. The job then earns two stars at most |
 | ?, Esc, q | Read the rules, go back, or quit |
 
+Alt with a key does nothing. A terminal sends that as Esc and the key, so a key that follows Esc within
+about a twentieth of a second is taken as Alt, and then neither does anything. A second Esc still counts.
+
 ## Redo
 While you're giving orders, U puts back the move that was last undone, and then the next, until the
 job is where it was before you began undoing. It goes one move at a time, whether they were taken back
@@ -183,8 +186,8 @@ only one function saves a file.
   money, collapses and stars.
 - That the arrows lead from any standing piece or prop to any other, and go to something near. That's
   tried at every stage of generated jobs, and the first also on heaps, rows and clusters of spots.
-- The keys, that they do nothing while the terminal is too small, and that an allowed move is
-  accepted.
+- The keys, that they do nothing with Alt or while the terminal is too small, and that an allowed move
+  is accepted.
 
 As the game starts, it checks that each saved job's moves are allowed.
 

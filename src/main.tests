@@ -128,6 +128,15 @@ test "a collapse that levels the tower can be undone after a quit" with scenario
 // From the board, this ends the Dovecote with two collapses and one star, and stays in the replay.
 const slow_wreck = "\rc\t\t\t\t\tx\r\r\t\tx\r"
 
+// Types the keys, and returns whether anything was drawn. That's much quicker than reading the
+// screen.
+fn redraws(game: HostProcess, keys: Str) -> Bool {
+  drawn = game.terminal_output().size
+  game.type_text(keys)
+  _ = tasks.sleep(100ms)
+  game.terminal_output().size > drawn
+}
+
 test "Alt with any letter or Enter does nothing on any screen, and the next key works"
     with scenarios {
   (keys, words) = each(
@@ -147,16 +156,11 @@ test "Alt with any letter or Enter does nothing on any screen, and the next key 
     (shown, saved) = (screen(game), saved_text())
     letters = "abcdefghijklmnopqrstuvwxyz"
     for key in "{letters}{letters.upper_ascii()}é\r".chars {
-      game.type_text("{escape}{key}")
-      _ = tasks.sleep(100ms)
-      expect screen(game) == shown
-      game.type_text("?")
-      expect becomes_true(100ms, () => screen(game) != shown)
-      game.type_text(if words == "the keys" { "??" } else { escape })
-      expect becomes_true(1s, () => screen(game) == shown)
+      expect not redraws(game, "{escape}{key}")
+      expect redraws(game, "?") and redraws(game, if words == "the keys" { "??" } else { escape })
     }
 
-    expect saved_text() == saved
+    expect screen(game) == shown and saved_text() == saved
   })
 }
 

@@ -29,7 +29,7 @@ fn Player.desk(self) -> desk.Desk { @app.desk else panic("a job is open") }
 
 // Returns the text on the screen after these keys are typed.
 fn Player.types(edit self, keys: Str) -> Text {
-  @session.send_keys(keys, uses_alt: false)
+  @session.send_keys(keys)
   @session.render((edit provider) => with ui.View = edit provider { show(edit @app) }).text()
 }
 
@@ -206,9 +206,7 @@ test "whatever I do in between, the foreman's last quote is what f alone earns" 
   id = Id.all[Int(seed % 4)]
   var player = Player(id), rng = random.new(seed)
   keys = "f f f f f F u U x c C m p \t \t \r y".split(' ').list()
-  for _ in 0..rng.below(40) {
-    player.session.send_keys(keys[rng.below(keys.size)], uses_alt: false)
-  }
+  for _ in 0..rng.below(40) { player.session.send_keys(keys[rng.below(keys.size)]) }
 
   _ = player.types("n")
   while player.app.desk is none or player.desk().mode is not :ordering { _ = player.types("\r") }
@@ -671,7 +669,7 @@ test "no keys can crash the game, at any size" (
   for round in 0..15 {
     // A terminal that's too small takes no keys, so some rounds are at a size that does.
     player.session.resize(if round % 3 == 2 { (80, 24) } else { (70 + columns / 2, 20 + rows / 6) })
-    for _ in 0..4 { player.session.send_keys(any_key(edit rng), uses_alt: false) }
+    for _ in 0..4 { player.session.send_keys(any_key(edit rng)) }
 
     player.session.advance(replay.tick)
     expect not player.types("").is_blank()
