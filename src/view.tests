@@ -148,6 +148,23 @@ test "the places for a prop go round, and Esc sets none" {
   expect screen_after(:dovecote, "cp").contains("no props left")
 }
 
+test "a carpenter who has set a prop isn't said to have work that can be called off" {
+  advice = "He has set a prop today. Undo it, or send him home tomorrow."
+  var player = Player(:watchpost)
+  expect shows(player.types("c\t\tp\rC"), [advice, "Purse 33"])
+  player.orders([9])
+  expect shows(player.types("C"), [advice, "Purse 33"])
+  expect player.types("uuC").contains("You sent a carpenter home.")
+}
+
+test "with a prop set, a second carpenter goes home once an order is called off" {
+  var player = Player(:watchpost)
+  _ = player.types("cc\t\tp\r")
+  player.orders([9, 8])
+  expect player.types("C").contains("They have work today. Call it off first.")
+  expect player.types("xC").contains("You sent a carpenter home.")
+}
+
 test "the foreman finishes any job, one move at a time" {
   id = each(Id.all)
   var player = Player(id)
