@@ -1,4 +1,7 @@
+import random
 import ./piece { fixture, member }
+import ./sample_jobs { move_for }
+import ./towers { Id }
 
 // Two stone posts and a timber floor, with a gargoyle on an arm over the bakery.
 fn terms(budget: u16 = 100) -> Terms {
@@ -123,4 +126,48 @@ test "a prop needs a footing, a carpenter's time, stock and money" {
   busy = played([:hire(:carpenter), under_tip, :order(4, :carpenter)])
   expect busy.after(:order(3, :carpenter)) fails :crew_is_busy
   expect played([:hire(:carpenter), under_tip, :dismiss(:carpenter)]) fails :crew_is_working
+}
+
+// Returns why one of that trade can't be sent home, if they can't.
+fn dismissal_refusal(current: Site, trade: Trade) -> Refusal? {
+  _ = current.after(:dismiss(trade)) catch refusal { return refusal }
+  none
+}
+
+fn without_orders(take current: Site) -> Site {
+  for i in 0..current.pieces.size {
+    if current.pieces[i].worker is not none { current = current.after(:cancel(i)) }
+  }
+
+  current
+}
+
+test "whoever is refused a dismissal can follow the advice, on any morning's work" {
+  var rng = random.new(1), advised = Set<(Bool, Int)>()
+  for round in 0..200 {
+    var current = Site.new(Id.all[round % Id.all.size].contract().terms)
+    for _ in 0..60 {
+      move = move_for(u16(rng.below(65536)), current)
+      if move is :end_day { continue }
+      current = current.after(move) catch _ { continue }
+      for trade in Trade.all {
+        if current.hired(trade) == 0 { continue }
+        advice = dismissal_refusal(current, trade)?.message else continue
+        calling_off_helps = dismissal_refusal(without_orders(current), trade) is none
+        expect advice
+          == if calling_off_helps {
+            "They have work today. Call it off first."
+          } else {
+            "He has set a prop today. Undo it, or send him home tomorrow."
+          }
+
+        if trade is :carpenter and current.props_set_today > 0 {
+          advised.add((calling_off_helps, current.hired(trade)))
+        }
+      }
+    }
+  }
+
+  // Props have kept one carpenter and two, and two have been freed in spite of a prop.
+  expect advised == Set.of([(false, 1), (false, 2), (true, 2)])
 }
