@@ -31,6 +31,7 @@ pub table Refusal  | message: Str {
   nobody_for_hire  | "There's no more of that trade for hire on this job."
   not_hired        | "You haven't hired that trade."
   crew_is_working  | "They have work today. Call it off first."
+  crew_set_a_prop  | "He has set a prop today. Undo it, or send him home tomorrow."
   crew_is_busy     | "That trade has its hands full today. Hire more, or end the day."
   wrong_trade      | "That's not their trade."
   too_heavy        | "That's too heavy for a hoist. Only a giant can lift it."
@@ -78,8 +79,13 @@ pub fn Site.daily_cost(self) -> Int { @terms.toll + @crews.sum(trade => trade.wa
 
 // Returns how many more jobs a trade can take on today.
 pub fn Site.free_hands(self, trade: Trade) -> Int {
+  @hands_for_orders(trade) - @pieces.count(it => it.worker == trade)
+}
+
+// The same, if every order were called off. The time that went on props can't be had back.
+fn Site.hands_for_orders(self, trade: Trade) -> Int {
   propping = if trade is :carpenter { @props_set_today } else { 0 }
-  @hired(trade) * trade.jobs - @pieces.count(it => it.worker == trade) - propping
+  @hired(trade) * trade.jobs - propping
 }
 
 pub fn Site.props_in_yard(self) -> Int {
@@ -196,6 +202,7 @@ fn Site.hire(edit self, trade: Trade) {
 
 fn Site.dismiss(edit self, trade: Trade) {
   position = @crews.find(trade) else fail Refusal.not_hired
+  if @hands_for_orders(trade) < trade.jobs { fail Refusal.crew_set_a_prop }
   if @free_hands(trade) < trade.jobs { fail Refusal.crew_is_working }
   _ = @crews.remove(position)
 }

@@ -125,7 +125,7 @@ test "a prop needs a footing, a carpenter's time, stock and money" {
 
   busy = played([:hire(:carpenter), under_tip, :order(4, :carpenter)])
   expect busy.after(:order(3, :carpenter)) fails :crew_is_busy
-  expect played([:hire(:carpenter), under_tip, :dismiss(:carpenter)]) fails :crew_is_working
+  expect played([:hire(:carpenter), under_tip, :dismiss(:carpenter)]) fails :crew_set_a_prop
 }
 
 // Returns why one of that trade can't be sent home, if they can't.
