@@ -62,7 +62,8 @@ The game's help pages give the crews' talents and the rules of a collapse.
   offer. A finished job isn't under way until its last day is undone.
 - Wages and the toll are paid before the day's salvage is sold. A day that can't be paid for can't
   be worked. If the purse can't meet even the toll, Enter points to F instead of the crews.
-- Each contract has only so many crews and props. Hiring someone again costs their fee again.
+- Each contract has only so many crews. Hiring someone again costs their fee again.
+- The yard replaces a prop that's lost, so its stock limits only how many stand at once.
 - A crew goes home only if the rest of its trade can cover today's orders and props. The refusal says
   to call work off if that would do, and otherwise that he has set a prop today.
 - Orders can overload the tower for the moment. Nothing buckles until the day is worked.

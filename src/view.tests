@@ -148,6 +148,15 @@ test "the places for a prop go round, and Esc sets none" {
   expect screen_after(:dovecote, "cp").contains("no props left")
 }
 
+test "the yard replaces a prop that's lost" {
+  var player = Player(:tollgate)
+  _ = player.types("cmm")
+  while player.desk().selected != 7 { _ = player.types("\t") }
+  expect player.types("p\r").contains("1 in the yard")
+  expect player.works([[7, 5]]).contains("2 in the yard")
+  expect player.desk().pieces().last()?.fate == :fallen
+}
+
 test "a carpenter who has set a prop isn't said to have work that can be called off" {
   advice = "He has set a prop today. Undo it, or send him home tomorrow."
   var player = Player(:watchpost)
