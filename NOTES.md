@@ -1,7 +1,9 @@
 # Notes
 
 ## Open questions
-None.
+- Should a job have a most moves? Rule 15 gives way at about 80,000, as README.md says, since each key
+  takes longer as a job grows. Only ordering a piece and calling it off, over and over, gets there, and
+  nothing limits that today.
 
 ## Rules that must always hold
 1. A piece buckles only if a load that I can see is over a strength that I can see. The most

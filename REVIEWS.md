@@ -1,4 +1,6 @@
 # Reviews
+Each says what the game did at the commit that it names. The three bugs below have since been fixed,
+as have the restored campaign.json, Alt with a key, and the advice about a carpenter's prop.
 
 ## 2027-01-06, at ec9153a
 One bug, which needs the saves folder to be replaced while a game is running. None was found in
