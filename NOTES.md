@@ -1,7 +1,7 @@
 # Notes
 
 ## Open questions
-- Should a job have a most moves? Rule 15 gives way at about 80,000, as README.md says, since each key
+- Should a job's moves be limited? Rule 15 gives way at about 80,000, as README.md says, since each key
   takes longer as a job grows. Only ordering a piece and calling it off, over and over, gets there, and
   nothing limits that today.
 
