@@ -9,6 +9,7 @@ import server/scenarios {
   HostProcess, becomes_true, read_file, run_command, start_command, write_file,
 }
 import ./campaign { Campaign }
+import ./play/player { escape, slow_wreck }
 
 const save_file = "saves/campaign.json"
 
@@ -92,8 +93,6 @@ test "quitting forgets what could be redone" with scenarios {
   })
 }
 
-const escape = "\x1b"
-
 test "Alt with a key leaves the job open, with its redo, and Esc alone goes to the board"
     with scenarios {
   scenarios.run(main, autostart: false, () => {
@@ -124,9 +123,6 @@ test "a collapse that levels the tower can be undone after a quit" with scenario
     press(second, "ru", "Day 1, 9 left")
   })
 }
-
-// From the board, this ends the Dovecote with two collapses and one star, and stays in the replay.
-const slow_wreck = "\rc\t\t\t\t\tx\r\r\t\tx\r"
 
 // Types the keys, and returns whether anything was drawn. That's much quicker than reading the
 // screen.
@@ -185,7 +181,7 @@ test "a wreck counts however the game ends, and its account can still be opened"
   (keys, code) = each(("q", 0), ("\x03", 130), ("\r", 137), ("", 143), ("\rR", 129))
   scenarios.run(main, autostart: false, () => {
     first = start()
-    press(first, slow_wreck, "Day 2   WHAT FAILED FIRST")
+    press(first, "\r{slow_wreck}", "Day 2   WHAT FAILED FIRST")
     first.type_text(keys)
     _ = tasks.sleep(1s)
     match code {
@@ -214,7 +210,7 @@ test "a wreck that was saved and then undone is on no later game's record" with 
   is_killed = each(true, false)
   scenarios.run(main, autostart: false, () => {
     first = start()
-    press(first, slow_wreck + "\r", "The site is clear")
+    press(first, "\r{slow_wreck}\r", "The site is clear")
     _ = tasks.sleep(1s)
     press(first, "u", "Undone")
     if is_killed {

@@ -1,42 +1,16 @@
-// A Session runs the view with no terminal.
 import random
 import ./arrows { Direction }
 import ./campaign { Campaign, Outcome }
 import ./desk
 import ./job { Job }
+import ./play/player {
+  Player, down, escape, foremans_keys, left, lost_dovecote, quick_wreck, right, screen_after, shows,
+  slow_wreck, unwrapped, up,
+}
 import ./props
 import ./replay
-import ./sample_jobs { campaign_at, careless_job }
+import ./sample_jobs { careless_job }
 import ./site { Move }
-
-const up = "\x1b[A"
-const down = "\x1b[B"
-const right = "\x1b[C"
-const escape = "\x1b"
-const left = "\x1b[D"
-
-type Player { app: App, session: ui.Session }
-
-// Opens that contract, in a campaign that has won all of those before it.
-fn Player.new(id: Id, size: (Int, Int) = (80, 24), moves: [Move] = []) -> Player {
-  var opened = App.new(campaign_at(id, moves))
-  opened.choose(Int(id) - Int(opened.chosen))
-  opened.open_job()
-  Player { app: opened, session: ui.Session.new(size) }
-}
-
-fn Player.desk(self) -> desk.Desk { @app.desk else panic("a job is open") }
-
-// Returns the text on the screen after these keys are typed.
-fn Player.types(edit self, keys: Str) -> Text {
-  @session.send_keys(keys)
-  @session.render((edit provider) => with ui.View = edit provider { show(edit @app) }).text()
-}
-
-fn screen_after(id: Id, keys: Str) -> Text {
-  var player = Player(id)
-  player.types(keys)
-}
 
 test "a job opens on its top piece, with all of its advice" {
   id = each(Id.all)
@@ -151,7 +125,7 @@ test "the places for a prop go round, and Esc sets none" {
 test "the yard replaces a prop that's lost" {
   var player = Player(:tollgate)
   _ = player.types("cmm")
-  while player.desk().selected != 7 { _ = player.types("\t") }
+  player.picks(8)
   expect player.types("p\r").contains("1 in the yard")
   expect player.works([[7, 5]]).contains("2 in the yard")
   expect player.desk().pieces().last()?.fate == :fallen
@@ -186,16 +160,6 @@ test "F quotes a profit, and makes no move" {
   screen = player.types("F")
   expect screen.contains("for a profit of 49.") and screen.contains("Day 1, 9 left")
   expect screen.contains("Purse     40") and player.types("u").contains("nothing to undo")
-}
-
-// Presses f until the account shows, and returns it.
-fn Player.hands_over(edit self) -> Text {
-  for _ in 0..200 {
-    if @desk().shows_account() { break }
-    _ = @types("f")
-  }
-
-  @types("")
 }
 
 test "the foreman takes over from a job that has left his plan, and goes on after a quit" {
@@ -295,15 +259,6 @@ test "the foreman calls off orders that are no good, and keeps any that do as we
   expect player.hands_over().contains("Profit                      49")
 }
 
-// Leaves the Dovecote standing, but with no safe finish.
-fn lost_dovecote() -> Player {
-  var player = Player(:dovecote)
-  _ = player.types("cc")
-  expect player.works([[4, 7, 8, 9]]).contains("Purse     43")
-  expect player.desk().job.site.falls.is_empty()
-  player
-}
-
 test "when the foreman sees no way, f and F offer to go back to a morning" {
   var player = lost_dovecote()
   offer = player.types("F")
@@ -331,14 +286,6 @@ test "f and F leave the foreman's offer showing, and change nothing" {
   before = copy player.app
   for key in ["f", "F", "F", "f"] { expect player.types(key) == offer and player.app == before }
   expect player.types("y").contains("Day 1, 9 left")
-}
-
-// Turns down the foreman's offer, and returns the game, which now remembers it.
-fn Player.declines_offer(edit self) -> App {
-  (screen, before) = (@types(""), copy @app)
-  expect @types("Fn") == screen and @app.campaign == before.campaign
-  expect @desk().job == before.desk?.job
-  @app
 }
 
 test "any answer but y closes the foreman's offer, and changes nothing" {
@@ -409,8 +356,7 @@ test "Space pauses a replay, and plays it again" {
 test "a collapse is undone completely, at once or days later" {
   var player = Player(:tollgate)
   _ = player.types("m")
-  while player.desk().selected != 7 { _ = player.types("\t") }
-  _ = player.types("x")
+  player.orders([8])
   before = copy player.desk().job
   expect player.types("\r").contains("#7 iron beam snaps")
   expect player.types(each("u", "\rM\rru")).contains("The collapse is undone")
@@ -448,13 +394,6 @@ test "every collapse of any job can be undone from its replay, latest first" (id
   }
 
   expect player.desk().job.site.falls.is_empty() and player.desk().job.site.ledger.damages == 0
-}
-
-// Returns the text of each step of the replay that's showing, from the first to the last.
-fn Player.watches(edit self, steps: Size) -> List<Text> {
-  var screens: List<Text> = [@types(left)]
-  for _ in 1..steps { screens.push(@types(right)) }
-  screens
 }
 
 test "any collapse replays as it did on its day, and can be undone, whatever has fallen since" {
@@ -526,14 +465,6 @@ test "the injuries that a replay names add up to what's charged for them, in any
   expect named.size >= 10 and Set.of(named).size >= 2
 }
 
-fn foremans_keys(id: Id) -> Text { "f".repeat(id.contract().foremans_moves().size) }
-
-// Makes the moves of the foreman's plan, as the player's own.
-fn Player.copies_plan(edit self) -> Text {
-  for move in @desk().contract.foremans_moves() { @app.change_desk((edit it) => it.play(move)) }
-  @types("")
-}
-
 test "the campaign can be played from the first contract to the last" {
   has_help = each(false, true)
   var player = Player { app: App.new(Campaign.new()), session: ui.Session.new((80, 24)) }
@@ -552,25 +483,6 @@ test "the campaign can be played from the first contract to the last" {
   expect player.types("").contains("Every tower is down")
 }
 
-// Orders these pieces down. They're numbered from 1.
-fn Player.orders(edit self, numbers: [Int]) {
-  for number in numbers {
-    while @desk().selected != number - 1 { _ = @types("\t") }
-    _ = @types("x")
-  }
-}
-
-// Orders these pieces down on each day, and works it.
-fn Player.works(edit self, days: [List<Int>]) -> Text {
-  for day in days {
-    @orders(day)
-    _ = @types("\r")
-    if @desk().is_animating() { _ = @types("\r") }
-  }
-
-  @types("")
-}
-
 test "a wasted day costs the third star, and a dropped piece the second" {
   var slow = Player(:dovecote), careless = Player(:dovecote)
   _ = slow.types("cc")
@@ -580,9 +492,6 @@ test "a wasted day costs the third star, and a dropped piece the second" {
 }
 
 const price = "two stars at most"
-
-// Returns the screen as one line, so that a phrase can be found wherever it wraps.
-fn unwrapped(screen: Str) -> Text { screen.words().list().join(" ") }
 
 test "the foreman names his price with his first move, whatever it is, and again if that's undone" {
   plan = Id.dovecote.contract().foremans_moves()
@@ -722,18 +631,6 @@ test "a job starts again only after y" {
   var player = Player(:dovecote)
   expect player.types("cx\rRn").contains("Day 2")
   expect player.types("Ry").contains("Day 1") and player.app.campaign.moves.is_empty()
-}
-
-// The keys that end the Dovecote in a day, at a loss of 25. They leave its replay showing.
-const quick_wreck = "c\tx\r"
-
-// These end it with a collapse on each of two days, a profit of 6 and one star.
-const slow_wreck = "c\t\t\t\t\tx\r\r\t\tx\r"
-
-// Ends the game, and returns the first screen of the next.
-fn Player.relaunches(edit self) -> Text {
-  @app = App.new(@app.campaign)
-  @types("")
 }
 
 test "a wreck can be replayed and undone after its account is closed" {
@@ -944,10 +841,6 @@ fn after_first_day() -> Player {
   _ = player.types("cc")
   expect shows(player.works([[9, 8, 7, 6]]), ["Day 2, 5 left", "Purse 47"])
   player
-}
-
-fn shows(screen: Str, phrases: [Str]) -> Bool {
-  phrases.all(phrase => unwrapped(screen).contains(phrase))
 }
 
 test "U puts back the moves that were undone, one at a time" {
