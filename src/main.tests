@@ -10,20 +10,21 @@ import server/scenarios {
 }
 import ./campaign { Campaign }
 import ./play/player { escape, slow_wreck }
+import ./play/screen { Screen }
 
 const save_file = "saves/campaign.json"
 
 // Only the cells that change are sent, so the output has to be played on a terminal.
-fn screen(game: HostProcess) -> Text {
+fn screen(game: HostProcess) -> Screen {
   var pane = tui.Pane.new(80, 24, 0)
   _ = pane.push(game.terminal_output().bytes)
-  pane.frame(0).text()
+  Screen { text: pane.frame(0).text() }
 }
 
 // Types the keys, and waits for the screen to show the text.
 fn press(game: HostProcess, keys: Str, expected: Str) {
   game.type_text(keys)
-  expect becomes_true(2s, () => screen(game).contains(expected))
+  expect becomes_true(2s, () => screen(game).shows(expected))
 }
 
 fn launch() -> HostProcess { start_command("--saves saves", has_terminal: true) }
@@ -55,7 +56,7 @@ test "a win survives a kill" with scenarios {
     _ = tasks.sleep(save_delay * 2)
     first.signal(:kill)
     _ = first.wait_for_exit(2s)
-    press(start(), "", "The Dovecote             ★★☆")
+    press(start(), "", "The Dovecote ★★☆")
   })
 }
 
@@ -64,13 +65,13 @@ test "the foreman's moves are still his after a quit" with scenarios {
     first = start()
     press(first, "\r" + "f".repeat(15), "The foreman made 15 moves.")
     account = screen(first)
-    expect account.contains("Profit                      49") and account.contains("clear   ★★☆")
-    expect account.contains("His help cost a star.")
+    expect account.shows_all(["Profit 49", "clear ★★☆"])
+    expect account.shows("His help cost a star.")
     first.type_text("q")
     expect first.wait_for_exit(2s) == 0
 
     second = start()
-    expect screen(second).contains(" 2 of 24 stars")
+    expect screen(second).shows("2 of 24 stars")
     press(second, "k\r", "The foreman made 15 moves.")
     expect screen(second) == account
   })
@@ -88,7 +89,7 @@ test "quitting forgets what could be redone" with scenarios {
 
     second = start()
     press(second, "\rU", "There's nothing to redo.")
-    expect screen(second).contains("Day 1, 9 left") and screen(second).contains("Purse     32")
+    expect screen(second).shows_all(["Day 1, 9 left", "Purse 32"])
     press(second, "\r", "Day 2, 5 left")
   })
 }
@@ -99,14 +100,14 @@ test "Alt with a key leaves the job open, with its redo, and Esc alone goes to t
     game = start()
     press(game, first_day + "u", "Undone")
     undone = screen(game)
-    expect undone.contains("Day 1, 9 left") and undone.contains("Purse     32")
+    expect undone.shows_all(["Day 1, 9 left", "Purse 32"])
     for key in ["\r", "b", "c", "q"] {
       game.type_text(escape + key)
       _ = tasks.sleep(100ms)
       expect screen(game) == undone
     }
 
-    press(game, "U", "Purse     47")
+    press(game, "U", "Purse 47")
     press(game, escape, "TAKE DOWN THE TOWER")
   })
 }
@@ -172,7 +173,7 @@ test "Esc goes back a screen each time, however soon it's pressed again" with sc
       }
 
       _ = tasks.sleep(1s)
-      expect screen(game).contains(words) and not screen(game).contains("again?")
+      expect screen(game).shows(words) and not screen(game).shows("again?")
     }
   })
 }
@@ -181,7 +182,7 @@ test "a wreck counts however the game ends, and its account can still be opened"
   (keys, code) = each(("q", 0), ("\x03", 130), ("\r", 137), ("", 143), ("\rR", 129))
   scenarios.run(main, autostart: false, () => {
     first = start()
-    press(first, "\r{slow_wreck}", "Day 2   WHAT FAILED FIRST")
+    press(first, "\r{slow_wreck}", "Day 2 WHAT FAILED FIRST")
     first.type_text(keys)
     _ = tasks.sleep(1s)
     match code {
@@ -194,15 +195,15 @@ test "a wreck counts however the game ends, and its account can still be opened"
     expect first.wait_for_exit(2s) == code
 
     second = start()
-    expect screen(second).contains("1 of 24 stars") and screen(second).contains("▶ The Rotten")
-    press(second, "k\r", "Profit                       6")
+    expect screen(second).shows_all(["1 of 24 stars", "▶ The Rotten"])
+    press(second, "k\r", "Profit 6")
 
     // It has counted, so undoing it now takes nothing away.
     press(second, "rru", "Day 1, 9 left")
     second.type_text("q")
     expect second.wait_for_exit(2s) == 0
     third = screen(start())
-    expect third.contains("1 of 24 stars") and third.contains("Your best made 6")
+    expect third.shows_all(["1 of 24 stars", "Your best made 6"])
   })
 }
 
@@ -222,7 +223,7 @@ test "a wreck that was saved and then undone is on no later game's record" with 
 
     expect first.wait_for_exit(2s) == if is_killed { 137 } else { 0 }
     board = screen(start())
-    expect board.contains(" 0 of 24 stars") and not board.contains("Your best made")
+    expect board.shows("0 of 24 stars") and not board.shows("Your best made")
   })
 }
 
@@ -272,7 +273,7 @@ test "the stars that a second game earns in a copy of the saves folder are kept"
     first.type_text("q")
     expect first.wait_for_exit(2s) == 1
     expect (first.terminal_output() + first.stderr()).contains("weren't saved: {changed}")
-    expect screen(start()).contains(" 2 of 24 stars")
+    expect screen(start()).shows("2 of 24 stars")
   })
 }
 
@@ -284,16 +285,16 @@ test "a restored backup is left alone, and saving goes on once it's gone" with s
     press(game, "c", "NOT SAVED: {changed}")
     press(game, "\t", "#1 timber post")
     _ = tasks.sleep(2s)
-    expect saved_text() == three_stars and screen(game).contains("NOT SAVED")
+    expect saved_text() == three_stars and screen(game).shows("NOT SAVED")
 
     write_file(save_file, copied)
-    expect becomes_true(2s, () => not screen(game).contains("NOT SAVED"))
+    expect becomes_true(2s, () => not screen(game).shows("NOT SAVED"))
     expect saved_text().contains(two_hired)
 
     delete_save()
     press(game, "C", "You sent a carpenter home")
     _ = tasks.sleep(save_delay * 2)
-    expect saved_text().contains("dismiss") and not screen(game).contains("NOT SAVED")
+    expect saved_text().contains("dismiss") and not screen(game).shows("NOT SAVED")
   })
 }
 
@@ -362,7 +363,7 @@ test "whatever is done to its file, a game saves over its own last save and noth
         moves_saved = moves
       }
 
-      title = screen(game).lines()[0]
+      title = screen(game).text.lines()[0]
       expect if moves > moves_saved { title.contains(changed) } else { not title.contains("SAVED") }
     }
 
@@ -463,7 +464,7 @@ test "a full disk is shown, and the save is made once there's room" with scenari
     scenarios.main_host().edit_disk(disk => disk.free_bytes = 0)
     press(game, "\rc", "NOT SAVED")
     scenarios.main_host().edit_disk(disk => disk.free_bytes = 1 << 20)
-    expect becomes_true(2s, () => not screen(game).contains("NOT SAVED"))
+    expect becomes_true(2s, () => not screen(game).shows("NOT SAVED"))
     expect (read_file(save_file) else "").contains("carpenter")
 
     scenarios.main_host().edit_disk(disk => disk.free_bytes = 0)
@@ -480,7 +481,7 @@ test "a failed save is tried again, even if the move has been undone since" with
     press(game, "\rc", "NOT SAVED")
     press(game, "u", "Undone")
     scenarios.set_disk_fault(:ok)
-    expect becomes_true(2s, () => not screen(game).contains("NOT SAVED"))
+    expect becomes_true(2s, () => not screen(game).shows("NOT SAVED"))
     expect not (read_file(save_file) else "").contains("carpenter")
   })
 }
@@ -516,7 +517,7 @@ test "whatever fails during a save, the campaign is the old one or the new one" 
     after = before.replace(`[{"hire":"carpenter"}]`, `[{"hire":"carpenter"},"end_day"]`)
     expect after != before
     expect read_file(save_file) == after or (code != 0 and read_file(save_file) == before)
-    press(start(), "", "The Dovecote             ★★☆")
+    press(start(), "", "The Dovecote ★★☆")
   })
 }
 
@@ -533,7 +534,7 @@ test "a kept save opens on its job, whose collapse can be replayed and undone" w
   scenarios.run(main, autostart: false, () => {
     write_file(save_file, kept_save)
     game = start()
-    press(game, "\r", "Purse     62")
+    press(game, "\r", "Purse 62")
     press(game, "r", "#2 cracked stone post tears apart")
     press(game, "l", "is no longer held down. It is lost to the sky.")
     press(game, "u", "Day 1, 14 left")
@@ -548,14 +549,14 @@ test "moves that were saved while the foreman's help was free are the player's" 
   scenarios.run(main, autostart: false, () => {
     write_file(save_file, free_help_save)
     game = start()
-    expect screen(game).contains(" 3 of 24 stars")
-    press(game, "k\r", "The site is clear   ★★★")
+    expect screen(game).shows("3 of 24 stars")
+    press(game, "k\r", "The site is clear ★★★")
     press(game, "\r\r", "#6 timber beam")
 
     // Six pieces are standing, and a prop, so six Tabs go back by one.
     back = "\t".repeat(6)
     press(game, "x{back}x{back}x{back}x\r", "Day 3, 2 left")
-    press(game, "Cx\tx\t\r", "The site is clear   ★★★")
-    expect screen(game).contains("Profit                      52")
+    press(game, "Cx\tx\t\r", "The site is clear ★★★")
+    expect screen(game).shows("Profit 52")
   })
 }

@@ -4,9 +4,10 @@ import ./campaign { Campaign, Outcome }
 import ./desk
 import ./job { Job }
 import ./play/player {
-  Player, down, escape, foremans_keys, left, lost_dovecote, quick_wreck, right, screen_after, shows,
-  slow_wreck, unwrapped, up,
+  Player, down, escape, foremans_keys, left, lost_dovecote, quick_wreck, right, screen_after,
+  slow_wreck, up,
 }
+import ./play/screen { Screen }
 import ./props
 import ./replay
 import ./sample_jobs { careless_job }
@@ -15,43 +16,43 @@ import ./site { Move }
 test "a job opens on its top piece, with all of its advice" {
   id = each(Id.all)
   screen = screen_after(id, "")
-  expect id.contract().advice.words().all(word => screen.contains(word))
-  expect screen_after(:dovecote, "").contains("#9 weathercock")
+  expect id.contract().advice.words().all(word => screen.shows(word))
+  expect screen_after(:dovecote, "").shows("#9 weathercock")
 }
 
 test "the advice comes back when the cursor moves" {
-  expect not screen_after(:watchpost, "c").contains("Pick the rotten post")
-  expect screen_after(:watchpost, "c{each(down, "\t")}").contains("Pick the rotten post")
+  expect not screen_after(:watchpost, "c").shows("Pick the rotten post")
+  expect screen_after(:watchpost, "c{each(down, "\t")}").shows("Pick the rotten post")
 }
 
 test "hiring, ordering and working a day" {
   var player = Player(:dovecote)
-  expect player.types("x").contains("Press c to hire one")
-  expect player.types("cx").contains("carpenter on it, to earn 8")
+  expect player.types("x").shows("Press c to hire one")
+  expect player.types("cx").shows("carpenter on it, to earn 8")
   screen = player.types("\r")
-  expect screen.contains("salvage brought in 8, and wages and toll took 9")
-  expect screen.contains("Day 2, 8 left") and not screen.contains("»†>")
-  expect player.types("u").contains("»†>")
+  expect screen.shows("salvage brought in 8, and wages and toll took 9")
+  expect screen.shows("Day 2, 8 left") and not screen.shows("»†>")
+  expect player.types("u").shows("»†>")
 }
 
 test "nobody is told to hire the giant for a piece that's out of his reach" {
-  expect screen_after(:belfry, "X").contains("The giant can't reach that high.")
+  expect screen_after(:belfry, "X").shows("The giant can't reach that high.")
 }
 
 test "the panel shows each load against its strength, now and tonight" {
-  expect screen_after(:watchpost, "\t\t").contains("push   13/14     93%        13")
-  expect screen_after(:watchpost, "cx\t\t").contains("push   15/14    108%        11")
+  expect screen_after(:watchpost, "\t\t").shows("push 13/14 93% 13")
+  expect screen_after(:watchpost, "cx\t\t").shows("push 15/14 108% 11")
 }
 
 test "tonight's view marks what will be left with no path to the ground" {
   screen = screen_after(:dovecote, "cc\tx\txv\t")
-  expect screen.contains("TONIGHT") and screen.contains("loose") and screen.contains("═!═")
+  expect screen.shows("TONIGHT") and screen.shows("loose") and screen.shows("═!═")
 }
 
 test "the panel warns that the weathercock will be loose tonight, without its rafters" {
   var player = Player(:dovecote)
   screen = player.types("cc{"\t".repeat(7)}x\tx\t")
-  expect screen.contains("#9 weathercock") and screen.contains("It will be loose tonight.")
+  expect screen.shows_all(["#9 weathercock", "It will be loose tonight."])
 }
 
 // Returns each piece that the arrows alone lead to, from the one that's picked.
@@ -77,7 +78,7 @@ test "the arrows reach every piece" {
 
 test "the arrows lead from each piece of the perch to each other, once it has a prop" {
   var player = Player(:perch)
-  expect player.types("fffff").contains("The foreman set a prop.")
+  expect player.types("fffff").shows("The foreman set a prop.")
   for _ in 0..18 {
     expect reached_by_arrows(player.desk()).size == 18
     _ = player.types("\t")
@@ -87,65 +88,65 @@ test "the arrows lead from each piece of the perch to each other, once it has a 
 test "the arrows and hjkl go the way that they point" {
   keys = each([down, down, left, up, right], ["j", "j", "h", "k", "l"])
   var player = Player(:dovecote)
-  for i, number in [6, 3, 1, 4, 3] { expect player.types(keys[i]).contains("#{number} timber") }
+  for i, number in [6, 3, 1, 4, 3] { expect player.types(keys[i]).shows("#{number} timber") }
 }
 
 test "a small terminal gets a request for more room" {
   var player = Player(:dovecote, each((79, 24), (80, 23)))
-  expect player.types("").contains("at least 80 by 24")
+  expect player.types("").shows("at least 80 by 24")
 }
 
 test "Enter at the request for more room doesn't work a day" {
   var player = Player(:dovecote, (70, 20))
-  expect player.types("\r\r\r").contains("at least 80 by 24")
+  expect player.types("\r\r\r").shows("at least 80 by 24")
   player.session.resize((80, 24))
-  expect player.types("").contains("Day 1, 9 left")
+  expect player.types("").shows("Day 1, 9 left")
 }
 
 test "a prop is previewed, and then set alongside the rotten post" {
   var player = Player(:watchpost)
-  expect player.types("p").contains("Press c to hire one")
-  expect player.types("c\t\t").contains("push   13/14")
+  expect player.types("p").shows("Press c to hire one")
+  expect player.types("c\t\t").shows("push 13/14")
   preview = player.types("p")
-  expect preview.contains("§ ┊") and preview.contains("push    4/14")
+  expect preview.shows_all(["§ ┊", "push 4/14"])
   expect player.desk().job.moves.size == 1
 
-  expect player.types("\r").contains("1 in the yard")
+  expect player.types("\r").shows("1 in the yard")
   expect player.desk().job.moves.last() == :prop(props.place((26, 0), (26, 1)))
 }
 
 test "the places for a prop go round, and Esc sets none" {
   var player = Player(:watchpost)
-  expect player.types("c\t\tp{right}").contains("Place 2 of 2")
-  expect player.types("p").contains("Place 1 of 2")
-  expect player.types(escape).contains("2 in the yard") and player.desk().mode is :ordering
-  expect screen_after(:dovecote, "cp").contains("no props left")
+  expect player.types("c\t\tp{right}").shows("Place 2 of 2")
+  expect player.types("p").shows("Place 1 of 2")
+  expect player.types(escape).shows("2 in the yard") and player.desk().mode is :ordering
+  expect screen_after(:dovecote, "cp").shows("no props left")
 }
 
 test "the yard replaces a prop that's lost" {
   var player = Player(:tollgate)
   _ = player.types("cmm")
   player.picks(8)
-  expect player.types("p\r").contains("1 in the yard")
-  expect player.works([[7, 5]]).contains("2 in the yard")
+  expect player.types("p\r").shows("1 in the yard")
+  expect player.works([[7, 5]]).shows("2 in the yard")
   expect player.desk().pieces().last()?.fate == :fallen
 }
 
 test "a carpenter who has set a prop isn't said to have work that can be called off" {
   advice = "He has set a prop today. Undo it, or send him home tomorrow."
   var player = Player(:watchpost)
-  expect shows(player.types("c\t\tp\rC"), [advice, "Purse 33"])
+  expect player.types("c\t\tp\rC").shows_all([advice, "Purse 33"])
   player.orders([9])
-  expect shows(player.types("C"), [advice, "Purse 33"])
-  expect player.types("uuC").contains("You sent a carpenter home.")
+  expect player.types("C").shows_all([advice, "Purse 33"])
+  expect player.types("uuC").shows("You sent a carpenter home.")
 }
 
 test "with a prop set, a second carpenter goes home once an order is called off" {
   var player = Player(:watchpost)
   _ = player.types("cc\t\tp\r")
   player.orders([9, 8])
-  expect player.types("C").contains("They have work today. Call it off first.")
-  expect player.types("xC").contains("You sent a carpenter home.")
+  expect player.types("C").shows("They have work today. Call it off first.")
+  expect player.types("xC").shows("You sent a carpenter home.")
 }
 
 test "the foreman finishes any job, one move at a time" {
@@ -158,22 +159,22 @@ test "the foreman finishes any job, one move at a time" {
 test "F quotes a profit, and makes no move" {
   var player = Player(:dovecote)
   screen = player.types("F")
-  expect screen.contains("for a profit of 49.") and screen.contains("Day 1, 9 left")
-  expect screen.contains("Purse     40") and player.types("u").contains("nothing to undo")
+  expect screen.shows_all(["for a profit of 49.", "Day 1, 9 left"])
+  expect screen.shows("Purse 40") and player.types("u").shows("nothing to undo")
 }
 
 test "the foreman takes over from a job that has left his plan, and goes on after a quit" {
   var player = Player(:dovecote)
   _ = player.types("c")
   screen = player.works([[9, 3], [7, 8]])
-  expect screen.contains("Day 3, 5 left") and screen.contains("Purse     46")
-  expect player.types("F").contains("for a profit of 44.")
+  expect screen.shows_all(["Day 3, 5 left", "Purse 46"])
+  expect player.types("F").shows("for a profit of 44.")
   _ = player.types("f")
   _ = player.relaunches()
-  expect player.types("\rF").contains("for a profit of 44.")
+  expect player.types("\rF").shows("for a profit of 44.")
   account = player.hands_over()
-  expect account.contains("Profit                      44") and account.contains("clear   ★★☆")
-  expect player.desk().job.site.falls.is_empty() and account.contains("His help cost no star.")
+  expect account.shows_all(["Profit 44", "clear ★★☆"])
+  expect player.desk().job.site.falls.is_empty() and account.shows("His help cost no star.")
 }
 
 test "the foreman goes on with his plan, after changing today's crews and orders" {
@@ -183,12 +184,12 @@ test "the foreman goes on with his plan, after changing today's crews and orders
   player.orders([number])
   profit = quote_in(player.types("F"))
   expect profit >= least
-  expect player.hands_over().contains("Profit{"{profit}".pad_start(24)}")
+  expect player.hands_over().shows("Profit {profit}")
   expect player.desk().job.site.falls.is_empty()
 }
 
-fn quote_in(screen: Str) -> Int {
-  (_, some(rest)) = screen.cut_text("for a profit of ") else panic("there's a quote")
+fn quote_in(screen: Screen) -> Int {
+  (_, some(rest)) = screen.unwrapped().cut_text("for a profit of ") else panic("there's a quote")
   rest.cut('.').0.to_int() else panic("it's a number")
 }
 
@@ -201,7 +202,7 @@ test "whatever I do in between, the foreman's last quote is what f alone earns" 
   _ = player.types("n")
   while player.app.desk is none or player.desk().mode is not :ordering { _ = player.types("\r") }
   if player.desk().shows_account() { return }
-  if player.types("F").contains("sees no way") { _ = player.types("yF") }
+  if player.types("F").shows("sees no way") { _ = player.types("yF") }
 
   (profit, falls) = (quote_in(player.types("")), player.desk().job.site.falls)
   _ = player.types("f")
@@ -211,40 +212,40 @@ test "whatever I do in between, the foreman's last quote is what f alone earns" 
   }
 
   account = player.hands_over()
-  expect account.contains("Profit{"{profit}".pad_start(24)}") and not account.contains("★★★")
+  expect account.shows("Profit {profit}") and not account.shows("★★★")
   expect player.desk().job.site.falls == falls
 }
 
 test "a job that can't be paid for points to F, which offers the last morning that could" {
   var player = Player(:dovecote)
   screen = player.types("{"f".repeat(7)}CC{"\r".repeat(9)}")
-  expect screen.contains("Day 11, 5 left") and screen.contains("Purse      2")
+  expect screen.shows_all(["Day 11, 5 left", "Purse 2"])
   refusal = player.types("\r")
-  expect refusal.contains("This job can't be paid for") and unwrapped(refusal).contains("Press F")
-  expect not refusal.contains("Send someone home")
-  expect player.types("F").contains("the morning of day 8, which is 3 moves back.")
-  expect player.types("y").contains("Purse     17")
-  expect player.types("F").contains("for a profit of 10.")
-  expect player.hands_over().contains("Profit                      10")
+  expect refusal.shows_all(["This job can't be paid for", "Press F"])
+  expect not refusal.shows("Send someone home")
+  expect player.types("F").shows("the morning of day 8, which is 3 moves back.")
+  expect player.types("y").shows("Purse 17")
+  expect player.types("F").shows("for a profit of 10.")
+  expect player.hands_over().shows("Profit 10")
 }
 
 test "the morning on offer may be today's" {
   var player = Player(:dovecote)
   _ = player.types("{"f".repeat(7)}CC{"\r".repeat(6)}cCcC")
-  expect player.types("f").contains("the morning of day 8, which is 4 moves back.")
+  expect player.types("f").shows("the morning of day 8, which is 4 moves back.")
 }
 
 test "the foreman finishes a wreck, which counts only if it's left finished" {
   var player = Player(:dovecote)
   _ = player.types("c")
   screen = player.works([[5]])
-  expect screen.contains("3 left") and screen.contains("Purse     31")
-  expect player.types("F").contains("for a profit of 16.")
+  expect screen.shows_all(["3 left", "Purse 31"])
+  expect player.types("F").shows("for a profit of 16.")
   account = player.hands_over()
-  expect account.contains("Damages                    -14")
-  expect account.contains("Profit                      16") and account.contains("clear   ★☆☆")
-  expect account.contains("His help cost no star.")
-  expect player.types("u{escape}").contains(" 0 of 24 stars")
+  expect account.shows("Damages -14")
+  expect account.shows_all(["Profit 16", "clear ★☆☆"])
+  expect account.shows("His help cost no star.")
+  expect player.types("u{escape}").shows("0 of 24 stars")
 }
 
 test "the foreman calls off orders that are no good, and keeps any that do as well as his own" {
@@ -255,29 +256,29 @@ test "the foreman calls off orders that are no good, and keeps any that do as we
     ([1, 2, 3, 4], "ended the day"),
   )
   var player = Player(:dovecote, moves: first_day + ordered.map(i => Move.order(i, :carpenter)))
-  expect player.types("f").contains("The foreman {first_move}")
-  expect player.hands_over().contains("Profit                      49")
+  expect player.types("f").shows("The foreman {first_move}")
+  expect player.hands_over().shows("Profit 49")
 }
 
 test "when the foreman sees no way, f and F offer to go back to a morning" {
   var player = lost_dovecote()
   offer = player.types("F")
-  expect offer.contains("sees no way to finish from here, though there may be one.")
-  expect offer.contains("the morning of day 1, which is 7 moves back.")
-  expect player.types("n").contains("Day 2, 5 left") and player.types("f") == offer
+  expect offer.shows("sees no way to finish from here, though there may be one.")
+  expect offer.shows("the morning of day 1, which is 7 moves back.")
+  expect player.types("n").shows("Day 2, 5 left") and player.types("f") == offer
 
   morning = player.types("y")
-  expect morning.contains("Day 1, 9 left") and morning.contains("Purse     40")
+  expect morning.shows_all(["Day 1, 9 left", "Purse 40"])
   expect player.desk().job == Job.new(Id.dovecote.contract().terms)
-  expect player.types("F").contains("for a profit of 49.")
+  expect player.types("F").shows("for a profit of 49.")
 }
 
 test "an offer that was turned down is made afresh once the job has changed" {
   var player = lost_dovecote()
   _ = player.declines_offer()
-  expect player.types("uF").contains("for a profit of 49.")
-  expect player.types("UF").contains("which is 7 moves back.")
-  expect player.types("nCF").contains("which is 8 moves back.")
+  expect player.types("uF").shows("for a profit of 49.")
+  expect player.types("UF").shows("which is 7 moves back.")
+  expect player.types("nCF").shows("which is 8 moves back.")
 }
 
 test "f and F leave the foreman's offer showing, and change nothing" {
@@ -285,7 +286,7 @@ test "f and F leave the foreman's offer showing, and change nothing" {
   offer = player.types(each("f", "F"))
   before = copy player.app
   for key in ["f", "F", "F", "f"] { expect player.types(key) == offer and player.app == before }
-  expect player.types("y").contains("Day 1, 9 left")
+  expect player.types("y").shows("Day 1, 9 left")
 }
 
 test "any answer but y closes the foreman's offer, and changes nothing" {
@@ -298,27 +299,27 @@ test "any answer but y closes the foreman's offer, and changes nothing" {
 test "a collapse can be stepped through, from the gauge that failed first" {
   var player = Player(:watchpost)
   first = player.types("cx\r")
-  expect first.contains("WHAT FAILED FIRST") and first.contains("push   15/14    108%")
-  expect first.contains("#2 rotten timber post is crushed: push 15 on a limit of 14.")
-  expect first.contains("▶ 1: #2 rotten timber post") and not first.contains("cottage -")
+  expect first.shows_all(["WHAT FAILED FIRST", "push 15/14 108%"])
+  expect first.shows("#2 rotten timber post is crushed: push 15 on a limit of 14.")
+  expect first.shows("▶ 1: #2 rotten timber post") and not first.shows("cottage -")
 
   steps = player.desk().job.site.collapse.size
-  expect steps > 2 and player.types(right).contains("step 2 of {steps}")
+  expect steps > 2 and player.types(right).shows("step 2 of {steps}")
   last = player.types(right.repeat(steps))
-  expect last.contains("step {steps} of {steps}") and last.contains("cottage -")
-  expect player.types(left.repeat(steps)).contains("step 1 of")
-  expect player.types("\t").contains("#3 timber beam")
+  expect last.shows_all(["step {steps} of {steps}", "cottage -"])
+  expect player.types(left.repeat(steps)).shows("step 1 of")
+  expect player.types("\t").shows("#3 timber beam")
 }
 
 test "the replay's list sets a step's number apart from its count of pieces" {
-  expect screen_after(:dovecote, quick_wreck).contains(" 2: 7 pieces left loose")
+  expect screen_after(:dovecote, quick_wreck).shows("2: 7 pieces left loose")
 }
 
 test "a long step of a replay is told to its end" {
   var player = Player(:turret, moves: [:hire(:mason), :order(11, :mason), :end_day])
   screen = player.types("r{right}")
-  expect screen.contains("#2 cracked stone post, with 12 more")
-  expect shows(screen, ["Injuries cost 40."])
+  expect screen.shows("#2 cracked stone post, with 12 more")
+  expect screen.shows("Injuries cost 40.")
 }
 
 test "a replay gives the cost of a step's injuries, and counts no workers" {
@@ -328,14 +329,14 @@ test "a replay gives the cost of a step's injuries, and counts no workers" {
   _ = player.types(hires)
   player.orders(numbers)
   _ = player.types("\r")
-  steps = player.watches(3).map(screen => unwrapped(screen))
-  expect steps[..2].all(step => not step.contains("Injuries") and not step.contains("hurt"))
-  expect steps[2].contains("Injuries cost {injuries}. ←→ step") and not steps[2].contains("hurt")
-  expect shows(player.types("\r"), ["Damages -{damages}"])
+  steps = player.watches(3)
+  expect steps[..2].all(step => not step.shows("Injuries") and not step.shows("hurt"))
+  expect steps[2].shows("Injuries cost {injuries}. ←→ step") and not steps[2].shows("hurt")
+  expect player.types("\r").shows("Damages -{damages}")
 }
 
 test "a collapse plays by itself, and comes to rest on what failed first" {
-  var player = Player(:watchpost), screens = Set<Text>()
+  var player = Player(:watchpost), screens = Set<Screen>()
   screens.add(player.types("cx\r"))
   steps = player.desk().job.site.collapse.size
   for _ in 0..steps * 20 {
@@ -343,14 +344,14 @@ test "a collapse plays by itself, and comes to rest on what failed first" {
     screens.add(player.types(""))
   }
 
-  expect screens.any(screen => screen.contains("step {steps} of")) and screens.size > steps * 2
-  expect player.types("").contains("WHAT FAILED FIRST") and player.session.next_timeout() is none
+  expect screens.any(screen => screen.shows("step {steps} of")) and screens.size > steps * 2
+  expect player.types("").shows("WHAT FAILED FIRST") and player.session.next_timeout() is none
 }
 
 test "Space pauses a replay, and plays it again" {
   var player = Player(:watchpost)
-  expect player.types("cx\r ").contains("Space play") and player.session.next_timeout() is none
-  expect player.types(" ").contains("Space pause") and player.session.next_timeout() is not none
+  expect player.types("cx\r ").shows("Space play") and player.session.next_timeout() is none
+  expect player.types(" ").shows("Space pause") and player.session.next_timeout() is not none
 }
 
 test "a collapse is undone completely, at once or days later" {
@@ -358,10 +359,10 @@ test "a collapse is undone completely, at once or days later" {
   _ = player.types("m")
   player.orders([8])
   before = copy player.desk().job
-  expect player.types("\r").contains("#7 iron beam snaps")
-  expect player.types(each("u", "\rM\rru")).contains("The collapse is undone")
+  expect player.types("\r").shows("#7 iron beam snaps")
+  expect player.types(each("u", "\rM\rru")).shows("The collapse is undone")
   expect player.desk().job == before
-  expect player.types("r").contains("Nothing has fallen")
+  expect player.types("r").shows("Nothing has fallen")
 }
 
 test "the first of two collapses can be replayed, without undoing the second" {
@@ -369,11 +370,11 @@ test "the first of two collapses can be replayed, without undoing the second" {
   posts: List<Move> = [:order(3, :carpenter), :order(4, :carpenter), :end_day]
   var player = Player(:dovecote, moves: rafters + posts)
   second = player.types("r")
-  expect second.contains("#6 timber beam has no path to the ground.") and second.contains("Day 2")
-  expect second.contains("r earlier  u undo it  Enter carry on")
+  expect second.shows_all(["#6 timber beam has no path to the ground.", "Day 2"])
+  expect second.shows("r earlier u undo it Enter carry on")
   first = player.types("r")
-  expect first.contains("#9 weathercock has no path to the ground.") and first.contains("Day 1")
-  expect not first.contains("r earlier") and player.types("r") == second
+  expect first.shows_all(["#9 weathercock has no path to the ground.", "Day 1"])
+  expect not first.shows("r earlier") and player.types("r") == second
   expect player.desk().job.moves == rafters + posts
 }
 
@@ -388,7 +389,7 @@ test "every collapse of any job can be undone from its replay, latest first" (id
 
   var player = Player(id, moves: moves)
   while mornings.pop() is some(morning) {
-    expect player.types("ru").contains("It's the morning of day {morning.site.day} again")
+    expect player.types("ru").shows("It's the morning of day {morning.site.day} again")
     expect player.desk().job == morning and player.desk().mode is :ordering
     expect player.app.campaign.moves.get(id) == morning.moves
   }
@@ -430,8 +431,8 @@ fn collapse_days(played: Job) -> List<Size> {
 }
 
 // Returns what a step of a replay says that its injuries cost. Those have to be its last words.
-fn injuries_in(screen: Str) -> Int? {
-  (_, rest) = unwrapped(screen).cut_text("Injuries cost ")
+fn injuries_in(screen: Screen) -> Int? {
+  (_, rest) = screen.unwrapped().cut_text("Injuries cost ")
   (cost, some(_)) = (try rest).cut_text(". ←→ step") else panic("the key row comes next")
   cost.to_int() else panic("it's a number")
 }
@@ -468,27 +469,27 @@ test "the injuries that a replay names add up to what's charged for them, in any
 test "the campaign can be played from the first contract to the last" {
   has_help = each(false, true)
   var player = Player { app: App.new(Campaign.new()), session: ui.Session.new((80, 24)) }
-  expect not player.types(down).contains("Watchpost")
+  expect not player.types(down).shows("Watchpost")
   for id in Id.all {
     board = player.types("")
-    expect board.contains("▶ {id.contract().title}")
-    expect id.contract().story.words().all(word => board.contains(word))
+    expect board.shows("▶ {id.contract().title}")
+    expect id.contract().story.words().all(word => board.shows(word))
     _ = player.types("\r")
     account = if has_help { player.types(foremans_keys(id)) } else { player.copies_plan() }
-    expect account.contains("The site is clear   {if has_help { "★★☆" } else { "★★★" }}")
-    expect account.contains("The foreman made") == has_help
+    expect account.shows("The site is clear {if has_help { "★★☆" } else { "★★★" }}")
+    expect account.shows("The foreman made") == has_help
     _ = player.types("\r")
   }
 
-  expect player.types("").contains("Every tower is down")
+  expect player.types("").shows("Every tower is down")
 }
 
 test "a wasted day costs the third star, and a dropped piece the second" {
   var slow = Player(:dovecote), careless = Player(:dovecote)
   _ = slow.types("cc")
-  expect slow.works([[9], [], [8, 7, 6, 5], [4, 3, 2, 1]]).contains("clear   ★★☆")
+  expect slow.works([[9], [], [8, 7, 6, 5], [4, 3, 2, 1]]).shows("clear ★★☆")
   _ = careless.types("cc")
-  expect careless.works([[8, 7], [6, 5, 4, 3], [2, 1]]).contains("clear   ★☆☆")
+  expect careless.works([[8, 7], [6, 5, 4, 3], [2, 1]]).shows("clear ★☆☆")
 }
 
 const price = "two stars at most"
@@ -496,16 +497,13 @@ const price = "two stars at most"
 test "the foreman names his price with his first move, whatever it is, and again if that's undone" {
   plan = Id.dovecote.contract().foremans_moves()
   var player = Player(:dovecote, moves: plan[..each(0..plan.size)])
-  expect unwrapped(player.types("f")).contains(price)
-  expect unwrapped(player.types("uf")).contains(price)
-  if player.desk().job.moves.size < plan.size - 1 {
-    expect not unwrapped(player.types("f")).contains(price)
-  }
+  expect player.types("f").shows(price)
+  expect player.types("uf").shows(price)
+  if player.desk().job.moves.size < plan.size - 1 { expect not player.types("f").shows(price) }
 }
 
 test "the foreman says that he worked the day, and what it brought in" {
-  expect screen_after(:dovecote, "f".repeat(7))
-    .contains("The foreman ended the day. Day 1: salvage")
+  expect screen_after(:dovecote, "f".repeat(7)).shows("The foreman ended the day. Day 1: salvage")
 }
 
 test "one move of the foreman's costs the third star, wherever it comes" {
@@ -515,9 +513,9 @@ test "one move of the foreman's costs the third star, wherever it comes" {
   _ = player.types("f")
   for move in plan[his + 1..] { player.app.change_desk((edit it) => it.play(move)) }
   account = player.types("")
-  expect account.contains("clear   ★★☆") and account.contains("The foreman made 1 move.")
-  expect account.contains("His help cost a star.")
-  expect player.relaunches().contains(" 2 of 24 stars")
+  expect account.shows_all(["clear ★★☆", "The foreman made 1 move."])
+  expect account.shows("His help cost a star.")
+  expect player.relaunches().shows("2 of 24 stars")
 }
 
 test "a move of the foreman's that's undone costs nothing" {
@@ -526,32 +524,31 @@ test "a move of the foreman's that's undone costs nothing" {
   _ = player.works([[9, 8, 7, 6], [5, 4, 3, 2]])
   _ = player.types("C")
   account = player.works([[1]])
-  expect account.contains("Profit                      49") and account.contains("clear   ★★★")
+  expect account.shows_all(["Profit 49", "clear ★★★"])
 }
 
 test "undo says whose move it was" {
   var player = Player(:dovecote)
-  expect player.types("fcu").contains("Undone: you had hired a carpenter")
-  expect player.types("u").contains("Undone: the foreman had hired a carpenter")
+  expect player.types("fcu").shows("Undone: you had hired a carpenter")
+  expect player.types("u").shows("Undone: the foreman had hired a carpenter")
 }
 
 test "starting again forgets the foreman's moves" {
   var player = Player(:dovecote)
   _ = player.types("fffRy")
-  expect player.copies_plan().contains("clear   ★★★")
+  expect player.copies_plan().shows("clear ★★★")
 }
 
 test "a job that's left is taken up where it was, with its undo" {
   var player = Player(:dovecote)
-  expect player.types("cx\r{escape}").contains("carry on")
-  expect player.types("\r").contains("Day 2, 8 left")
-    and player.types("u").contains("Day 1, 9 left")
+  expect player.types("cx\r{escape}").shows("carry on")
+  expect player.types("\r").shows("Day 2, 8 left") and player.types("u").shows("Day 1, 9 left")
 }
 
 test "knocking a tower over loses money, and opens no contract" {
   var player = Player(:watchpost)
-  expect player.types("c\tx\tx\r\r").contains("you've lost money")
-  expect player.types("\r").contains("▶ The Rotten") and not player.app.campaign.is_won(:watchpost)
+  expect player.types("c\tx\tx\r\r").shows("you've lost money")
+  expect player.types("\r").shows("▶ The Rotten") and not player.app.campaign.is_won(:watchpost)
 }
 
 test "a worse try leaves the best result, however the job is left" {
@@ -559,7 +556,7 @@ test "a worse try leaves the best result, however the job is left" {
   _ = player.copies_plan()
   _ = player.types("\r")
   best = copy player.app.campaign.best
-  expect player.types("{up}\rRyc\tx\tx\r\r").contains("you've lost money")
+  expect player.types("{up}\rRyc\tx\tx\r\r").shows("you've lost money")
   _ = player.types(each("\r", "u", "uRy{escape}", "ru{escape}"))
   expect player.app.campaign.best == best and best.get(:dovecote)?.stars == 3
 }
@@ -607,43 +604,48 @@ test "no keys can crash the game, at any size" (
     for _ in 0..4 { player.session.send_keys(any_key(edit rng)) }
 
     player.session.advance(replay.tick)
-    expect not player.types("").is_blank()
+    expect not player.types("").text.is_blank()
   }
 }
 
 test "both pages of help fit on the screen, and the keys don't reach the job" {
   var player = Player(:dovecote)
-  expect player.types("?").contains("q quits.")
-  expect player.types("c").contains("paid 40 for each piece that they fall with.")
-  expect player.types("c").contains("The Dovecote") and player.desk().job.moves.is_empty()
+  expect player.types("?").shows("q quits.")
+  expect player.types("c").shows("paid 40 for each piece that they fall with.")
+  expect player.types("c").shows("The Dovecote") and player.desk().job.moves.is_empty()
 }
 
 test "the key row has U, f and F at the smallest size, and the help has them, the price, i and v" {
   var player = Player(:dovecote)
-  row = player.types("").lines()[23].trim()
+  row = player.types("").text.lines()[23].trim()
   expect row == "←↑↓→ pick  x remove  p prop  Enter work  u undo  U redo  f/F foreman  ? help"
-  page = unwrapped(player.types("?"))
-  expect page.contains("F Ask the foreman") and page.contains("f Let him make the next move")
-  expect shows(page, [price, "U Redo an undone move", "i Show each member's", "v View the tower"])
+  page = player.types("?")
+  expect page.shows_all(["F Ask the foreman", "f Let him make the next move"])
+  expect page.shows_all([
+    price,
+    "U Redo an undone move",
+    "i Show each member's",
+    "v View the tower",
+  ])
 }
 
 test "a job starts again only after y" {
   var player = Player(:dovecote)
-  expect player.types("cx\rRn").contains("Day 2")
-  expect player.types("Ry").contains("Day 1") and player.app.campaign.moves.is_empty()
+  expect player.types("cx\rRn").shows("Day 2")
+  expect player.types("Ry").shows("Day 1") and player.app.campaign.moves.is_empty()
 }
 
 test "a wreck can be replayed and undone after its account is closed" {
   var player = Player(:dovecote)
   board = player.types("{quick_wreck}\r\r")
-  expect board.contains("Your best made -25")
-  expect player.types("\r").contains("Damages                    -56")
-  expect board.contains("Enter see the account")
+  expect board.shows("Your best made -25")
+  expect player.types("\r").shows("Damages -56")
+  expect board.shows("Enter see the account")
 
   replayed = player.types("r")
-  expect replayed.contains("Day 1   WHAT FAILED FIRST")
-  expect replayed.contains("#2 timber post snaps: bend 120 on a limit of 27.")
-  expect player.types("u").contains("Day 1, 9 left")
+  expect replayed.shows("Day 1 WHAT FAILED FIRST")
+  expect replayed.shows("#2 timber post snaps: bend 120 on a limit of 27.")
+  expect player.types("u").shows("Day 1, 9 left")
   morning = player.desk().job.site
   expect morning.ledger.purse() == 36 and morning.ledger.damages == 0
   expect morning.pieces[0].worker == :carpenter
@@ -715,24 +717,24 @@ test "a job opens just as it was left, finished or not, until it's started again
 
 test "a wreck that was left and counted can be replayed and undone in the next game" {
   var player = Player(:dovecote)
-  expect player.types("{slow_wreck}\r\r").contains("1 of 24 stars")
-  expect player.relaunches().contains("▶ The Rotten Watchpost")
-  expect player.types("{up}\r").contains("Profit                       6")
+  expect player.types("{slow_wreck}\r\r").shows("1 of 24 stars")
+  expect player.relaunches().shows("▶ The Rotten Watchpost")
+  expect player.types("{up}\r").shows("Profit 6")
   second = player.types("r")
-  expect second.contains("Day 2   WHAT FAILED FIRST") and second.contains("▶ 1: #1 timber post")
+  expect second.shows_all(["Day 2 WHAT FAILED FIRST", "▶ 1: #1 timber post"])
   first = player.types("r")
-  expect first.contains("Day 1   WHAT FAILED FIRST") and first.contains("▶ 1: #4 timber post")
+  expect first.shows_all(["Day 1 WHAT FAILED FIRST", "▶ 1: #4 timber post"])
   morning = player.types("u")
-  expect morning.contains("Day 1, 9 left") and morning.contains("Purse     36")
+  expect morning.shows_all(["Day 1, 9 left", "Purse 36"])
 
   board = player.types(escape)
-  expect board.contains("1 of 24 stars") and board.contains("Your best made 6")
-  expect board.contains("The Rotten Watchpost")
+  expect board.shows_all(["1 of 24 stars", "Your best made 6"])
+  expect board.shows("The Rotten Watchpost")
 }
 
 // Returns the rows between the title and the message, without the panel.
-fn picture_in(screen: Str) -> List<List<Char>> {
-  screen.lines()[1..21].map(line => copy line.pad_end(48).char_list()[..48])
+fn picture_in(screen: Screen) -> List<List<Char>> {
+  screen.text.lines()[1..21].map(line => copy line.pad_end(48).char_list()[..48])
 }
 
 test "the board pictures a finished job's tower whole, and its neighbors unharmed" {
@@ -744,56 +746,56 @@ test "the board pictures a finished job's tower whole, and its neighbors unharme
 test "the game opens on a finished job only once its last day is undone" {
   var player = Player(:dovecote)
   _ = player.types(foremans_keys(:dovecote))
-  expect player.relaunches().contains("▶ The Rotten Watchpost")
+  expect player.relaunches().shows("▶ The Rotten Watchpost")
   _ = player.types("{up}\ru")
   board = player.relaunches()
-  expect board.contains("▶ The Dovecote") and board.contains("Enter carry on")
+  expect board.shows_all(["▶ The Dovecote", "Enter carry on"])
 }
 
 test "R on an account asks first, and any answer but y returns to the account" {
   var player = Player(:dovecote)
   account = player.types("{slow_wreck}\r")
-  expect account.contains("R start again")
+  expect account.shows("R start again")
   question = player.types("R")
-  expect question.contains("Start this job again?") and question.contains("The site is clear")
+  expect question.shows_all(["Start this job again?", "The site is clear"])
   expect player.types(each("n", "\r", escape, "u", "r", "R", "x", down)) == account
 
   fresh = player.types("Ry")
-  expect fresh.contains("Day 1, 9 left") and fresh.contains("Purse     40")
+  expect fresh.shows_all(["Day 1, 9 left", "Purse 40"])
   expect player.desk().job.site.crews.is_empty()
-  expect player.types("r").contains("Nothing has fallen on this job.")
+  expect player.types("r").shows("Nothing has fallen on this job.")
   board = player.types(escape)
-  expect board.contains("1 of 24 stars") and board.contains("Your best made 6")
+  expect board.shows_all(["1 of 24 stars", "Your best made 6"])
 }
 
 test "a safe job's result outlasts its undo, and a wreck that takes its place" {
   var player = Player(:dovecote)
-  expect player.copies_plan().contains("Profit                      49")
+  expect player.copies_plan().shows("Profit 49")
   undone = player.types("u")
-  expect undone.contains("Day 3, 1 left") and undone.contains("Purse     54")
+  expect undone.shows_all(["Day 3, 1 left", "Purse 54"])
   for keys in ["{escape}", "\rRy{quick_wreck}\r\r"] {
     board = player.types(keys)
-    expect board.contains("3 of 24 stars") and board.contains("Your best made 49")
+    expect board.shows_all(["3 of 24 stars", "Your best made 49"])
   }
 
-  expect player.types("\r").contains("Profit                     -25")
+  expect player.types("\r").shows("Profit -25")
 }
 
 test "a wreck that's undone on its account leaves no best, in this game or the next" {
   var player = Player(:dovecote)
-  expect player.types("{quick_wreck}\r").contains("Profit                     -25")
+  expect player.types("{quick_wreck}\r").shows("Profit -25")
   board = player.types("u{escape}")
-  expect board.contains("▶ The Dovecote") and not board.contains("Your best made")
+  expect board.shows("▶ The Dovecote") and not board.shows("Your best made")
   expect player.relaunches() == board
 }
 
 test "a wreck that's undone in its replay earns no star, and opens no contract" {
   var player = Player(:dovecote)
   morning = player.types("{slow_wreck}ru")
-  expect morning.contains("Day 1, 9 left") and morning.contains("Purse     36")
+  expect morning.shows_all(["Day 1, 9 left", "Purse 36"])
   board = player.types(escape)
-  expect board.contains(" 0 of 24 stars") and not board.contains("Your best made")
-  expect not board.contains("The Rotten Watchpost")
+  expect board.shows("0 of 24 stars") and not board.shows("Your best made")
+  expect not board.shows("The Rotten Watchpost")
 }
 
 // Returns the result of the open job, if it's finished.
@@ -828,9 +830,9 @@ test "the record is the best of the safe jobs, and of the wrecks that were left 
 
 test "neither the help nor a no to starting again leaves a wreck" {
   var player = Player(:dovecote)
-  expect player.types("{slow_wreck}\r").contains("The site is clear   ★☆☆")
+  expect player.types("{slow_wreck}\r").shows("The site is clear ★☆☆")
   for key in each(["?", escape], ["R", "n"], ["R", escape], ["r", escape]) { _ = player.types(key) }
-  expect player.types("u{escape}").contains(" 0 of 24 stars")
+  expect player.types("u{escape}").shows("0 of 24 stars")
 }
 
 const nothing_to_redo = "There's nothing to redo."
@@ -839,45 +841,45 @@ const nothing_to_redo = "There's nothing to redo."
 fn after_first_day() -> Player {
   var player = Player(:dovecote)
   _ = player.types("cc")
-  expect shows(player.works([[9, 8, 7, 6]]), ["Day 2, 5 left", "Purse 47"])
+  expect player.works([[9, 8, 7, 6]]).shows_all(["Day 2, 5 left", "Purse 47"])
   player
 }
 
 test "U puts back the moves that were undone, one at a time" {
-  expect screen_after(:dovecote, "U").contains(nothing_to_redo)
+  expect screen_after(:dovecote, "U").shows(nothing_to_redo)
   var player = after_first_day()
-  expect shows(player.types("u".repeat(each(7, 8))), ["Day 1, 9 left", "Purse 40"])
-  expect shows(player.types("U"), ["Redone: you hired a carpenter", "Purse 36"])
-  expect player.types("UUU").contains("Redone: you ordered a carpenter to take down #8")
+  expect player.types("u".repeat(each(7, 8))).shows_all(["Day 1, 9 left", "Purse 40"])
+  expect player.types("U").shows_all(["Redone: you hired a carpenter", "Purse 36"])
+  expect player.types("UUU").shows("Redone: you ordered a carpenter to take down #8")
   expect player.desk().pieces()[6..].map(it => it.worker is not none) == [false, true, true]
   expect player.desk().selected == 7
   day = "Redone: you ended the day. Day 1: salvage"
-  expect shows(player.types("UUU"), [day, "Day 2, 5 left", "Purse 47"])
-  expect shows(player.types("U"), [nothing_to_redo, "Day 2, 5 left", "Purse 47"])
+  expect player.types("UUU").shows_all([day, "Day 2, 5 left", "Purse 47"])
+  expect player.types("U").shows_all([nothing_to_redo, "Day 2, 5 left", "Purse 47"])
 }
 
 test "redoing an order, or its calling off, picks its piece" {
   var player = Player(:dovecote)
-  expect player.types("cxxuu\tU").contains("carpenter on it") and player.desk().selected == 8
-  expect player.types("\tU").contains("Redone: you called off the work on #9 weathercock.")
+  expect player.types("cxxuu\tU").shows("carpenter on it") and player.desk().selected == 8
+  expect player.types("\tU").shows("Redone: you called off the work on #9 weathercock.")
   expect player.desk().selected == 8
 }
 
 test "a redo outlasts a refusal and looking around, but not the same move made by hand" {
   var player = after_first_day()
-  expect player.types("uc").contains("no more of that trade")
-  expect player.types("{down}iv?  F").contains("for a profit of")
+  expect player.types("uc").shows("no more of that trade")
+  expect player.types("{down}iv?  F").shows("for a profit of")
   redone = player.types("RnU")
-  expect shows(redone, ["Day 2, 5 left", "Purse 47"]) and not redone.contains("TONIGHT")
+  expect redone.shows_all(["Day 2, 5 left", "Purse 47"]) and not redone.shows("TONIGHT")
   _ = player.types("uu")
   player.orders([6])
-  expect shows(player.types("U"), [nothing_to_redo, "Day 1, 9 left", "Purse 32"])
+  expect player.types("U").shows_all([nothing_to_redo, "Day 1, 9 left", "Purse 32"])
 }
 
 test "every kind of new move forgets what could be redone" {
   var player = Player(:watchpost)
   _ = player.types("ccu\t\t{each("c", "C", "x", "p\r", "\r", "f")}")
-  expect player.types("U").contains(nothing_to_redo) and player.desk().job.moves.size == 2
+  expect player.types("U").shows(nothing_to_redo) and player.desk().job.moves.size == 2
 }
 
 test "redoing the last day leads to the account, where U does nothing" {
@@ -885,8 +887,8 @@ test "redoing the last day leads to the account, where U does nothing" {
   _ = player.works([[5, 4, 3, 2]])
   _ = player.types("C")
   account = player.works([[1]])
-  expect shows(account, ["Profit 49", "★★★"])
-  expect shows(player.types("u".repeat(15)), ["Day 1, 9 left", "Purse 40"])
+  expect account.shows_all(["Profit 49", "★★★"])
+  expect player.types("u".repeat(15)).shows_all(["Day 1, 9 left", "Purse 40"])
   expect player.types("U".repeat(15)) == account
   finished = copy player.app
   expect player.types("U".repeat(5)) == account and player.app == finished
@@ -896,38 +898,38 @@ test "holding U stops at the replay of a collapse, and the work since can still 
   var player = Player(:dovecote)
   _ = player.types("c")
   _ = player.works([[5], [3, 2]])
-  expect shows(player.types("ru"), ["Day 1, 9 left", "Purse 36", "Damages 0"])
-  expect player.types("UUUUU").contains("Day 1   WHAT FAILED FIRST")
+  expect player.types("ru").shows_all(["Day 1, 9 left", "Purse 36", "Damages 0"])
+  expect player.types("UUUUU").shows("Day 1 WHAT FAILED FIRST")
   report = "Redone: you ended the day."
-  expect shows(player.types("\r"), [report, "owe 14", "Day 2, 3 left", "Purse 31", "Damages 14"])
-  expect shows(player.types("UUU"), ["Day 3, 1 left", "Purse 34", "Damages 14"])
+  expect player.types("\r").shows_all([report, "owe 14", "Day 2, 3 left", "Purse 31", "Damages 14"])
+  expect player.types("UUU").shows_all(["Day 3, 1 left", "Purse 34", "Damages 14"])
 }
 
 test "a wreck that's redone is replayed before its account, and counts only if it's left" {
   var player = Player(:dovecote)
   account = player.types("{slow_wreck}\r")
-  expect player.types("uU").contains("Day 2   WHAT FAILED FIRST") and player.types("\r") == account
+  expect player.types("uU").shows("Day 2 WHAT FAILED FIRST") and player.types("\r") == account
   (keys, stars) = each(("u", 0), ("", 1))
-  expect player.types("{keys}{escape}").contains(" {stars} of 24 stars")
+  expect player.types("{keys}{escape}").shows("{stars} of 24 stars")
 }
 
 test "going back to a morning can be redone" {
   var player = lost_dovecote()
-  expect player.types("Fy").contains("Day 1, 9 left")
-  expect shows(player.types("U".repeat(7)), ["Day 2, 5 left", "Purse 43"])
+  expect player.types("Fy").shows("Day 1, 9 left")
+  expect player.types("U".repeat(7)).shows_all(["Day 2, 5 left", "Purse 43"])
 }
 
 test "U does nothing while a prop is tried, and afterwards sets the undone one where it was" {
   var player = Player(:watchpost)
-  expect shows(player.types("cc\t\tp\r"), ["Purse 29", "1 in the yard"])
+  expect player.types("cc\t\tp\r").shows_all(["Purse 29", "1 in the yard"])
   propped = player.desk().job
-  expect shows(player.types("u"), ["Purse 32", "2 in the yard"])
-  expect player.types("pp").contains("Place 2 of 2")
+  expect player.types("u").shows_all(["Purse 32", "2 in the yard"])
+  expect player.types("pp").shows("Place 2 of 2")
   trying = copy player.app
   _ = player.types("U")
   expect player.app == trying
   _ = player.types(each(escape, "u"))
-  expect shows(player.types("U"), ["Redone: you set a prop.", "Purse 29", "1 in the yard"])
+  expect player.types("U").shows_all(["Redone: you set a prop.", "Purse 29", "1 in the yard"])
   expect player.desk().job == propped
 }
 
@@ -936,36 +938,37 @@ test "at a question U counts as no" {
   _ = player.types("Cu")
   before = player.declines_offer()
   (key, question) = each(("R", "Start this job again?"), ("F", "Go back there?"))
-  expect shows(player.types(key), [question])
+  expect player.types(key).shows(question)
   _ = player.types("U")
-  expect player.app == before and player.types("U").contains("Redone: you sent a carpenter home.")
+  expect player.app == before and player.types("U").shows("Redone: you sent a carpenter home.")
 }
 
 test "going to the board forgets what could be redone" {
   var player = after_first_day()
   _ = player.types("u{escape}")
-  expect shows(player.types("\rU"), [nothing_to_redo, "Day 1, 9 left", "Purse 32"])
+  expect player.types("\rU").shows_all([nothing_to_redo, "Day 1, 9 left", "Purse 32"])
   expect player.desk().pieces().count(it => it.worker is not none) == 4
 }
 
 test "starting again forgets what could be redone" {
   var player = after_first_day()
-  expect shows(player.types("uRyU"), [nothing_to_redo, "Day 1, 9 left", "Purse 40"])
+  expect player.types("uRyU").shows_all([nothing_to_redo, "Day 1, 9 left", "Purse 40"])
 }
 
 test "a move of the foreman's that's redone is his again, at his price" {
   var player = Player(:dovecote)
   account = player.types(foremans_keys(:dovecote))
-  expect shows(player.types("{"u".repeat(15)}U"), ["Redone: the foreman hired a carpenter", price])
-  expect not shows(player.types("U"), [price])
-  expect player.types("U".repeat(13)) == account and account.contains("The foreman made 15 moves.")
-  expect player.relaunches().contains(" 2 of 24 stars")
+  expect player.types("{"u".repeat(15)}U")
+    .shows_all(["Redone: the foreman hired a carpenter", price])
+  expect not player.types("U").shows(price)
+  expect player.types("U".repeat(13)) == account and account.shows("The foreman made 15 moves.")
+  expect player.relaunches().shows("2 of 24 stars")
 }
 
 test "after a redo, the foreman quotes for the job as it now stands" {
   var player = lost_dovecote()
-  expect player.types("FyF").contains("for a profit of 49.")
-  expect player.types("{"U".repeat(7)}F").contains("sees no way")
+  expect player.types("FyF").shows("for a profit of 49.")
+  expect player.types("{"U".repeat(7)}F").shows("sees no way")
 }
 
 test "undo and redo, in any mix, go through just the jobs that were played" (id: Id, seed: u64) {

@@ -7,6 +7,7 @@ import ../sample_jobs { campaign_at }
 import ../site { Move }
 import ../towers { Id }
 import ../view
+import ./screen { Screen }
 
 pub const up = "\x1b[A"
 pub const down = "\x1b[B"
@@ -34,13 +35,14 @@ pub fn Player.new(id: Id, size: (Int, Int) = (80, 24), moves: [Move] = []) -> Pl
 
 pub fn Player.desk(self) -> Desk { @app.desk else panic("a job is open") }
 
-// Returns the text on the screen after these keys are typed.
-pub fn Player.types(edit self, keys: Str) -> Text {
+// Returns the screen after these keys are typed.
+pub fn Player.types(edit self, keys: Str) -> Screen {
   @session.send_keys(keys)
-  @session.render((edit provider) => with ui.View = edit provider { view.show(edit @app) }).text()
+  frame = @session.render((edit provider) => with ui.View = edit provider { view.show(edit @app) })
+  Screen { text: frame.text() }
 }
 
-pub fn screen_after(id: Id, keys: Str) -> Text {
+pub fn screen_after(id: Id, keys: Str) -> Screen {
   var player = Player(id)
   player.types(keys)
 }
@@ -58,7 +60,7 @@ pub fn Player.orders(edit self, numbers: [Int]) {
 }
 
 // Orders these pieces down on each day, and works it.
-pub fn Player.works(edit self, days: [List<Int>]) -> Text {
+pub fn Player.works(edit self, days: [List<Int>]) -> Screen {
   for day in days {
     @orders(day)
     _ = @types("\r")
@@ -69,13 +71,13 @@ pub fn Player.works(edit self, days: [List<Int>]) -> Text {
 }
 
 // Makes the moves of the foreman's plan, as the player's own.
-pub fn Player.copies_plan(edit self) -> Text {
+pub fn Player.copies_plan(edit self) -> Screen {
   for move in @desk().contract.foremans_moves() { @app.change_desk((edit it) => it.play(move)) }
   @types("")
 }
 
 // Presses f until the account shows, and returns it.
-pub fn Player.hands_over(edit self) -> Text {
+pub fn Player.hands_over(edit self) -> Screen {
   for _ in 0..200 {
     if @desk().shows_account() { break }
     _ = @types("f")
@@ -92,15 +94,15 @@ pub fn Player.declines_offer(edit self) -> App {
   @app
 }
 
-// Returns the text of each step of the replay that's showing, from the first to the last.
-pub fn Player.watches(edit self, steps: Size) -> List<Text> {
-  var screens: List<Text> = [@types(left)]
+// Returns each step of the replay that's showing, from the first to the last.
+pub fn Player.watches(edit self, steps: Size) -> List<Screen> {
+  var screens: List<Screen> = [@types(left)]
   for _ in 1..steps { screens.push(@types(right)) }
   screens
 }
 
 // Ends the game, and returns the first screen of the next.
-pub fn Player.relaunches(edit self) -> Text {
+pub fn Player.relaunches(edit self) -> Screen {
   @app = App.new(@app.campaign)
   @types("")
 }
@@ -109,14 +111,7 @@ pub fn Player.relaunches(edit self) -> Text {
 pub fn lost_dovecote() -> Player {
   var player = Player(:dovecote)
   _ = player.types("cc")
-  expect player.works([[4, 7, 8, 9]]).contains("Purse     43")
+  expect player.works([[4, 7, 8, 9]]).shows("Purse 43")
   expect player.desk().job.site.falls.is_empty()
   player
-}
-
-// Returns the screen as one line, so that a phrase can be found wherever it wraps.
-pub fn unwrapped(screen: Str) -> Text { screen.words().list().join(" ") }
-
-pub fn shows(screen: Str, phrases: [Str]) -> Bool {
-  phrases.all(phrase => unwrapped(screen).contains(phrase))
 }

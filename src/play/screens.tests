@@ -1,6 +1,7 @@
 // Compares one screen of each kind with its file in screens/, column for column. The other tests
 // read only the words.
 import ./player { screen_after, slow_wreck }
+import ./screen { Screen }
 
 const board: [u8] = embed "screens/board.txt"
 const orders: [u8] = embed "screens/orders.txt"
@@ -8,7 +9,7 @@ const propping: [u8] = embed "screens/propping.txt"
 const replay: [u8] = embed "screens/replay.txt"
 const account: [u8] = embed "screens/account.txt"
 
-fn check_layout(screen: Str, file: [u8]) { expect "{screen}\n" == file.utf8_lossy() }
+fn check_layout(screen: Screen, file: [u8]) { expect "{screen.text}\n" == file.utf8_lossy() }
 
 test "the layout of the board" {
   check_layout(screen_after(:dovecote, "{"f".repeat(15)}\r"), board)
