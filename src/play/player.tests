@@ -21,6 +21,9 @@ pub const quick_wreck = "c\tx\r"
 // These end it with a collapse on each of two days, a profit of 6 and one star.
 pub const slow_wreck = "c\t\t\t\t\tx\r\r\t\tx\r"
 
+// What the game says that the foreman's help costs.
+pub const foremans_price = "two stars at most"
+
 pub fn foremans_keys(id: Id) -> Text { "f".repeat(id.contract().foremans_moves().size) }
 
 pub data Player { app: App, session: ui.Session }
