@@ -237,6 +237,35 @@ test "a second game can't open the same campaign" with scenarios {
   })
 }
 
+test "the campaign is kept with --saves, or else under XDG_STATE_HOME, and nowhere else"
+    with scenarios {
+  (option, folder) = each(("", "/state/take-down-the-tower"), ("--saves /named", "/named"))
+  scenarios.run(main, autostart: false, () => {
+    host = scenarios.main_host()
+    host.run_function(() => {
+      io.make_folders("/state")
+      io.make_folders("/player")
+    })
+
+    game = start_command("XDG_STATE_HOME=/state HOME=/player {option}", has_terminal: true)
+    press(game, "", "TAKE DOWN THE TOWER")
+    game.type_text("\rcq")
+    expect game.wait_for_exit(2s) == 0
+    expect (read_file("{folder}/campaign.json") else "").contains(one_hired)
+    host.run_function(() => {
+      expect io.list_names("/player").is_empty()
+      expect io.list_names("/state").is_empty() == not option.is_empty()
+    })
+  })
+}
+
+test "with no folder for the campaign, the game asks for one" with scenarios {
+  scenarios.run(main, autostart: false, () => {
+    result = run_command("")
+    expect result.exit_code == 1 and result.stderr.contains("name a folder with --saves")
+  })
+}
+
 const changed = "the campaign has changed on disk"
 const one_hired = `[{"hire":"carpenter"}]`
 const two_hired = `[{"hire":"carpenter"},{"hire":"carpenter"}]`

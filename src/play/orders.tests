@@ -27,6 +27,17 @@ test "hiring, ordering and working a day" {
   expect player.types("u").shows("»†>")
 }
 
+test "an order is refused if its trade isn't in town, or has its hands full" {
+  var player = Player(:dovecote)
+  expect player.types("").shows_all(["mason none in town", "giant none in town"])
+  expect player.types("X").shows("There's no giant in town for this job.")
+  _ = player.types("c")
+  player.orders([9, 8])
+  player.picks(7)
+  refusal = "That trade has its hands full today. Hire more, or end the day."
+  expect player.types("x").shows_all([refusal, "Purse 36"])
+}
+
 test "nobody is told to hire the giant for a piece that's out of his reach" {
   expect screen_after(:belfry, "X").shows("The giant can't reach that high.")
 }
@@ -34,6 +45,13 @@ test "nobody is told to hire the giant for a piece that's out of his reach" {
 test "the panel shows each load against its strength, now and tonight" {
   expect screen_after(:watchpost, "\t\t").shows("push 13/14 93% 13")
   expect screen_after(:watchpost, "cx\t\t").shows("push 15/14 108% 11")
+}
+
+test "the panel says whether a fixture weighs on its joint, or lifts it" {
+  expect screen_after(:dovecote, "").shows_all(["#9 weathercock", "It's dead weight on its joint."])
+  var player = Player(:turret)
+  player.picks(14)
+  expect player.types("").shows_all(["weight -60, salvage 90", "It lifts its joint by 60."])
 }
 
 test "tonight's view marks what will be left with no path to the ground" {
@@ -93,6 +111,22 @@ test "a prop is previewed, and then set alongside the rotten post" {
 
   expect player.types("\r").shows("1 in the yard")
   expect player.desk().job.moves.last() == :prop(props.place((26, 0), (26, 1)))
+}
+
+test "a prop on trial gives its strain and its price, and is still on trial after the help" {
+  var player = Player(:watchpost)
+  _ = player.types("c")
+  player.picks(2)
+  offer = "where it's at 28% of its strength. It costs 3, and half of a carpenter's day."
+  expect player.types("p").ends_message_with(offer)
+  expect player.types("?").shows("How to take down a tower")
+  expect player.types(escape).shows_all(["Place 1 of 2", "Purse 36"])
+}
+
+test "no prop is offered under a piece that has no footing below it" {
+  var player = Player(:perch)
+  player.picks(17)
+  expect player.types("p").shows("There's no footing for a prop under that piece.")
 }
 
 test "the places for a prop go round, and Esc sets none" {

@@ -22,6 +22,16 @@ test "a collapse can be stepped through, from the gauge that failed first" {
   expect player.types("\t").shows("#3 timber beam")
 }
 
+test "a replay says where a piece lands, and then the day's report says what it cost" {
+  var player = Player(:dovecote)
+  _ = player.types("c")
+  player.orders([8, 7])
+  expect player.types("\r").shows("#9 weathercock has no path to the ground. It lands on #6.")
+  takings = "Day 1: salvage brought in 12, and wages and toll took 9."
+  losses = "You lost 1 piece, and owe 2 in damages. Press r to replay it."
+  expect player.types("\r").shows("{takings} {losses}")
+}
+
 test "a collapse plays by itself, and comes to rest on what failed first" {
   var player = Player(:watchpost), screens = Set<Screen>()
   screens.add(player.types("cx\r"))
@@ -43,6 +53,38 @@ test "Space pauses a replay, and plays it again" {
 
 test "the replay's list sets a step's number apart from its count of pieces" {
   expect screen_after(:dovecote, quick_wreck).shows("2: 7 pieces left loose")
+}
+
+// Returns the numbers in the panel's list of steps.
+fn steps_listed(screen: Screen) -> List<Int> {
+  screen.text.lines().filter_map(line => {
+    entry = line.pad_end(80).char_list()[50..53].map(it => "{it}").join("")
+    (try entry.strip_suffix(":")).trim().to_int()
+  })
+}
+
+test "the list of a long collapse has seven steps at a time, around the one that's showing" {
+  var player = Player(:wizard)
+  _ = player.types("m")
+  player.orders([16])
+  expect player.types("\r").shows("step 1 of 9")
+  first_listed = [1, 1, 1, 1, 2, 3, 3, 3, 3]
+  for i, step in player.watches(9) {
+    expect steps_listed(step) == List.filled_by(7, row => first_listed[i] + row)
+  }
+
+  expect player.types("\r").shows_all(["Done in 1 day", "Damages -366"])
+}
+
+test "a replay counts what's carried off, and names each neighbor that a step hits" {
+  var player = Player(:turret)
+  _ = player.types("c")
+  player.orders([8])
+  expect player.types("\r").shows("step 1 of 5")
+  steps = player.watches(5)
+  expect steps[2].shows("▶ 3: 6 pieces carried off")
+  expect steps[4].ends_message_with("It hits the glassworks for 54, and hits the bakery for 36.")
+  expect player.types("\r").shows_all(["The site is clear", "Damages -236"])
 }
 
 test "a long step of a replay is told to its end" {

@@ -32,6 +32,32 @@ test "a wasted day costs the third star, and a dropped piece the second" {
   expect careless.works([[8, 7], [6, 5, 4, 3], [2, 1]]).shows("clear ★☆☆")
 }
 
+test "an account with one star says how to earn a second" {
+  var player = Player(:dovecote)
+  _ = player.types("cc")
+  account = player.works([[8, 7], [6, 5, 4, 3], [2, 1]])
+  expect account.shows_all(["clear ★☆☆", "Profit 35", "Done in 3 days"])
+  expect account.ends_message_with("Let nothing fall, and you'll earn a second star.")
+}
+
+test "an account with two stars says how to earn a third" {
+  var player = Player(:dovecote)
+  _ = player.types("c")
+  account = player.works([[9, 8], [7, 6], [5, 4], [3, 2], [1]])
+  expect account.shows_all(["clear ★★☆", "Profit 43", "Done in 5 days"])
+  expect account.shows("Not a splinter dropped. Match the foreman's profit for a third star.")
+}
+
+test "an account with three stars has the foreman's respect" {
+  var player = Player(:dovecote)
+  _ = player.types("cc")
+  _ = player.works([[9, 8, 7, 6], [5, 4, 3, 2]])
+  _ = player.types("C")
+  account = player.works([[1]])
+  expect account.shows_all(["clear ★★★", "Profit 49"])
+  expect account.ends_message_with("The foreman takes off his hat.")
+}
+
 test "knocking a tower over loses money, and opens no contract" {
   var player = Player(:watchpost)
   expect player.types("c\tx\tx\r\r").shows("you've lost money")

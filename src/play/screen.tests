@@ -26,6 +26,12 @@ fn splits_number(line: Str, at: Size) -> Bool { line[at - 1].is_digit() and line
 
 pub fn Screen.shows_all(self, phrases: [Str]) -> Bool { phrases.all(phrase => @shows(phrase)) }
 
+// Whether the phrase is the last thing above the row of keys.
+pub fn Screen.ends_message_with(self, phrase: Str) -> Bool {
+  (above_keys, _) = @text.cut_last('\n')
+  Screen { text: above_keys }.unwrapped().ends_with(phrase)
+}
+
 test "a phrase is found across spaces and rows, but not in part of a number" {
   screen = Screen { text: "Purse     40\n10 of 24 stars, or 4 of 24" }
   expect screen.shows_all(["Purse 40", "40 10 of 24 stars", "4 of 24"])
