@@ -502,6 +502,20 @@ test "a full disk is shown, and the save is made once there's room" with scenari
   })
 }
 
+test "the warning of a failed save gives the reason, and the message on quitting names the file"
+    with scenarios {
+  scenarios.run(main, autostart: false, () => {
+    game = start()
+    scenarios.main_host().edit_disk(disk => disk.free_bytes = 0)
+    press(game, "\rc", "NOT SAVED: the disk is full")
+    game.type_text("q")
+    expect game.wait_for_exit(2s) == 1
+    expect (game.terminal_output() + game.stderr()).contains(
+      `your last moves weren't saved: "saves/campaign.json": the disk is full`
+    )
+  })
+}
+
 test "a failed save is tried again, even if the move has been undone since" with scenarios {
   fault = each(scenarios.DiskFault.full, :error, :error_after(1))
   scenarios.run(main, autostart: false, () => {

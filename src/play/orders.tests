@@ -59,6 +59,20 @@ test "tonight's view marks what will be left with no path to the ground" {
   expect screen.shows("TONIGHT") and screen.shows("loose") and screen.shows("═!═")
 }
 
+test "i switches the numbers on any screen of a job but the foreman's offer and the account" {
+  (id, keys, switches) = each(
+    (Id.watchpost, "", true),
+    (Id.watchpost, "c\t\tp", true),
+    (Id.watchpost, "cx\r", true),
+    (Id.watchpost, "R", true),
+    (Id.dovecote, "{"\r".repeat(8)}F", false),
+    (Id.dovecote, "f".repeat(15), false),
+  )
+  var player = Player(id)
+  _ = player.types("{keys}i")
+  expect player.desk().shows_numbers == switches
+}
+
 test "the panel warns that the weathercock will be loose tonight, without its rafters" {
   var player = Player(:dovecote)
   screen = player.types("cc{"\t".repeat(7)}x\tx\t")

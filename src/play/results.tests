@@ -58,6 +58,14 @@ test "an account with three stars has the foreman's respect" {
   expect account.ends_message_with("The foreman takes off his hat.")
 }
 
+test "an account ignores the keys that give orders" {
+  var player = Player(:dovecote)
+  _ = player.types("{quick_wreck}\r")
+  before = copy player.app
+  _ = player.types(each("x", "c", "p", "v", "f", "F", "U", "y", "\t", down))
+  expect player.app == before
+}
+
 test "knocking a tower over loses money, and opens no contract" {
   var player = Player(:watchpost)
   expect player.types("c\tx\tx\r\r").shows("you've lost money")
