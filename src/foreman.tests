@@ -1,5 +1,4 @@
-import random
-import ./sample_jobs { careless_job, move_for }
+import ./sample_jobs { careless_job, strayed_job }
 import ./towers { Id }
 
 test "on his plan, the foreman's way is the rest of it" {
@@ -17,18 +16,6 @@ test "a way is no good if it's refused, stops short or drops anything" {
   expect profit_after(start, plan) == 49
   expect profit_after(start, plan[1..]) is none and profit_after(start, plan[..14]) is none
   expect profit_after(start, [:hire(:carpenter), :order(0, :carpenter), :end_day]) is none
-}
-
-// Keeps to the plan for a while, and then makes a few moves of any kind.
-fn strayed_job(id: Id, seed: u64) -> Job {
-  plan = id.contract().foremans_moves()
-  var rng = random.new(seed)
-  var strayed = Job.replayed(id.contract().terms, plan[..rng.below(plan.size)])
-  for _ in 0..1 + rng.below(12) {
-    strayed.play(move_for(u16(rng.below(65536)), strayed.site)) catch _ {}
-  }
-
-  strayed
 }
 
 fn unfinished_jobs(id: Id, count: Size) -> List<Job> {

@@ -7,9 +7,10 @@ import ./props
 import ./site { Move, Site }
 import ./towers { Id }
 
-// Turns a number into a move that's likely to be allowed.
-pub fn move_for(choice: u16, current: Site) -> Move {
-  rest = Int(choice / 8)
+// Returns a move that's likely to be allowed.
+pub fn random_move(edit rng: random.Rng, current: Site) -> Move {
+  choice = rng.below(65536)
+  rest = choice / 8
   index = rest % current.pieces.size
   places = props.places(current.pieces, current.terms.neighbors)
   match choice % 8 {
@@ -22,20 +23,60 @@ pub fn move_for(choice: u16, current: Site) -> Move {
   }
 }
 
-// Keeps to the foreman's plan for a while, which pays for the careless moves that come after.
-pub fn careless_job(id: Id, seed: u64) -> Job {
+// Draws that many moves, and makes each one that's wanted and isn't refused.
+fn stray(edit job: Job, edit rng: random.Rng, count: Int, is_wanted: fn(Move, Site) -> Bool) {
+  for _ in 0..count {
+    move = random_move(edit rng, job.site)
+    if is_wanted(move, job.site) {
+      job.play(move) catch _ {}
+    }
+  }
+}
+
+// Returns a job that has kept to the foreman's plan so far, and isn't finished.
+fn partway(id: Id, edit rng: random.Rng) -> Job {
   contract = id.contract()
   plan = contract.foremans_moves()
-  var rng = random.new(seed)
-  var job = Job.replayed(contract.terms, plan[..rng.below(plan.size)])
-  for _ in 0..rng.below(100) {
-    move = move_for(u16(rng.below(65536)), job.site)
+  Job.replayed(contract.terms, plan[..rng.below(plan.size)])
+}
 
-    // Idle days would empty the purse before anything fell.
-    if move is :end_day and job.site.pieces.all(it => it.worker is none) { continue }
-    job.play(move) catch _ {}
+fn has_orders(current: Site) -> Bool { current.pieces.any(it => it.worker is not none) }
+
+// Keeps to the foreman's plan for a while, which pays for the many careless moves that come after.
+pub fn careless_job(id: Id, seed: u64) -> Job {
+  var rng = random.new(seed)
+  var job = partway(id, edit rng)
+  count = rng.below(100)
+
+  // Idle days would empty the purse before anything fell.
+  stray(edit job, edit rng, count, (move, current) => move is not :end_day or has_orders(current))
+  job
+}
+
+// Keeps to the plan for a while, and then makes a few moves of any kind.
+pub fn strayed_job(id: Id, seed: u64) -> Job {
+  var rng = random.new(seed)
+  var job = partway(id, edit rng)
+  count = 1 + rng.below(12)
+  stray(edit job, edit rng, count, (_, _) => true)
+  job
+}
+
+// Keeps to the plan until some time on that day of it, counted from 0. Then it may idle for a day,
+// and makes a few moves that leave the day's work still to do.
+pub fn strayed_on_day(id: Id, day: Size, seed: u64) -> Job {
+  var job = Job.new(id.contract().terms), rng = random.new(seed)
+  for move in id.contract().foremans_moves() {
+    if job.site.day > day and (move is :end_day or rng.below(3) == 0) { break }
+    job.play(move)
   }
 
+  if seed % 4 == 0 and not has_orders(job.site) {
+    job.play(:end_day) catch _ {}
+  }
+
+  count = rng.below(12)
+  stray(edit job, edit rng, count, (move, _) => move is not :end_day)
   job
 }
 

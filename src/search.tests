@@ -1,6 +1,5 @@
-import random
 import ./job { Job }
-import ./sample_jobs { careless_job, move_for }
+import ./sample_jobs { careless_job, strayed_on_day }
 import ./towers { Id }
 
 // Returns the profit of the search's finish, once it has been played with nothing more falling.
@@ -102,28 +101,6 @@ fn profit_by_plan(contract: Contract, first_day: Size, start: Site) -> Int? {
   if current.falls == start.falls { current.ledger.profit() } else { none }
 }
 
-// Keeps to the plan until some time on that day, or idles first, and then makes a few stray moves.
-fn strayed_site(contract: Contract, day: Size, seed: u64) -> Site {
-  var current = Site.new(contract.terms), rng = random.new(seed)
-  for move in contract.foremans_moves() {
-    if current.day > day and (move is :end_day or rng.below(3) == 0) { break }
-    current = current.after(move)
-  }
-
-  if seed % 4 == 0 and current.pieces.all(it => it.worker is none) {
-    current = current.after(:end_day) catch _ { current }
-  }
-
-  for _ in 0..rng.below(12) {
-    move = move_for(u16(rng.below(65536)), current)
-    if move is not :end_day {
-      current = current.after(move) catch _ { current }
-    }
-  }
-
-  current
-}
-
 test "he does as well as going on with his plan, from any time on any of its days" {
   set_time_limit(120s)
   id = each(Id.all)
@@ -131,7 +108,7 @@ test "he does as well as going on with his plan, from any time on any of its day
   var possible = 0
   for day in 0..contract.plan.size {
     for seed in 0..8 {
-      start = strayed_site(contract, day, u64(seed + 8 * day))
+      start = strayed_on_day(id, day, u64(seed + 8 * day)).site
       least = profit_by_plan(contract, day, start) else continue
       expect profit_found(id, start) is some(profit) and profit >= least
       possible += 1

@@ -1,6 +1,6 @@
 import random
 import ./piece { fixture, member }
-import ./sample_jobs { move_for }
+import ./sample_jobs { random_move }
 import ./towers { Id }
 
 // Two stone posts and a timber floor, with a gargoyle on an arm over the bakery.
@@ -147,7 +147,7 @@ test "whoever is refused a dismissal can follow the advice, on any morning's wor
   for round in 0..200 {
     var current = Site.new(Id.all[round % Id.all.size].contract().terms)
     for _ in 0..60 {
-      move = move_for(u16(rng.below(65536)), current)
+      move = random_move(edit rng, current)
       if move is :end_day { continue }
       current = current.after(move) catch _ { continue }
       for trade in Trade.all {

@@ -1,7 +1,7 @@
 import random
 import ./crew { Trade }
 import ./job { Job }
-import ./sample_jobs { careless_job, move_for }
+import ./sample_jobs { careless_job, random_move }
 import ./site { Site }
 import ./strain
 import ./collapse
@@ -74,7 +74,7 @@ test "any moves can be replayed exactly and undone exactly" (id: Id, seed: u64) 
   var job = Job.new(terms), history = List<Site>(), rng = random.new(seed)
   for _ in 0..60 {
     before = copy job.site
-    move = move_for(u16(rng.below(65536)), job.site)
+    move = random_move(edit rng, job.site)
     job.play(move) catch _ { continue }
     history.push(before)
 
