@@ -176,8 +176,8 @@ only one function saves a file.
 - That the foreman finds a way, and how rich it is. He's compared with a search of every move for the
   last six pieces, and with going on with his plan from each of its days. His quote also has to hold
   when his moves are made by hand.
-- That he answers within two seconds, on four slow jobs. The slowest job known, which is in
-  REVIEWS.md, takes about 0.7 s. Nothing cuts his search short.
+- That he answers within two seconds, on five slow jobs. The slowest job known, which is one
+  of them, takes about 0.7 s. Nothing cuts his search short.
 - That the game keeps up with a held key, on every screen, and saves a move while slow keys wait
   behind it. Each key takes longer as a job gains moves, so that has a limit. It's tried at 27,000
   moves, and the game began to lag at about 80,000, which takes holding x for 45 minutes.

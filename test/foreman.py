@@ -16,6 +16,8 @@ def seconds_to_answer(moves):
 
 STRAY_PROPS = [CARPENTER, prop((1, 0), (7, 1)), prop((34, 1), (36, 2))]
 JOBS = {
+    "the slowest known": [CARPENTER, prop((4, 0), (7, 1)), "end_day"]
+    + [MASON, order(23, "mason"), order(6), "end_day", order(8, "mason"), "end_day", order(18, "mason")],
     "stray props": STRAY_PROPS,
     "out of order": [CARPENTER, "end_day", order(15), "end_day", MASON, MASON]
     + [order(8, "mason"), order(16, "mason"), order(3), "end_day", CARPENTER, "end_day"],
