@@ -17,7 +17,7 @@ pub type App {
   // Why the last save failed.
   pub save_problem: Text? = none,
 }
-  // The campaign always has the open job's moves, so a save at any moment keeps the player's place.
+  // The campaign always has the open job's moves, so a save at any moment keeps all of them.
   claim if @desk is some(open) { @campaign.holds(@chosen, open.job) }
   claim if @desk is none { @campaign.holds(@chosen, @chosen_job.value) }
   claim every method {
@@ -30,7 +30,7 @@ pub spec fn open_id(chosen: Id, desk: Desk?) -> Id? {
 
 // Returns a contract's job as the player left it.
 fn job_in(progress: Campaign, id: Id) -> Job {
-  Job.replayed(id.contract().terms, progress.place_in(id), progress.help_in(id)) catch e {
+  Job.replayed(id.contract().terms, progress.moves_in(id), progress.by_foreman_in(id)) catch e {
     panic("moves that were allowed once are allowed again: {e.message}")
   }
 }
@@ -41,7 +41,9 @@ pub fn App.new(take progress: Campaign) -> App {
   claim result.campaign.keeps_progress_of(old progress, none)
   claim every id in Id.all { has_counted_job(result.campaign, id) }
   claim every id: Id {
-    if result.campaign.gained_third_star(old progress, id) { (old progress).help_in(id).is_empty() }
+    if result.campaign.gained_third_star(old progress, id) {
+      (old progress).by_foreman_in(id).is_empty()
+    }
   }
 
   var under_way = List<Id>()
@@ -49,7 +51,7 @@ pub fn App.new(take progress: Campaign) -> App {
     invariant progress.keeps_progress_of(old progress, none)
     invariant every other: Id {
       if progress.gained_third_star(old progress, other) {
-        (old progress).help_in(other).is_empty()
+        (old progress).by_foreman_in(other).is_empty()
       }
     }
 
@@ -111,7 +113,7 @@ pub fn App.close_job(edit self) {
 pub fn App.restart_job(edit self) {
   closed = @desk.take() else return
   @campaign.count_if_finished(@chosen, closed.contract, closed.job)
-  @campaign.keep_place(@chosen, [], [])
+  @campaign.keep_moves(@chosen, [], [])
   @chosen_job = Frozen.of(Job.new(closed.contract.terms))
   @open_job()
 }
@@ -134,5 +136,5 @@ pub fn App.change_desk(edit self, change: fn(edit Desk)) {
     @campaign.record(@chosen, campaign.outcome(open.contract, open.job))
   }
 
-  @campaign.keep_place(@chosen, open.job.moves, open.job.by_foreman)
+  @campaign.keep_moves(@chosen, open.job.moves, open.job.by_foreman)
 }

@@ -90,12 +90,12 @@ pub spec fn Campaign.keeps_progress_of(self, earlier: Campaign, open: Id?) -> Bo
 }
 
 spec fn Campaign.has_same_job(self, other: Campaign, id: Id) -> Bool {
-  @place_in(id) == other.place_in(id) and @help_in(id) == other.help_in(id)
+  @moves_in(id) == other.moves_in(id) and @by_foreman_in(id) == other.by_foreman_in(id)
 }
 
 // Whether it has that job's moves, and whose each one was.
 pub spec fn Campaign.holds(self, id: Id, job: Job) -> Bool {
-  @place_in(id) == job.moves and @help_in(id) == job.by_foreman
+  @moves_in(id) == job.moves and @by_foreman_in(id) == job.by_foreman
 }
 
 // Whether that contract has a three-star result that it didn't have in `earlier`.
@@ -111,16 +111,18 @@ spec fn is_at_least(a: Outcome, b: Outcome) -> Bool {
   a.stars > b.stars or (a.stars == b.stars and a.profit >= b.profit)
 }
 
-pub fn Campaign.keep_place(edit self, id: Id, moves: [Move], by_foreman: [Size]) {
-  claim @place_in(id) == moves and @help_in(id) == by_foreman and identical(@best, old @best)
+pub fn Campaign.keep_moves(edit self, id: Id, moves: [Move], by_foreman: [Size]) {
+  claim @moves_in(id) == moves and @by_foreman_in(id) == by_foreman and identical(@best, old @best)
   claim every other: Id { other == id or @has_same_job(old self, other) }
 
   if moves.is_empty() { _ = @moves.swap_remove(id) } else { @moves[id] = moves }
   if by_foreman.is_empty() { _ = @by_foreman.swap_remove(id) } else { @by_foreman[id] = by_foreman }
 }
 
-pub fn Campaign.place_in(self, id: Id) -> [Move] { @moves.get(id) else [] }
-pub fn Campaign.help_in(self, id: Id) -> [Size] { @by_foreman.get(id) else [] }
+pub fn Campaign.moves_in(self, id: Id) -> [Move] { @moves.get(id) else [] }
+
+// Returns the positions of the foreman's moves among those.
+pub fn Campaign.by_foreman_in(self, id: Id) -> [Size] { @by_foreman.get(id) else [] }
 
 pub fn Campaign.is_won(self, id: Id) -> Bool { @best.get(id) is some(best) and best.stars > 0 }
 

@@ -14,9 +14,9 @@ import ./strain
 // With this many pieces standing or fewer, props included, he thinks of every day's work.
 const few_pieces = 6
 
-// A day is the tower with that day's orders on it.
-pub type Day = List<Piece>
-pub type Choice = set(Place) | work(Day)
+// A day's work is given as the tower with that day's orders on it.
+pub type TowerWithOrders = List<Piece>
+pub type Choice = set(Place) | work(TowerWithOrders)
 
 // `piece` is a position in the tower.
 data Order { piece: Size, trade: Trade }
@@ -30,21 +30,23 @@ pub fn for_tower(contract: Contract, tower: [Piece]) -> List<Choice> {
     plan_days(contract, tower)
   }
 
-  days = tried.filter(day => is_safe(day))
+  days = tried.filter(ordered => is_safe(ordered))
   var places = plan_props(contract, tower)
-  is_stuck = not days.any(day => day.any(it => it.worker is not none and not it.is_prop()))
+  is_stuck = not days.any(ordered => ordered.any(it => it.worker is not none and not it.is_prop()))
   if is_stuck and best_prop(contract, tower) is some(place) { places.push_unique(place) }
-  days.map(day => Choice.work(day)) + places.map(place => Choice.set(place))
+  days.map(ordered => Choice.work(ordered)) + places.map(place => Choice.set(place))
 }
 
-fn is_safe(day: Day) -> Bool { collapse.stands(site.tonight(day)) and collapse.stands(day) }
+fn is_safe(ordered: TowerWithOrders) -> Bool {
+  collapse.stands(site.tonight(ordered)) and collapse.stands(ordered)
+}
 
 // Includes the day with no orders, on which a bare prop goes back to the yard.
-fn every_day(terms: Terms, tower: [Piece]) -> List<Day> {
-  var all: List<Day> = [tower]
+fn every_day(terms: Terms, tower: [Piece]) -> List<TowerWithOrders> {
+  var all: List<TowerWithOrders> = [tower]
   for piece in 0..tower.size {
     orders = Trade.all.map(trade => Order { piece, trade })
-    all += all.flat_map(day => orders.filter_map(order => with_order(terms, day, order)))
+    all += all.flat_map(ordered => orders.filter_map(order => with_order(terms, ordered, order)))
   }
 
   all
@@ -53,7 +55,7 @@ fn every_day(terms: Terms, tower: [Piece]) -> List<Day> {
 // Returns the days that take the next few pieces of his plan. One of them is the plan's own day,
 // and one takes nothing, for when props have used up the carpenters' time. The rest are tried again
 // with orders for any props that aren't his plan's, which may be in its way.
-fn plan_days(contract: Contract, tower: [Piece]) -> List<Day> {
+fn plan_days(contract: Contract, tower: [Piece]) -> List<TowerWithOrders> {
   planned = contract.plan.flat_map(day => day.props).map(place => place.prop().shape)
   strays = positions_in(tower)
     .filter(i => tower[i].is_prop() and not planned.has(tower[i].shape))
@@ -77,8 +79,8 @@ fn plan_orders(contract: Contract, tower: [Piece]) -> List<Order> {
 }
 
 // Returns a day with the first order, one with the first two, and so on while there are hands.
-fn first_few(terms: Terms, tower: [Piece], orders: [Order]) -> List<Day> {
-  var days = List<Day>()
+fn first_few(terms: Terms, tower: [Piece], orders: [Order]) -> List<TowerWithOrders> {
+  var days = List<TowerWithOrders>()
   for order in orders {
     days.push(with_order(terms, days.last() else tower, order) else break)
   }
@@ -87,14 +89,14 @@ fn first_few(terms: Terms, tower: [Piece], orders: [Order]) -> List<Day> {
 }
 
 // Returns none if that trade can't take the piece, or all of its crews in town would be busy.
-fn with_order(terms: Terms, day: [Piece], order: Order) -> Day? {
+fn with_order(terms: Terms, ordered: [Piece], order: Order) -> TowerWithOrders? {
   trade = order.trade
   hands = terms.for_hire.count(it => it == trade) * trade.jobs
-  if site.unsuited(trade, day[order.piece]) is not none { return none }
-  if day.count(it => it.worker == trade) == hands { return none }
-  var ordered = copy day
-  ordered[order.piece].worker = trade
-  ordered
+  if site.unsuited(trade, ordered[order.piece]) is not none { return none }
+  if ordered.count(it => it.worker == trade) == hands { return none }
+  var next = copy ordered
+  next[order.piece].worker = trade
+  next
 }
 
 // Returns the next prop of each day of his plan, among those that could be set now.
@@ -106,10 +108,10 @@ fn plan_props(contract: Contract, tower: [Piece]) -> List<Place> {
 // Returns the prop that most eases the shortest day of his plan that leaves nothing loose.
 fn best_prop(contract: Contract, tower: [Piece]) -> Place? {
   days = first_few(contract.terms, tower, plan_orders(contract, tower))
-  day = try days.first_where(it => strain.is_all_grounded(site.tonight(it)))
-  var best: Place? = none, least = worst_strain(day)
+  ordered = try days.first_where(it => strain.is_all_grounded(site.tonight(it)))
+  var best: Place? = none, least = worst_strain(ordered)
   for place in open_places(contract.terms, tower) {
-    eased = worst_strain(copy day + [place.prop()])
+    eased = worst_strain(copy ordered + [place.prop()])
     if eased < least { (best, least) = (place, eased) }
   }
 
@@ -117,8 +119,8 @@ fn best_prop(contract: Contract, tower: [Piece]) -> Place? {
 }
 
 // Returns the highest percentage, with the crews on the tower or tonight.
-fn worst_strain(day: Day) -> Int {
-  readings = strain.survey(day) + strain.survey(site.tonight(day))
+fn worst_strain(ordered: TowerWithOrders) -> Int {
+  readings = strain.survey(ordered) + strain.survey(site.tonight(ordered))
   readings.map(it => strain.percent(it)).max() else 0
 }
 

@@ -340,7 +340,7 @@ table Stranger  | contents: Str {
 }
 
 fn saved_moves() -> Size {
-  json.decode_saved<Campaign>(saved_text()).place_in(:dovecote).size
+  json.decode_saved<Campaign>(saved_text()).moves_in(:dovecote).size
 }
 
 test "whatever is done to its file, a game saves over its own last save and nothing else"

@@ -84,7 +84,7 @@ pub fn strayed_on_day(id: Id, day: Size, seed: u64) -> Job {
 pub fn campaign_at(id: Id, moves: [Move], by_foreman: [Size] = []) -> Campaign {
   var progress = Campaign.new()
   for earlier in Id.all[..Int(id)] { progress.record(earlier, Outcome { stars: 1, profit: 0 }) }
-  progress.keep_place(id, moves, by_foreman)
+  progress.keep_moves(id, moves, by_foreman)
   progress
 }
 

@@ -40,7 +40,7 @@ pub fn load(folder: Path) -> Campaign {
   }
 
   for id, positions in saved.by_foreman {
-    if not job.are_positions(positions, saved.place_in(id).size) {
+    if not job.are_positions(positions, saved.moves_in(id).size) {
       fail Unusable { reason: "the foreman's moves for {id.contract().title} aren't in the job" }
     }
   }

@@ -101,7 +101,7 @@ fn kept_summary(id: Id) -> List<Text> {
 
 test "a kept save gives the same towers, money and collapses" {
   id = each(Id.all)
-  job = Job.replayed(id.contract().terms, load_kept_save().place_in(id))
+  job = Job.replayed(id.contract().terms, load_kept_save().moves_in(id))
   expect summary(job.site) == kept_summary(id)
 }
 
@@ -112,5 +112,5 @@ test "a kept save gives the same results" {
 }
 
 test "the moves in a kept save are all the player's" {
-  expect load_kept_save().help_in(each(Id.all)).is_empty()
+  expect load_kept_save().by_foreman_in(each(Id.all)).is_empty()
 }

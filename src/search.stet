@@ -2,7 +2,7 @@
 //
 // It's never cut short, by a clock or by a count, or a job's answer could change with the machine
 // or in the middle of a way. What keeps it quick is that he has few choices.
-import ./choices { Choice, Day }
+import ./choices { Choice, TowerWithOrders }
 import ./contract { Contract }
 import ./crew { Trade }
 import ./piece { Piece }
@@ -87,7 +87,7 @@ fn Search.explore(edit self, tower: Size) {
   for choice in choices.for_tower(@contract, @towers[tower]) {
     left = match choice {
       :set(place) => @towers[tower] + [place.prop()]
-      :work(day) => site.tonight(day)
+      :work(ordered) => site.tonight(ordered)
     }
 
     links.push(Link { choice, next: @number_of(left) })
@@ -108,14 +108,14 @@ fn Search.routes_from(self, route: Route, at: Size, start: Site) -> List<Route> 
         stage = Stage { ..route.stage, tower: link.next, props_set_today }
         routes.push(Route { ..longer, stage, purse: route.purse - props.price })
       }
-      :work(day) => for crews in crews_for(day, route.stage, start) {
+      :work(ordered) => for crews in crews_for(ordered, route.stage, start) {
         cost = start.terms.toll + pay_for(crews, route.stage.crews)
         if cost > route.purse { continue }
         routes.push(Route {
           ..longer,
           stage: Stage { tower: link.next, crews },
-          purse: route.purse - cost + day.sum(piece => site.salvage_from(piece)),
-          kept: route.kept else orders_kept(day, start),
+          purse: route.purse - cost + ordered.sum(piece => site.salvage_from(piece)),
+          kept: route.kept else orders_kept(ordered, start),
         })
       }
     }
@@ -132,16 +132,16 @@ fn pay_for(crews: ByTrade, before: ByTrade) -> Int {
   })
 }
 
-fn orders_kept(day: Day, start: Site) -> Int {
-  day.count(piece => piece.worker is not none and start.pieces.has(piece))
+fn orders_kept(ordered: TowerWithOrders, start: Site) -> Int {
+  ordered.count(piece => piece.worker is not none and start.pieces.has(piece))
 }
 
 // Returns the crews that are worth trying for a day: the fewest that can do it, and those along
 // with any idle ones that cost less to keep than to hire again.
-fn crews_for(day: Day, stage: Stage, start: Site) -> List<ByTrade> {
+fn crews_for(ordered: TowerWithOrders, stage: Stage, start: Site) -> List<ByTrade> {
   fewest = by_trade(trade => {
     propping = if trade is :carpenter { stage.props_set_today } else { 0 }
-    (day.count(it => it.worker == trade) + propping).ceil_div(trade.jobs)
+    (ordered.count(it => it.worker == trade) + propping).ceil_div(trade.jobs)
   })
 
   if Trade.all.any(trade => fewest[Int(trade)] > start.in_town(trade)) { return [] }
@@ -170,7 +170,7 @@ fn Search.moves_to(self, end: Size, routes: [Route], start: Site) -> List<Move> 
   for (link, crews) in steps.reversed() {
     match link.choice {
       :set(place) => places.push(place)
-      :work(day) => for move in moves_for(day, crews, replace(edit places, []), current) {
+      :work(ordered) => for move in moves_for(ordered, crews, replace(edit places, []), current) {
         current = current.after(move) catch e { panic("the foreman's way is refused: {e.message}") }
         moves.push(move)
       }
@@ -181,10 +181,15 @@ fn Search.moves_to(self, end: Size, routes: [Route], start: Site) -> List<Move> 
 }
 
 // Returns the moves that give a site the day's crews, props and orders, and then work it.
-fn moves_for(day: Day, crews: ByTrade, places: [Place], current: Site) -> List<Move> {
+fn moves_for(
+  ordered: TowerWithOrders,
+  crews: ByTrade,
+  places: [Place],
+  current: Site,
+) -> List<Move> {
   var cancels = List<Move>(), orders = List<Move>()
   for i, piece in reverse current.pieces + places.map(place => place.prop()) {
-    wanted = day.first_where(it => piece.is_standing() and it.shape == piece.shape)?.worker
+    wanted = ordered.first_where(it => piece.is_standing() and it.shape == piece.shape)?.worker
     if wanted == piece.worker { continue }
     if piece.worker is not none { cancels.push(:cancel(i)) }
     if wanted is some(trade) { orders.push(:order(i, trade)) }

@@ -45,7 +45,7 @@ fn press(edit app: App, key: Key) {
 
   // Only undoing, going back and starting again take any move from any job, finished or not.
   claim undoes(old app, key) or confirms_restart(old app, key) or every id: Id {
-    (old app).campaign.place_in(id).is_prefix_of(app.campaign.place_in(id))
+    (old app).campaign.moves_in(id).is_prefix_of(app.campaign.moves_in(id))
   }
 
   // Unless a key leaves the job or finishes it safely, it changes no result. So a wreck that's
@@ -69,9 +69,9 @@ fn press(edit app: App, key: Key) {
   claim every id: Id {
     if app.campaign.gained_third_star((old app).campaign, id) {
       if confirms_restart(old app, key) {
-        (old app).campaign.help_in(id).is_empty()
+        (old app).campaign.by_foreman_in(id).is_empty()
       } else {
-        app.campaign.help_in(id).is_empty()
+        app.campaign.by_foreman_in(id).is_empty()
       }
     }
   }

@@ -201,8 +201,8 @@ test "undo and redo, in any mix, go through just the jobs that were played" (id:
       press(edit player.app, :char(if is_redo { 'U' } else { 'u' }))
       made += if is_redo { 1 } else { -1 }
       expect player.desk().job == jobs[made]
-      expect player.app.campaign.place_in(id) == jobs[made].moves
-      expect player.app.campaign.help_in(id) == jobs[made].by_foreman
+      expect player.app.campaign.moves_in(id) == jobs[made].moves
+      expect player.app.campaign.by_foreman_in(id) == jobs[made].by_foreman
 
       has_dropped = is_redo and jobs[made].site.falls != jobs[made - 1].site.falls
       expect (player.desk().mode is :replaying(_, _)) == has_dropped
