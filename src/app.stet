@@ -14,8 +14,6 @@ pub type App {
   pub readonly chosen_job: Frozen<Job>,
   pub readonly desk: Desk? = none,
   pub help: help.Page? = none,
-  // Why the last save failed.
-  pub save_problem: Text? = none,
 }
   // The campaign always has the open job's moves, so a save at any moment keeps all of them.
   claim if @desk is some(open) { @campaign.holds(@chosen, open.job) }

@@ -39,10 +39,7 @@ fn save_folder(options: Options) -> Path {
     else fail settings.invalid("HOME", "it isn't set, so name a folder with --saves")
 }
 
-// A save that failed may have replaced the file all the same, so it's owed even after an undo.
-fn State.needs_saving(self) -> Bool {
-  @app.campaign != @file.saved or @app.save_problem is not none
-}
+fn State.needs_saving(self) -> Bool { @file.is_behind(@app.campaign) }
 
 fn State.save(edit self, folder: Path) {
   // A save is of the campaign that's being played, and has no worse result than the one before it.
@@ -52,8 +49,6 @@ fn State.save(edit self, folder: Path) {
 
   @file.store(folder, @app.campaign)
 }
-
-const changed_on_disk: LogLine = "the campaign has changed on disk"
 
 // Play goes on after a failure, with a warning, and the save is tried again.
 fn autosave(folder: Path, edit state: State) {
@@ -68,13 +63,8 @@ fn autosave(folder: Path, edit state: State) {
   due = state.save_due else (now + save_delay)
   state.save_due = due
   if ui.every("save", save_delay) or now >= due {
-    (state.save_due, state.app.save_problem) = (none, none)
-    state.save(folder) catch e {
-      state.app.save_problem = match e {
-        io.Error(problem) => "{problem.reason}"
-        save.Changed(_) => "{changed_on_disk}"
-      }
-    }
+    state.save_due = none
+    state.save(folder) catch _ {}  // The file remembers why.
   }
 }
 
@@ -83,7 +73,7 @@ fn run_on_screen(folder: Path, edit state: State) -> ui.Ending {
   options = ui.Options { uses_mouse: false }
   (ending, received) = terminal.full_screen(time_to_stop, screen => with ScreenIo = screen.io() {
     ui.run(edit state, options, (edit draft, edit provider) => with ui.View = edit provider {
-      view.show(edit draft.app)
+      view.show(edit draft.app, draft.file.problem())
       autosave(folder, edit draft)
     })
   })
@@ -124,12 +114,7 @@ fn play(options: Options) -> ui.Ending {
 
   if state.needs_saving() {
     state.save(folder) catch e {
-      reason: LogLine = match e {
-        io.Error(problem) => "{problem}"
-        save.Changed(_) => changed_on_disk
-      }
-
-      fail Failure { message: "your last moves weren't saved: {reason}" }
+      fail Failure { message: "your last moves weren't saved: {e}" }
     }
   }
 

@@ -6,22 +6,47 @@ import ./job { Job }
 
 pub data Unusable { reason: Text }
 
-// The file holds something that this game didn't load or write.
-pub data Changed {}
+// Why a save failed. With `changed`, the file holds something that this game didn't load or write.
+pub type Problem = changed | disk(io.Error)
+
+// Says it briefly, without the file's name.
+pub fn Problem.reason(self) -> LogLine {
+  match self {
+    :changed => "the campaign has changed on disk"
+    :disk(error) => "{error.reason}"
+  }
+}
+
+pub Problem is Shown {
+  fn text(self) -> LogLine {
+    if self is :disk(error) { "{error}" } else { @reason() }
+  }
+}
 
 // How long a save waits for another game's. No key is taken meanwhile.
 const wait_for_turn = 1s
 
-// What a game knows of its file. `saved` is the campaign that it last loaded or wrote. A save that
-// failed may have replaced the file all the same, so the file may hold `attempted` instead.
-pub type SaveFile { pub readonly saved: Campaign, pub readonly attempted: Campaign? = none }
+// A save that failed may have replaced the file all the same. `attempted` is the last campaign that
+// got far enough for that.
+data FailedSave { problem: Problem, attempted: Campaign? }
+
+// What a game knows of its file: the campaign that it last loaded or wrote, and any failure since.
+pub type SaveFile { saved: Campaign, failed: FailedSave? = none }
 
 pub fn SaveFile.new(take loaded: Campaign) -> SaveFile { SaveFile { saved: loaded } }
+
+// Returns why the last save failed, if it did.
+pub fn SaveFile.problem(self) -> Problem? { @failed?.problem }
+
+// After a failure there's no telling what the file holds, so a save is owed even after an undo.
+pub fn SaveFile.is_behind(self, progress: Campaign) -> Bool {
+  progress != @saved or @failed is not none
+}
 
 // Whether `progress` has every best result that this game may have left in the file.
 pub spec fn SaveFile.is_matched_by(self, progress: Campaign) -> Bool {
   progress.keeps_bests_of(@saved)
-    and if @attempted is some(attempted) { progress.keeps_bests_of(attempted) }
+    and if @failed?.attempted is some(attempted) { progress.keeps_bests_of(attempted) }
 }
 
 fn file_in(folder: Path) -> Path { "{folder}/campaign.json" }
@@ -48,21 +73,31 @@ pub fn load(folder: Path) -> Campaign {
   saved
 }
 
-// Fails with Changed, and leaves the file as it is, unless that's missing or is this game's own.
+// Fails with a Problem, and remembers it. The file is left as it is, unless it's missing or is this
+// game's own.
 pub fn SaveFile.store(edit self, folder: Path, progress: Campaign) {
-  claim if succeeds { @saved == progress and @attempted is none }
+  claim if succeeds { @saved == progress and @failed is none } else { @failed is not none }
   claim if (old self).is_matched_by(progress) { @is_matched_by(progress) }
 
+  var attempted = copy @failed?.attempted
   io.update(file_in(folder), wait: wait_for_turn, contents => {
     if contents is some(bytes) {
-      found = json.decode_saved<Campaign>(bytes) catch _ { fail Changed {} }
-      if @attempted is some(attempted) and found == attempted { @saved = attempted }
-      if found != @saved { fail Changed {} }
+      found = json.decode_saved<Campaign>(bytes) catch _ { fail Problem.changed }
+      if attempted is some(earlier) and found == earlier { @saved = earlier }
+      if found != @saved { fail Problem.changed }
     }
 
-    @attempted = progress
+    attempted = progress
     json.encode(progress).into_bytes()
-  })
+  }) catch e {
+    problem = match e {
+      Problem(problem) => problem
+      io.Error(error) => Problem.disk(error)
+    }
 
-  (@saved, @attempted) = (progress, none)
+    @failed = FailedSave { problem, attempted }
+    fail problem
+  }
+
+  (@saved, @failed) = (progress, none)
 }

@@ -2,16 +2,17 @@
 import extra/term_ui as ui
 import extra/tui { Frame, Key }
 import ./app { App, open_id }
+import ./board_view
 import ./campaign
 import ./desk_view
 import ./help
 import ./layout
 import ./palette
 import ./replay
-import ./board_view
+import ./save
 import ./towers { Id }
 
-pub fn show(edit app: App) {
+pub fn show(edit app: App, save_problem: save.Problem?) {
   claim app.campaign.keeps_bests_of((old app).campaign)
 
   ui.with_size((columns, rows) => {
@@ -30,8 +31,8 @@ pub fn show(edit app: App) {
     ui.canvas((edit frame) => {
       palette.clear(edit frame)
       if has_room { draw(edit frame, app) } else { ask_for_room(edit frame) }
-      if app.save_problem is some(problem) {
-        frame.put(0, 0, " NOT SAVED: {problem} ", palette.reversed(palette.warning))
+      if save_problem is some(problem) {
+        frame.put(0, 0, " NOT SAVED: {problem.reason()} ", palette.reversed(palette.warning))
       }
     })
   })

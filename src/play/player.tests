@@ -41,7 +41,8 @@ pub fn Player.desk(self) -> Desk { @app.desk else panic("a job is open") }
 // Returns the screen after these keys are typed.
 pub fn Player.types(edit self, keys: Str) -> Screen {
   @session.send_keys(keys)
-  frame = @session.render((edit provider) => with ui.View = edit provider { view.show(edit @app) })
+  frame =
+    @session.render((edit provider) => with ui.View = edit provider { view.show(edit @app, none) })
   Screen { text: frame.text() }
 }
 
