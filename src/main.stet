@@ -5,7 +5,6 @@ import cli
 import io
 import screen_io { ScreenIo }
 import settings
-import system
 import terminal
 import extra/term_ui as ui
 import ./app { App }
@@ -26,11 +25,26 @@ claim never uses files except [files.read, io.make_private_folders, io.lock, Sta
 const time_to_stop = 5s
 const save_delay = 200ms
 
-type Failure { message: LogLine }
+// Why the game couldn't start, or couldn't finish saving.
+type Failure =
+  | no_folder(settings.Invalid)
+  | bad_folder(io.Error)
+  | already_open
+  | bad_campaign(folder: Path, reason: LogLine)
+  | no_terminal(reason: LogLine)
+  | not_saved(save.Problem)
 
-// `save_due` is when the change that's waiting has to be saved.
-type State { app: App, file: SaveFile, save_due: MonotonicTime? = none }
-  claim @file.is_matched_by(@app.campaign)
+fn Failure.message(self) -> LogLine {
+  match self {
+    :no_folder(setting) => "{setting}"
+    :bad_folder(error) => "can't keep a campaign: {error}"
+    :already_open => "another game has this campaign open"
+    :bad_campaign(folder, reason) =>
+      "can't load campaign.json in {folder.display()}, so it's left as it is: {reason}"
+    :no_terminal(reason) => "can't use the terminal: {reason}"
+    :not_saved(problem) => "your last moves weren't saved: {problem}"
+  }
+}
 
 fn save_folder(options: Options) -> Path {
   if options.saves is some(folder) { return folder.path() }
@@ -38,6 +52,18 @@ fn save_folder(options: Options) -> Path {
     else settings.path("HOME/.local/state/take-down-the-tower")
     else fail settings.invalid("HOME", "it isn't set, so name a folder with --saves")
 }
+
+// Makes the folder if it's missing, and keeps other games out of it until the lock is dropped.
+fn lock_folder(folder: Path) -> io.Lock {
+  io.make_private_folders(folder) catch e { fail Failure.bad_folder(e) }
+  io.lock("{folder}/", 0s) catch e {
+    fail if e.reason is :busy { Failure.already_open } else { Failure.bad_folder(e) }
+  }
+}
+
+// `waiting_since` is when the wait for the next save began, if one is needed.
+type State { app: App, file: SaveFile, waiting_since: MonotonicTime? = none }
+  claim @file.is_matched_by(@app.campaign)
 
 fn State.needs_saving(self) -> Bool { @file.is_behind(@app.campaign) }
 
@@ -50,22 +76,31 @@ fn State.save(edit self, folder: Path) {
   @file.store(folder, @app.campaign)
 }
 
-// Play goes on after a failure, with a warning, and the save is tried again.
+// Saves once a change has waited for `save_delay`. If that fails, the file remembers why for the
+// view's warning, and another wait begins.
 fn autosave(folder: Path, edit state: State) {
   if not state.needs_saving() {
-    state.save_due = none
+    state.waiting_since = none
     return
   }
 
-  // The timer waits for all the keys that have arrived, however slow they are, so read the clock
-  // too.
-  now = Clock.monotonic()
-  due = state.save_due else (now + save_delay)
-  state.save_due = due
-  if ui.every("save", save_delay) or now >= due {
-    state.save_due = none
-    state.save(folder) catch _ {}  // The file remembers why.
+  since = state.waiting_since else Clock.monotonic()
+  state.waiting_since = since
+  if is_wait_over(since) {
+    state.waiting_since = none
+    state.save(folder) catch _ {}
   }
+}
+
+// The view runs only for a key or a timer, and the wait has to end whichever comes.
+fn is_wait_over(since: MonotonicTime) -> Bool {
+  // When no keys come, this timer ends it.
+  has_timer_fired = ui.every("save", save_delay)
+
+  // A timer waits behind every key that has arrived, however slow. Between those, the clock ends
+  // it.
+  is_overdue = Clock.monotonic() - since >= save_delay
+  has_timer_fired or is_overdue
 }
 
 // Takes over the terminal, runs the view until it ends, and then puts the terminal back.
@@ -84,38 +119,14 @@ fn run_on_screen(folder: Path, edit state: State) -> ui.Ending {
 }
 
 fn play(options: Options) -> ui.Ending {
-  folder = save_folder(options) catch e { fail Failure { message: "{e}" } }
-  io.make_private_folders(folder) catch e { fail Failure { message: "can't keep a campaign: {e}" } }
-
-  // Two games on one campaign would each overwrite the other's progress.
-  _lock = io.lock("{folder}/", 0s) catch e {
-    if e.reason is :busy {
-      fail Failure { message: "another game has this campaign open" }
-    }
-
-    fail Failure { message: "can't keep a campaign: {e}" }
-  }
-
-  saved = save.load(folder) catch e {
-    reason: LogLine = match e {
-      io.Error(problem) => "{problem}"
-      save.Unusable(problem) => "{system.unquoted_line(problem.reason)}"
-    }
-
-    fail Failure {
-      message: "can't load campaign.json in {folder.display()}, so it's left as it is: {reason}",
-    }
-  }
+  folder = save_folder(options) catch e { fail Failure.no_folder(e) }
+  _lock = lock_folder(folder)
+  saved = save.load(folder) catch e { fail Failure.bad_campaign(folder, e.reason) }
 
   var state = State { app: App.new(saved), file: SaveFile.new(saved) }
-  ending = run_on_screen(folder, edit state) catch e {
-    fail Failure { message: "can't use the terminal: {e}" }
-  }
-
+  ending = run_on_screen(folder, edit state) catch e { fail Failure.no_terminal("{e}") }
   if state.needs_saving() {
-    state.save(folder) catch e {
-      fail Failure { message: "your last moves weren't saved: {e}" }
-    }
+    state.save(folder) catch e { fail Failure.not_saved(e) }
   }
 
   ending
@@ -124,7 +135,7 @@ fn play(options: Options) -> ui.Ending {
 fn main() -> u8 {
   options = cli.read<Options>("take-down-the-tower") catch e { return cli.report(e) }
   ending = play(options) catch failure {
-    return io.report(1, "take-down-the-tower: {failure.message}")
+    return io.report(1, "take-down-the-tower: {failure.message()}")
   }
 
   match ending {

@@ -1,10 +1,14 @@
 // Keeps the campaign in a file. A job is saved as its moves, so its undo history comes back too.
 import io
 import json
+import system
 import ./campaign { Campaign }
 import ./job { Job }
 
-pub data Unusable { reason: Text }
+// Why a campaign can't be loaded.
+pub data Unusable { reason: LogLine }
+
+fn unusable(reason: Str) -> Unusable { Unusable { reason: system.unquoted_line(reason) } }
 
 // Why a save failed. With `changed`, the file holds something that this game didn't load or write.
 pub type Problem = changed | disk(io.Error)
@@ -53,20 +57,21 @@ fn file_in(folder: Path) -> Path { "{folder}/campaign.json" }
 
 // Only a missing file starts a new campaign, since the next save would erase a damaged one.
 pub fn load(folder: Path) -> Campaign {
-  contents = io.read(file_in(folder)) catch io.Error { reason: :missing, .. } {
-    return Campaign.new()
+  contents = io.read(file_in(folder)) catch e {
+    if e.reason is :missing { return Campaign.new() }
+    fail Unusable { reason: "{e}" }
   }
 
-  saved = json.decode_saved<Campaign>(contents) catch e { fail Unusable { reason: "{e}" } }
+  saved = json.decode_saved<Campaign>(contents) catch e { fail unusable("{e}") }
   for id, moves in saved.moves {
     _ = Job.replayed(id.contract().terms, moves) catch _ {
-      fail Unusable { reason: "its moves for {id.contract().title} aren't allowed" }
+      fail unusable("its moves for {id.contract().title} aren't allowed")
     }
   }
 
   for id, positions in saved.by_foreman {
     if not job.are_positions(positions, saved.moves_in(id).size) {
-      fail Unusable { reason: "the foreman's moves for {id.contract().title} aren't in the job" }
+      fail unusable("the foreman's moves for {id.contract().title} aren't in the job")
     }
   }
 
