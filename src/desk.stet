@@ -1,17 +1,17 @@
-// A job as the player has it open: what's selected, and what each command does.
+// A job as the player has it open: what's selected, and what each command does. The words are in
+// notices.stet.
 import ./arrows { Direction, Spot }
 import ./contract { Contract }
 import ./crew { Trade }
 import ./foreman { Answer, Morning, Way }
 import ./job { Job, Maker }
-import ./piece { Piece, name_of }
+import ./notices { Notice }
+import ./piece { Piece }
 import ./props { Place }
 import ./replay { Replay }
 import ./site { Move }
 import ./statics
 import ./collapse
-
-pub data Notice { text: Text, is_warning: Bool = false }
 
 // The places that are on offer for a prop, and the one that's being tried.
 pub data Propping { places: List<Place>, choice: Size = 0 }
@@ -101,68 +101,26 @@ pub fn Desk.select_next(edit self) {
   @selected = standing.first_where(i => i > @selected) else standing.first() else @selected
 }
 
-fn Desk.say(edit self, text: Str) { @notice = Notice { text } }
-fn Desk.warn(edit self, text: Str) { @notice = Notice { text, is_warning: true } }
-
 pub fn Desk.play(edit self, move: Move, maker: Maker = :player) {
   (@mode, @answer) = (:ordering, none)
-  before = copy @job.site
-  @job.play(move, maker) catch refusal { return @warn(refusal.message) }
+  @job.play(move, maker) catch refusal { return @say(notices.refused(refusal)) }
   @before_undoing = none
-  @show_move(move, before)
+  @show_move(move)
+  @say(notices.made(move, @job))
 }
 
-fn Desk.show_move(edit self, move: Move, before: site.Site) {
+fn Desk.say(edit self, take notice: Notice) { @notice = notice }
+
+// Turns to what the job's last move did: the piece that it named, or the collapse that it brought
+// on.
+fn Desk.show_move(edit self, move: Move) {
+  if move is :order(index, _) | :cancel(index) { @selected = index }
   if move is :end_day {
     @shows_tonight = false
-    @report_day(before)
-    if @job.site.collapse_day == before.day { @start_replay() }
-  } else {
-    @say("You {description(move, before.pieces)}.")
+    if @job.site.collapse_day == @job.site.day - 1 { @start_replay() }
   }
 
   if not @pieces()[@selected].is_standing() { @select_highest() }
-}
-
-fn Desk.report_day(edit self, before: site.Site) {
-  after = @job.site
-  sold = after.ledger.salvage - before.ledger.salvage
-  summary =
-    "Day {before.day}: salvage brought in {sold}, and wages and toll took {before.daily_cost()}."
-  lost = after.falls.size - before.falls.size
-  if lost == 0 { return @say(summary) }
-
-  damages = after.ledger.damages - before.ledger.damages
-  @warn(
-    "{summary} You lost {lost.with_noun("piece", "pieces")}, and owe {damages} in damages. Press r to replay it."
-  )
-}
-
-// For a move that's just been made by f or U, where the key doesn't say which move it would be.
-fn Desk.point_out(edit self, subject: Str, move: Move) {
-  if move is :order(index, _) | :cancel(index) { @selected = index }
-  var report = Notice { text: "{subject} {description(move, @pieces())}." }
-  if move is :end_day and @notice is some(day) {
-    report = Notice { ..day, text: "{report.text} {day.text}" }
-  }
-
-  is_foremans_first = @job.by_foreman.first() == @job.moves.size - 1
-  if is_foremans_first {
-    report.text += " With his help, this job earns two stars at most."
-  }
-
-  @notice = report
-}
-
-fn description(move: Move, pieces: [Piece]) -> Text {
-  match move {
-    :hire(trade) => "hired a {trade.name}, for a fee of {trade.fee} and {trade.wage} a day"
-    :dismiss(trade) => "sent a {trade.name} home"
-    :order(i, trade) => "ordered a {trade.name} to take down {name_of(i, pieces)}"
-    :cancel(i) => "called off the work on {name_of(i, pieces)}"
-    :prop(_) => "set a prop"
-    :end_day => "ended the day"
-  }
 }
 
 // Orders the selected piece down, by its usual trade unless one is given, or calls that off.
@@ -171,53 +129,40 @@ pub fn Desk.toggle_order(edit self, chosen: Trade? = none) {
   if piece.worker is not none { return @play(:cancel(@selected)) }
 
   trade = chosen else piece.trade()
-  if @job.site.in_town(trade) == 0 {
-    return @warn("There's no {trade.name} in town for this job.")
-  }
-
-  if site.unsuited(trade, piece) is some(reason) { return @warn(reason.message) }
-  if @job.site.hired(trade) == 0 { return @ask_to_hire(trade) }
+  if @job.site.in_town(trade) == 0 { return @say(notices.not_in_town(trade)) }
+  if site.unsuited(trade, piece) is some(reason) { return @say(notices.refused(reason)) }
+  if @job.site.hired(trade) == 0 { return @say(notices.must_hire(trade)) }
   @play(:order(@selected, trade))
-}
-
-fn Desk.ask_to_hire(edit self, trade: Trade) {
-  @warn("You need a {trade.name} for that. Press {trade.name[..1]} to hire one.")
 }
 
 pub fn Desk.undo(edit self) {
   (@mode, @answer) = (:ordering, none)
   if @before_undoing is none { @before_undoing = @job }
-  helped = @job.by_foreman.size
-  move = @job.undo() else return @warn("There's nothing to undo.")
-  maker = if @job.by_foreman.size < helped { "the foreman" } else { "you" }
-  @say("Undone: {maker} had {description(move, @pieces())}.")
+  maker = @job.last_maker()
+  move = @job.undo() else return @say(notices.nothing_to_undo())
+  @say(notices.undone(move, maker, @pieces()))
   if not (@pieces().get(@selected)?.is_standing() else false) { @select_highest() }
 }
 
 pub fn Desk.redo(edit self) {
-  (before, helped) = (copy @job.site, @job.by_foreman.size)
   redone = if @before_undoing is some(later) { @job.redo(later) } else { none }
-  move = redone else return @warn("There's nothing to redo.")
+  move = redone else return @say(notices.nothing_to_redo())
   (@mode, @answer) = (:ordering, none)
-  maker = if @job.by_foreman.size > helped { "the foreman" } else { "you" }
-  @show_move(move, before)
-  @point_out("Redone: {maker}", move)
+  @show_move(move)
+  @say(notices.redone(move, @job))
 }
 
 // Offers the places under the selected piece, beginning with those that are nearest to it.
 pub fn Desk.start_propping(edit self) {
   site_now = @job.site
-  if site_now.props_in_yard() == 0 { return @warn(site.Refusal.no_props.message) }
+  if site_now.props_in_yard() == 0 { return @say(notices.refused(:no_props)) }
 
   piece = @pieces()[@selected]
   places = props.places(@pieces(), site_now.terms.neighbors)
     .filter(place => piece.touches(place.head))
     .sorted_by(place => (not piece.touches(place.foot), -place.head.level, place.head.x))
-  if places.is_empty() {
-    return @warn("There's no footing for a prop under that piece.")
-  }
-
-  if site_now.hired(:carpenter) == 0 { return @ask_to_hire(:carpenter) }
+  if places.is_empty() { return @say(notices.no_footing()) }
+  if site_now.hired(:carpenter) == 0 { return @say(notices.must_hire(:carpenter)) }
   @mode = :propping(Propping { places })
 }
 
@@ -233,7 +178,7 @@ pub fn Desk.return_to_orders(edit self) { @mode = :ordering }
 // Says what profit the foreman would make from here, and makes no move.
 pub fn Desk.ask_foreman(edit self) {
   way = @way_or_offer() else return
-  @say("The foreman can finish from here, for a profit of {way.profit}. Press f to let him.")
+  @say(notices.quote(way.profit))
 }
 
 // Returns the foreman's way. If he sees none, he offers a morning.
@@ -266,13 +211,11 @@ pub fn Desk.hand_over(edit self) {
   @play(next, :foreman)
   proof foreman.way_goes_on(@contract, before, @job, way)
   @answer = :way(way.rest())
-  @point_out("The foreman", next)
 }
 
 // Replays the last collapse.
 pub fn Desk.start_replay(edit self) {
-  move =
-    @job.last_collapse_before(@job.moves.size) else return @say("Nothing has fallen on this job.")
+  move = @job.last_collapse_before(@job.moves.size) else return @say(notices.nothing_has_fallen())
   @mode = replay_of(@job, move)
 }
 
@@ -299,10 +242,7 @@ pub fn Desk.undo_collapse(edit self) {
 
   :replaying(move, _) = copy @mode else return
   @undo_until(move)
-  day = @job.site.day
-  @say(
-    "The collapse is undone. It's the morning of day {day} again, with your orders as they were."
-  )
+  @say(notices.collapse_undone(@job.site.day))
 }
 
 // Goes back to the morning that the foreman has offered.
@@ -313,7 +253,7 @@ pub fn Desk.go_back(edit self) {
 
   :offering(morning) = copy @mode else return
   @undo_until(morning.moves_made)
-  @say("It's the morning of day {morning.day} again. Press F for the foreman's quote.")
+  @say(notices.gone_back(morning.day))
 }
 
 fn Desk.undo_until(edit self, moves_left: Size) {

@@ -81,6 +81,15 @@ pub fn Job.replayed(take terms: Terms, moves: [Move], by_foreman: [Size] = []) -
 
 pub fn Job.is_under_way(self) -> Bool { not @moves.is_empty() and not @site.is_finished() }
 
+// With no moves, it's the player.
+pub fn Job.last_maker(self) -> Maker {
+  if @by_foreman.last() == @moves.size - 1 { :foreman } else { :player }
+}
+
+pub fn Job.ends_with_foremans_first_move(self) -> Bool {
+  @last_maker() is :foreman and @by_foreman.size == 1
+}
+
 // Fails with a Refusal, and then changes nothing.
 pub fn Job.play(edit self, move: Move, maker: Maker = :player) uses nothing {
   claim if fails { identical(self, old self) } else { @follows(old self, move, maker) }
