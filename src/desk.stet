@@ -101,26 +101,62 @@ pub fn Desk.select_next(edit self) {
   @selected = standing.first_where(i => i > @selected) else standing.first() else @selected
 }
 
+fn Desk.say(edit self, take notice: Notice) { @notice = notice }
+
+type Change = play(Move, Maker) | undo | redo
+
+// Every change to the job goes through here, so that nothing on the desk is left over from the job
+// before. Returns the move that was made or taken back, or none if the job is as it was.
+fn Desk.change_job(edit self, change: Change) -> Move? {
+  @mode = :ordering
+  changed: Move? = match change {
+    :play(move, maker) => {
+      @job.play(move, maker) catch refusal {
+        @say(notices.refused(refusal))
+        return none
+      }
+
+      @before_undoing = none
+      move
+    }
+    :undo => {
+      if @before_undoing is none { @before_undoing = @job }
+      @job.undo()
+    }
+    :redo => if @before_undoing is some(later) { @job.redo(later) } else { none }
+  }
+
+  if changed is none { return none }
+  @answer = none
+  if not (@pieces().get(@selected)?.is_standing() else false) { @select_highest() }
+  changed
+}
+
 pub fn Desk.play(edit self, move: Move, maker: Maker = :player) {
-  (@mode, @answer) = (:ordering, none)
-  @job.play(move, maker) catch refusal { return @say(notices.refused(refusal)) }
-  @before_undoing = none
+  if @change_job(:play(move, maker)) is none { return }
   @show_move(move)
   @say(notices.made(move, @job))
 }
 
-fn Desk.say(edit self, take notice: Notice) { @notice = notice }
+pub fn Desk.undo(edit self) {
+  maker = @job.last_maker()
+  move = @change_job(:undo) else return @say(notices.nothing_to_undo())
+  @say(notices.undone(move, maker, @pieces()))
+}
 
-// Turns to what the job's last move did: the piece that it named, or the collapse that it brought
-// on.
+pub fn Desk.redo(edit self) {
+  move = @change_job(:redo) else return @say(notices.nothing_to_redo())
+  @show_move(move)
+  @say(notices.redone(move, @job))
+}
+
+// Turns to what the job's last move did: the piece that it named, or the collapse that it caused.
 fn Desk.show_move(edit self, move: Move) {
   if move is :order(index, _) | :cancel(index) { @selected = index }
   if move is :end_day {
     @shows_tonight = false
     if @job.site.collapse_day == @job.site.day - 1 { @start_replay() }
   }
-
-  if not @pieces()[@selected].is_standing() { @select_highest() }
 }
 
 // Orders the selected piece down, by its usual trade unless one is given, or calls that off.
@@ -133,23 +169,6 @@ pub fn Desk.toggle_order(edit self, chosen: Trade? = none) {
   if site.unsuited(trade, piece) is some(reason) { return @say(notices.refused(reason)) }
   if @job.site.hired(trade) == 0 { return @say(notices.must_hire(trade)) }
   @play(:order(@selected, trade))
-}
-
-pub fn Desk.undo(edit self) {
-  (@mode, @answer) = (:ordering, none)
-  if @before_undoing is none { @before_undoing = @job }
-  maker = @job.last_maker()
-  move = @job.undo() else return @say(notices.nothing_to_undo())
-  @say(notices.undone(move, maker, @pieces()))
-  if not (@pieces().get(@selected)?.is_standing() else false) { @select_highest() }
-}
-
-pub fn Desk.redo(edit self) {
-  redone = if @before_undoing is some(later) { @job.redo(later) } else { none }
-  move = redone else return @say(notices.nothing_to_redo())
-  (@mode, @answer) = (:ordering, none)
-  @show_move(move)
-  @say(notices.redone(move, @job))
 }
 
 // Offers the places under the selected piece, beginning with those that are nearest to it.
