@@ -1,9 +1,6 @@
-// The board of contracts, and the account of a finished job.
+// The board of contracts, and its keys.
 import extra/tui { Frame, Key }
 import ./app { App }
-import ./campaign { Stars }
-import ./desk { Desk }
-import ./desk_view
 import ./layout
 import ./palette
 import ./panel
@@ -21,8 +18,6 @@ pub fn press(edit app: App, key: Key) {
     else => {}
   }
 }
-
-fn star_row(stars: Stars) -> Text { "★".repeat(stars) + "☆".repeat(3 - stars) }
 
 pub fn draw(edit frame: Frame, app: App) {
   job = app.chosen_job.value
@@ -57,7 +52,8 @@ fn draw_list(edit side: Frame, app: App) {
       continue
     }
 
-    entry = "{id.contract().title.pad_end(25)}{star_row(app.campaign.best.get(id)?.stars else 0)}"
+    stars = layout.star_row(app.campaign.best.get(id)?.stars else 0)
+    entry = "{id.contract().title.pad_end(25)}{stars}"
     if id == app.chosen {
       side.put(0, 3 + row, "▶ {entry}", palette.selected(palette.plain))
     } else {
@@ -77,68 +73,4 @@ fn draw_list(edit side: Frame, app: App) {
     ending = "Every tower is down. The town has never had so much sky."
     _ = layout.paragraph(edit side, (0, 8 + Id.all.size), panel.width, ending, palette.heading)
   }
-}
-
-table verdict(stars: Stars, had_help: Bool) -> Str {
-  0 | _     => "The tower is down, but you've lost money, and nobody will offer you more work for that. Undo, or try again."
-  1 | _     => "The tower is down, and you're not out of pocket. Let nothing fall, and you'll earn a second star."
-  2 | false => "Not a splinter dropped. Match the foreman's profit for a third star."
-  2 | true  => "Not a splinter dropped. With the foreman's help a job earns two stars at most. Match his profit by yourself for a third."
-  3 | _     => "Not a splinter dropped, and not a crown wasted. The foreman takes off his hat."
-}
-
-pub fn draw_account(edit frame: Frame, desk: Desk) {
-  finished = desk.job.site
-  ledger = finished.ledger
-  outcome = campaign.outcome(desk.contract, desk.job)
-  helped = desk.job.by_foreman.size
-  entries = [
-    ("Budget", ledger.budget),
-    ("Salvage", ledger.salvage),
-    ("Wages, tolls and props", -ledger.costs),
-    ("Damages", -ledger.damages),
-    ("Profit", outcome.profit),
-    ("The foreman's profit", desk.contract.foremans_profit()),
-  ]
-
-  layout.beside_panel(edit frame, (edit picture, edit side) => {
-    scene.draw_street(
-      edit picture,
-      scene.camera_for(finished.terms, picture),
-      finished,
-      finished.falls,
-    )
-    side.put(0, 1, "The site is clear   {star_row(outcome.stars)}", palette.heading)
-    for row, (name, amount) in entries {
-      style = if name == "Profit" { palette.heading } else { palette.plain }
-      side.put(0, 3 + row * 2, name.pad_end(23) + "{amount}".pad_start(7), style)
-    }
-
-    if helped > 0 {
-      cost = if outcome.stars < campaign.unaided_stars(desk.contract, finished) {
-        "a"
-      } else {
-        "no"
-      }
-
-      row = 4 + entries.size * 2
-      side.put(0, row, "The foreman made {helped.with_noun("move", "moves")}.", palette.plain)
-      side.put(0, row + 1, "His help cost {cost} star.", palette.plain)
-    }
-  })
-
-  layout.title(
-    edit frame,
-    desk.contract.title,
-    "Done in {(finished.day - 1).with_noun("day", "days")}",
-  )
-  if desk.mode is :confirming_restart { return desk_view.draw_restart_question(edit frame) }
-  layout.message(edit frame, verdict(outcome.stars, helped > 0), palette.plain)
-  layout.keys(edit frame, [
-    ("Enter", "contracts"),
-    ("u", "undo"),
-    ("r", "replay"),
-    ("R", "start again"),
-    ("q", "quit"),
-  ])
 }

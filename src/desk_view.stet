@@ -2,10 +2,10 @@
 import extra/tui { Frame, Key }
 import ./arrows { Direction }
 import ./desk { Desk, Propping }
-import ./foreman { Morning }
 import ./layout
 import ./palette
 import ./panel
+import ./questions
 import ./replay { Replay }
 import ./scene
 import ./site
@@ -184,8 +184,8 @@ fn draw_orders(edit frame: Frame, desk: Desk) {
     desk.contract.title,
     "{lens}Day {current.day}, {current.pieces_left()} left",
   )
-  if desk.mode is :confirming_restart { return draw_restart_question(edit frame) }
-  if desk.mode is :offering(morning) { return draw_offer(edit frame, desk, morning) }
+  if desk.mode is :confirming_restart { return questions.draw_restart(edit frame) }
+  if desk.mode is :offering(morning) { return questions.draw_offer(edit frame, desk.job, morning) }
 
   match desk.notice {
     some(notice) => layout.message(
@@ -206,22 +206,6 @@ fn draw_orders(edit frame: Frame, desk: Desk) {
     ("f/F", "foreman"),
     ("?", "help"),
   ])
-}
-
-pub fn draw_restart_question(edit frame: Frame) {
-  layout.message(edit frame, "Start this job again? That can't be undone.", palette.warning)
-  layout.keys(edit frame, [("y", "start again"), ("n", "carry on")])
-}
-
-fn draw_offer(edit frame: Frame, desk: Desk, morning: Morning) {
-  back = (desk.job.moves.size - morning.moves_made).with_noun("move", "moves")
-  offer = "He has one from the morning of day {morning.day}, which is {back} back. Go back there?"
-  layout.message(
-    edit frame,
-    "The foreman sees no way to finish from here, though there may be one. {offer}",
-    palette.warning,
-  )
-  layout.keys(edit frame, [("y", "go back"), ("n", "stay here")])
 }
 
 // Shows the tower with the prop in place, so that the player sees what it would do.

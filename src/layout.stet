@@ -1,5 +1,6 @@
 // The parts that every screen has: a title, a body, a message and a row of keys.
 import extra/tui { Frame, Run, Style }
+import ./campaign { Stars }
 import ./palette
 import ./panel
 
@@ -31,6 +32,8 @@ pub fn title(edit frame: Frame, left: Str, right: Str) {
   frame.put(0, 0, " {left}".pad_end(frame.columns), style)
   frame.put(frame.columns - right.char_count() - 1, 0, right, style)
 }
+
+pub fn star_row(stars: Stars) -> Text { "★".repeat(stars) + "☆".repeat(3 - stars) }
 
 // The text's own line breaks don't count.
 fn wrapped(text: Str, columns: Size, style: Style) -> List<List<Run>> {

@@ -1,6 +1,7 @@
 // Sends each key to the screen that's showing, and draws that screen.
 import extra/term_ui as ui
 import extra/tui { Frame, Key }
+import ./account_view
 import ./app { App, open_id }
 import ./board_view
 import ./campaign
@@ -88,13 +89,12 @@ fn press(edit app: App, key: Key) {
   }
 
   desk = app.desk else return board_view.press(edit app, key)
-  if desk.mode is :confirming_restart and key == :char('y') { return app.restart_job() }
-  if desk.mode is :ordering {
-    if key is :escape or (key is :enter and desk.shows_account()) { return app.close_job() }
-    if desk.shows_account() and key is not :char('u' | 'r' | 'R') { return }
+  match desk.mode {
+    :confirming_restart if key == :char('y') => app.restart_job()
+    :ordering if desk.shows_account() => account_view.press(edit app, key)
+    :ordering if key is :escape => app.close_job()
+    else => app.change_desk((edit it) => desk_view.press(edit it, key))
   }
-
-  app.change_desk((edit it) => desk_view.press(edit it, key))
 }
 
 spec fn undoes(app: App, key: Key) -> Bool {
@@ -118,7 +118,7 @@ fn draw(edit frame: Frame, app: App) {
   if app.help is some(page) { return help.draw(edit frame, page) }
   match app.desk {
     none => board_view.draw(edit frame, app)
-    some(desk) if desk.shows_account() => board_view.draw_account(edit frame, desk)
+    some(desk) if desk.shows_account() => account_view.draw(edit frame, desk)
     some(desk) => desk_view.draw(edit frame, desk)
   }
 }
