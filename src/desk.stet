@@ -32,7 +32,7 @@ pub type Desk {
   pub readonly mode: Mode = :ordering,
   // With none, the contract's advice is shown. Moving the cursor brings that back.
   pub readonly notice: Notice? = none,
-  pub shows_numbers: Bool = false,
+  pub readonly shows_numbers: Bool = false,
   pub shows_tonight: Bool = false,
   // The foreman's answer, if it's been worked out, so that holding f or F searches only once.
   answer: Answer? = none,
@@ -100,6 +100,8 @@ pub fn Desk.select_next(edit self) {
   standing = @standing()
   @selected = standing.first_where(i => i > @selected) else standing.first() else @selected
 }
+
+pub fn Desk.toggle_numbers(edit self) { @shows_numbers = not @shows_numbers }
 
 fn Desk.say(edit self, take notice: Notice) { @notice = notice }
 

@@ -76,16 +76,11 @@ pub fn press(edit desk: Desk, key: Key) {
   // Only u, and y to an offer, take any move back.
   claim takes_back(old desk, key) or (old desk).job.moves.is_prefix_of(desk.job.moves)
 
-  if key == :char('i') and desk.mode is not :offering(_) {
-    desk.shows_numbers = not desk.shows_numbers
-  }
-
   match desk.mode {
     :ordering => press_for_orders(edit desk, key)
     :propping(propping) => press_for_prop(edit desk, propping.place(), key)
     :replaying(_, _) => press_for_replay(edit desk, key)
-    // A yes never gets here, since it may change the campaign's results.
-    :confirming_restart => desk.return_to_orders()
+    :confirming_restart => press_for_restart(edit desk, key)
     :offering(_) => press_for_offer(edit desk, key)
   }
 }
@@ -99,11 +94,19 @@ spec fn redone_by(desk: Desk, key: Key) -> site.Move? {
   desk.all_redone().moves.get(desk.job.moves.size)
 }
 
+// A yes never gets here, since it may change the campaign's results. Every other key means no, and
+// i switches the numbers as well.
+fn press_for_restart(edit desk: Desk, key: Key) {
+  if key == :char('i') { desk.toggle_numbers() }
+  desk.return_to_orders()
+}
+
 fn press_for_offer(edit desk: Desk, key: Key) {
   match key {
     :char('y') => desk.go_back()
     // The key that brought the offer may still be held.
     :char('f' | 'F') => {}
+    // Turning the offer down changes nothing else, whatever the key usually does.
     else => desk.return_to_orders()
   }
 }
@@ -116,6 +119,7 @@ fn press_for_replay(edit desk: Desk, key: Key) {
   match key {
     :char(' ') => desk.change_replay((edit it, steps) => it.toggle_playing(steps))
     :tab => desk.change_replay((edit it, steps) => it.inspect_next(steps))
+    :char('i') => desk.toggle_numbers()
     :char('r') => desk.replay_earlier()
     :char('u') => desk.undo_collapse()
     :enter | :escape => desk.return_to_orders()
@@ -130,6 +134,7 @@ fn press_for_prop(edit desk: Desk, place: props.Place, key: Key) {
 
   match key {
     :tab | :char('p') => desk.try_another_place(1)
+    :char('i') => desk.toggle_numbers()
     :enter => desk.play(:prop(place))
     :escape | :char('u') => desk.return_to_orders()
     else => {}
@@ -156,6 +161,7 @@ fn press_for_orders(edit desk: Desk, key: Key) {
     :char('p') => desk.start_propping()
     :char('f') => desk.hand_over()
     :char('F') => desk.ask_foreman()
+    :char('i') => desk.toggle_numbers()
     :char('v') => desk.shows_tonight = not desk.shows_tonight
     else => {}
   }
