@@ -1,13 +1,12 @@
 // The account of a finished job, and its keys.
 import extra/tui { Frame, Key }
 import ./app { App }
-import ./campaign { Stars }
+import ./campaign { Outcome, Stars }
 import ./desk { Desk }
 import ./desk_view
 import ./layout
 import ./palette
 import ./questions
-import ./scene
 
 pub fn press(edit app: App, key: Key) {
   match key {
@@ -28,9 +27,33 @@ table verdict(stars: Stars, had_help: Bool) -> Str {
 
 pub fn draw(edit frame: Frame, desk: Desk) {
   finished = desk.job.site
-  ledger = finished.ledger
   outcome = campaign.outcome(desk.contract, desk.job)
-  helped = desk.job.by_foreman.size
+  layout.street_and_panel(edit frame, finished, finished.falls, (edit _, _, edit side) => {
+    draw_figures(edit side, desk, outcome)
+  })
+
+  layout.title(
+    edit frame,
+    desk.contract.title,
+    "Done in {(finished.day - 1).with_noun("day", "days")}",
+  )
+  if desk.mode is :confirming_restart { return questions.draw_restart(edit frame) }
+  layout.message(
+    edit frame,
+    verdict(outcome.stars, not desk.job.by_foreman.is_empty()),
+    palette.plain,
+  )
+  layout.keys(edit frame, [
+    ("Enter", "contracts"),
+    ("u", "undo"),
+    ("r", "replay"),
+    ("R", "start again"),
+    ("q", "quit"),
+  ])
+}
+
+fn draw_figures(edit side: Frame, desk: Desk, outcome: Outcome) {
+  ledger = desk.job.site.ledger
   entries = [
     ("Budget", ledger.budget),
     ("Salvage", ledger.salvage),
@@ -40,44 +63,17 @@ pub fn draw(edit frame: Frame, desk: Desk) {
     ("The foreman's profit", desk.contract.foremans_profit()),
   ]
 
-  layout.beside_panel(edit frame, (edit picture, edit side) => {
-    scene.draw_street(
-      edit picture,
-      scene.camera_for(finished.terms, picture),
-      finished,
-      finished.falls,
-    )
-    side.put(0, 1, "The site is clear   {layout.star_row(outcome.stars)}", palette.heading)
-    for row, (name, amount) in entries {
-      style = if name == "Profit" { palette.heading } else { palette.plain }
-      side.put(0, 3 + row * 2, name.pad_end(23) + "{amount}".pad_start(7), style)
-    }
+  side.put(0, 1, "The site is clear   {layout.star_row(outcome.stars)}", palette.heading)
+  for row, (name, amount) in entries {
+    style = if name == "Profit" { palette.heading } else { palette.plain }
+    side.put(0, 3 + row * 2, name.pad_end(23) + "{amount}".pad_start(7), style)
+  }
 
-    if helped > 0 {
-      cost = if outcome.stars < campaign.unaided_stars(desk.contract, finished) {
-        "a"
-      } else {
-        "no"
-      }
-
-      row = 4 + entries.size * 2
-      side.put(0, row, "The foreman made {helped.with_noun("move", "moves")}.", palette.plain)
-      side.put(0, row + 1, "His help cost {cost} star.", palette.plain)
-    }
-  })
-
-  layout.title(
-    edit frame,
-    desk.contract.title,
-    "Done in {(finished.day - 1).with_noun("day", "days")}",
-  )
-  if desk.mode is :confirming_restart { return questions.draw_restart(edit frame) }
-  layout.message(edit frame, verdict(outcome.stars, helped > 0), palette.plain)
-  layout.keys(edit frame, [
-    ("Enter", "contracts"),
-    ("u", "undo"),
-    ("r", "replay"),
-    ("R", "start again"),
-    ("q", "quit"),
-  ])
+  helped = desk.job.by_foreman.size
+  if helped == 0 { return }
+  unaided = campaign.unaided_stars(desk.contract, desk.job.site)
+  cost = if outcome.stars < unaided { "a" } else { "no" }
+  row = 4 + entries.size * 2
+  side.put(0, row, "The foreman made {helped.with_noun("move", "moves")}.", palette.plain)
+  side.put(0, row + 1, "His help cost {cost} star.", palette.plain)
 }

@@ -22,10 +22,8 @@ pub fn press(edit app: App, key: Key) {
 pub fn draw(edit frame: Frame, app: App) {
   job = app.chosen_job.value
   is_finished = job.site.is_finished()
-  layout.beside_panel(edit frame, (edit picture, edit side) => {
-    current = if is_finished { Site.new(job.site.terms.value) } else { job.site }
-    camera = scene.camera_for(current.terms, picture)
-    scene.draw_street(edit picture, camera, current, current.falls)
+  current = if is_finished { Site.new(job.site.terms.value) } else { job.site }
+  layout.street_and_panel(edit frame, current, current.falls, (edit picture, camera, edit side) => {
     scene.draw_tower(edit picture, camera, current.pieces, none, shows_numbers: false)
     draw_list(edit side, app)
   })

@@ -177,9 +177,7 @@ pub fn draw(edit frame: Frame, desk: Desk) {
 
 fn draw_orders(edit frame: Frame, desk: Desk) {
   current = desk.job.site
-  layout.beside_panel(edit frame, (edit picture, edit side) => {
-    camera = scene.camera_for(current.terms, picture)
-    scene.draw_street(edit picture, camera, current, current.falls)
+  layout.street_and_panel(edit frame, current, current.falls, (edit picture, camera, edit side) => {
     scene.draw_tower(edit picture, camera, desk.shown_pieces(), desk.selected, desk.shows_numbers)
     panel.draw(edit side, current, current.pieces, desk.selected)
   })
@@ -218,9 +216,7 @@ fn draw_orders(edit frame: Frame, desk: Desk) {
 fn draw_propping(edit frame: Frame, desk: Desk, propping: Propping) {
   current = desk.job.site
   pieces = current.pieces + [propping.place().prop()]
-  layout.beside_panel(edit frame, (edit picture, edit side) => {
-    camera = scene.camera_for(current.terms, picture)
-    scene.draw_street(edit picture, camera, current, current.falls)
+  layout.street_and_panel(edit frame, current, current.falls, (edit picture, camera, edit side) => {
     scene.draw_tower(edit picture, camera, pieces, pieces.size - 1, desk.shows_numbers)
     panel.draw(edit side, current, pieces, desk.selected)
   })
@@ -248,9 +244,8 @@ fn draw_propping(edit frame: Frame, desk: Desk, propping: Propping) {
 fn draw_replay(edit frame: Frame, desk: Desk, move: Size, shown: Replay) {
   aftermath = desk.job.left_by(move)
   step = aftermath.collapse[shown.position]
-  layout.beside_panel(edit frame, (edit picture, edit side) => {
-    camera = scene.camera_for(aftermath.terms, picture)
-    scene.draw_street(edit picture, camera, aftermath, shown.earlier_falls(aftermath))
+  fallen = shown.earlier_falls(aftermath)
+  layout.street_and_panel(edit frame, aftermath, fallen, (edit picture, camera, edit side) => {
     if shown.fallen_ticks() == 0 {
       scene.draw_tower(edit picture, camera, step.before, shown.inspected, desk.shows_numbers)
     } else {

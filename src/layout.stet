@@ -1,8 +1,11 @@
 // The parts that every screen has: a title, a body, a message and a row of keys.
 import extra/tui { Frame, Run, Style }
 import ./campaign { Stars }
+import ./collapse { Fall }
 import ./palette
 import ./panel
+import ./scene { Camera }
+import ./site { Site }
 
 pub const min_columns = 80
 pub const min_rows = 24
@@ -19,12 +22,27 @@ fn blank(columns: Int, rows: Int) -> Frame {
 }
 
 // Splits the body into a picture and the panel to its right, for `draw` to fill.
-pub fn beside_panel(edit frame: Frame, draw: fn(edit Frame, edit Frame)) {
+fn beside_panel(edit frame: Frame, draw: fn(edit Frame, edit Frame)) {
   rows = frame.rows - margin_rows
   var picture = blank(frame.columns - panel.width - 1, rows), side = blank(panel.width, rows)
   draw(edit picture, edit side)
   frame.put_frame(0, 1, picture)
   frame.put_frame(picture.columns + 1, 1, side)
+}
+
+// The same, with the site's street already in the picture, as those falls have left it. `draw` also
+// gets the camera, to put a tower there.
+pub fn street_and_panel(
+  edit frame: Frame,
+  current: Site,
+  falls: [Fall],
+  draw: fn(edit Frame, Camera, edit Frame),
+) {
+  beside_panel(edit frame, (edit picture, edit side) => {
+    camera = scene.camera_for(current.terms, picture)
+    scene.draw_street(edit picture, camera, current, falls)
+    draw(edit picture, camera, edit side)
+  })
 }
 
 pub fn title(edit frame: Frame, left: Str, right: Str) {
