@@ -105,49 +105,44 @@ pub fn Desk.toggle_numbers(edit self) { @shows_numbers = not @shows_numbers }
 
 fn Desk.say(edit self, take notice: Notice) { @notice = notice }
 
-type Change = play(Move, Maker) | undo | redo
-
 // Every change to the job goes through here, so that nothing on the desk is left over from the job
-// before. Returns the move that was made or taken back, or none if the job is as it was.
-fn Desk.change_job(edit self, change: Change) -> Move? {
+// before. `change` gets the job and `before_undoing`, and returns the move that it made or took
+// back, or none if the job is as it was.
+fn Desk.change_job<E>(edit self, change: fn(edit Job, edit Job?) -> Move? fails E) -> Move? {
   @mode = :ordering
-  changed: Move? = match change {
-    :play(move, maker) => {
-      @job.play(move, maker) catch refusal {
-        @say(notices.refused(refusal))
-        return none
-      }
-
-      @before_undoing = none
-      move
-    }
-    :undo => {
-      if @before_undoing is none { @before_undoing = @job }
-      @job.undo()
-    }
-    :redo => if @before_undoing is some(later) { @job.redo(later) } else { none }
-  }
-
-  if changed is none { return none }
+  move = try change(edit @job, edit @before_undoing)
   @answer = none
   if not (@pieces().get(@selected)?.is_standing() else false) { @select_highest() }
-  changed
+  move
 }
 
 pub fn Desk.play(edit self, move: Move, maker: Maker = :player) {
-  if @change_job(:play(move, maker)) is none { return }
+  _ = @change_job((edit current, edit before_undoing) => {
+    current.play(move, maker)
+    before_undoing = none
+    move
+  }) catch refusal {
+    return @say(notices.refused(refusal))
+  }
+
   @show_move(move)
   @say(notices.made(move, @job))
 }
 
 pub fn Desk.undo(edit self) {
   maker = @job.last_maker()
-  move = @change_job(:undo) else return @say(notices.nothing_to_undo())
+  undone = @change_job((edit current, edit before_undoing) => {
+    if before_undoing is none { before_undoing = copy current }
+    current.undo()
+  })
+
+  move = undone else return @say(notices.nothing_to_undo())
   @say(notices.undone(move, maker, @pieces()))
 }
 
 pub fn Desk.redo(edit self) {
-  move = @change_job(:redo) else return @say(notices.nothing_to_redo())
+  redone = @change_job((edit current, edit before_undoing) => current.redo(try before_undoing))
+  move = redone else return @say(notices.nothing_to_redo())
   @show_move(move)
   @say(notices.redone(move, @job))
 }
@@ -260,6 +255,7 @@ pub fn Desk.change_replay(edit self, change: fn(edit Replay, [collapse.Step])) {
 pub fn Desk.undo_collapse(edit self) {
   claim terminates
   claim if old @mode is :replaying(move, _) { @job.is_before_collapse_in(old @job, move) }
+  claim @all_redone() == (old self).all_redone()
 
   :replaying(move, _) = copy @mode else return
   @undo_until(move)
@@ -281,10 +277,12 @@ fn Desk.undo_until(edit self, moves_left: Size) {
   require moves_left <= @job.moves.size
   claim terminates
   claim @job.leads_to(old @job) and @job.moves.size == moves_left
+  claim @all_redone() == (old self).all_redone()
 
   while @job.moves.size > moves_left {
     // Each undo leaves the job just as it was at some earlier move.
     invariant @job.leads_to(old @job) and @job.moves.size >= moves_left
+    invariant @all_redone() == (old self).all_redone()
     decreases @job.moves.size
 
     @undo()
