@@ -28,11 +28,6 @@ These are the ones that SPEC.md and README.md don't give. The game's help pages 
 and the rules of a collapse.
 
 **Money and stars**
-- The budget is the purse that a job starts with. Salvage adds to it.
-- A job is done when none of the tower is standing, however it came down. Its profit is the purse,
-  less the damages.
-- It earns one star for a profit of 0 or more, which opens the next contract, two if nothing fell or
-  flew away as well, and three if it also matched the profit of the foreman's plan.
 - Of two results, the one with more stars is the better, and then the one with more profit.
 - Wages and the toll are paid before the day's salvage is sold. A day that can't be paid for can't
   be worked. If the purse can't meet even the toll, Enter points to F instead of the crews.

@@ -2,6 +2,7 @@
 // terminal.
 import extra/term_ui as ui
 import ../app { App }
+import ../campaign { Campaign }
 import ../desk { Desk }
 import ../sample_jobs { campaign_at }
 import ../site { Move }
@@ -34,6 +35,11 @@ pub fn Player.new(id: Id, size: (Int, Int) = (80, 24), moves: [Move] = []) -> Pl
   opened.choose(Int(id) - Int(opened.chosen))
   opened.open_job()
   Player { app: opened, session: ui.Session.new(size) }
+}
+
+// Begins at the board of a new campaign.
+pub fn Player.starting_out() -> Player {
+  Player { app: App.new(Campaign.new()), session: ui.Session.new((80, 24)) }
 }
 
 pub fn Player.desk(self) -> Desk { @app.desk else panic("a job is open") }

@@ -1,14 +1,11 @@
 // Finishing, leaving and restarting jobs, and what the board then shows.
-import extra/term_ui as ui
-import ../app { App }
-import ../campaign { Campaign }
 import ../towers { Id }
 import ./player { Player, down, escape, foremans_keys, quick_wreck, slow_wreck, up }
 import ./screen { Screen }
 
 test "the campaign can be played from the first contract to the last" {
   has_help = each(false, true)
-  var player = Player { app: App.new(Campaign.new()), session: ui.Session.new((80, 24)) }
+  var player = Player.starting_out()
   expect not player.types(down).shows("Watchpost")
   for id in Id.all {
     board = player.types("")
@@ -56,6 +53,22 @@ test "an account with three stars has the foreman's respect" {
   account = player.works([[1]])
   expect account.shows_all(["clear ★★★", "Profit 49"])
   expect account.ends_message_with("The foreman takes off his hat.")
+}
+
+test "the first job in README.md leads to the account that it shows" {
+  var player = Player.starting_out()
+  account = player.types("\rcc" + "xjx\tx\tx\r" + "x\tx\t\tx\tx\r" + "Cx\r")
+  expect account.shows_all([
+    "Done in 3 days",
+    "The site is clear ★★★",
+    "Budget 40",
+    "Salvage 52",
+    "Wages, tolls and props -43",
+    "Damages 0",
+    "Profit 49",
+    "The foreman's profit 49",
+  ])
+  expect player.types("\r").shows("▶ The Rotten Watchpost")
 }
 
 test "an account ignores the keys that give orders" {
