@@ -97,8 +97,7 @@ fn is_wait_over(since: MonotonicTime) -> Bool {
   // When no keys come, this timer ends it.
   has_timer_fired = ui.every("save", save_delay)
 
-  // A timer waits behind every key that has arrived, however slow. Between those, the clock ends
-  // it.
+  // A timer waits behind every key that has arrived, however slow, so there the clock ends it.
   is_overdue = Clock.monotonic() - since >= save_delay
   has_timer_fired or is_overdue
 }
